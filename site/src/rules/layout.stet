@@ -1,0 +1,87 @@
+// What stands where, and what holds it up.
+import json { Json }
+import ./cell { Cell, are_side_by_side, is_on_top_of }
+
+pub type Land = rock | water | pine
+
+// What the builders install. Only a piece that has walls can carry anything.
+pub table Piece | has_walls: Bool {
+  bedroom       | true
+  garden        | false
+  bell_loft     | true
+  ledge         | false
+}
+
+pub Piece is Json
+
+// A standing bay is four uprights. One that's hung from a wall needs two braces as well.
+pub table Bay | poles: Int {
+  standing    | 4
+  hung        | 6
+}
+
+// A ledge is only a floor, so it's the one piece that can share its cell with a bay.
+pub data Layout {
+  land: Map<Cell, Land>,
+  pieces: Map<Cell, Piece> = Map(),
+  bays: Map<Cell, Bay> = Map(),
+}
+
+pub fn Layout.has_walls(self, cell: Cell) -> Bool {
+  @pieces.get(cell) is some(piece) and piece.has_walls
+}
+
+// Whether there's room for a bay or a builder here.
+pub fn Layout.is_open(self, cell: Cell) -> Bool {
+  not @land.has(cell) and @pieces.get(cell) is none | some(:ledge)
+}
+
+// Whether there's something firm and flat underfoot. Roofs are pitched, so they don't count.
+pub fn Layout.has_footing(self, cell: Cell) -> Bool {
+  claim result == is_firm(self, cell)
+
+  @pieces.get(cell) == :ledge or @land.get(cell.below()) == :rock
+}
+
+pub fn Layout.is_by_wall(self, cell: Cell) -> Bool {
+  claim result == touches_wall(self, cell)
+
+  cell.sides().any(side => @has_walls(side))
+}
+
+// The cheapest kind of bay that would stay up here, if any would.
+pub fn Layout.bay_for(self, cell: Cell) -> Bay? {
+  claim (result == :standing) == is_supported(self, cell, :standing)
+  claim (result is none)
+    == not (is_supported(self, cell, :standing) or is_supported(self, cell, :hung))
+
+  if @has_footing(cell) or @bays.has(cell.below()) { return :standing }
+  if @is_by_wall(cell) { :hung } else { none }
+}
+
+// A room sits on rock or on walls, or juts out from a room that does. A ledge juts from any wall.
+pub fn Layout.would_hold(self, cell: Cell, piece: Piece) -> Bool {
+  if piece == :ledge { return @is_by_wall(cell) }
+  @is_seated(cell) or cell.sides().any(side => @has_walls(side) and @is_seated(side))
+}
+
+pub fn Layout.is_seated(self, cell: Cell) -> Bool {
+  @land.get(cell.below()) == :rock or @has_walls(cell.below())
+}
+
+// A standing bay rests on the ground, on a ledge or on another bay, and a hung one on a wall.
+pub spec fn is_supported(layout: Layout, cell: Cell, bay: Bay) -> Bool {
+  match bay {
+    :standing => is_firm(layout, cell) or any lower, _ in layout.bays { is_on_top_of(cell, lower) }
+    :hung => touches_wall(layout, cell)
+  }
+}
+
+pub spec fn is_firm(layout: Layout, cell: Cell) -> Bool {
+  layout.pieces.get(cell) == :ledge
+    or any lower, land in layout.land { land == :rock and is_on_top_of(cell, lower) }
+}
+
+pub spec fn touches_wall(layout: Layout, cell: Cell) -> Bool {
+  any side, piece in layout.pieces { piece.has_walls and are_side_by_side(cell, side) }
+}
