@@ -132,7 +132,7 @@ spec fn has_steps_from(layout: Layout, found: Map<Cell, Cell>, cell: Cell) -> Bo
   }
 }
 
-proof fn can_stay(layout: Layout, cell: Cell) {
+pub proof fn can_stay(layout: Layout, cell: Cell) {
   claim can_walk(layout, cell, cell)
 
   prove leads(layout, Route { cells: [cell] }, cell, cell)

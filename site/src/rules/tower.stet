@@ -1,0 +1,194 @@
+// A tower under construction, and the four moves that change it. The brief's rules are claims on
+// the type, and only this file can make one, so no handler or saved game can break them.
+import json { Json }
+import ./cell { Cell, are_side_by_side, is_on_top_of, is_within_reach }
+import ./layout { Land, Layout, Piece, is_firm, is_supported }
+import ./routes { can_walk, explore, is_step, steps_from }
+
+pub const crew_size = 3
+
+// What a game starts from. The yard is where the crew gathers and the spare poles lie.
+pub data Plot { land: Map<Cell, Land>, yard: Cell, poles: Size, gale_floors: List<Int> = [] }
+
+pub type Move = lash(Cell) | untie(Cell) | install(Piece, Cell) | whistle
+pub Move is Json
+
+pub type Refusal =
+  | occupied
+  | in_yard
+  | nothing_to_lash_to
+  | short_of_poles(needed: Int)
+  | no_way_up
+  | out_of_reach
+  | nothing_to_hold(Piece)
+  | has_footing
+  | in_gale
+  | no_bay
+  | carries_bay
+  | strands(builder: Int)
+  | crew_is_down
+
+pub type Tower {
+  pub readonly layout: Layout,
+  pub readonly yard: Cell,
+  pub readonly gale_floors: List<Int>,
+  pub readonly total_poles: Size,
+  pub readonly spare_poles: Size,
+  pub readonly crew: List<Cell>,
+  turn: Size,
+  reached: Map<Cell, Cell>,
+}
+  // Every pole is either in the yard or in a bay.
+  claim @spare_poles + @layout.bays.values().sum(bay => bay.poles) == @total_poles
+  // No bay is ever unsupported, and no builder is ever stranded.
+  claim every cell, bay in @layout.bays { is_supported(@layout, cell, bay) }
+  claim every builder in @crew { can_walk(@layout, @yard, builder) }
+  // No bay is inside a rock or a room.
+  claim every cell, _ in @layout.bays { @layout.is_open(cell) }
+  claim @crew.size == crew_size and @turn < crew_size
+  claim every cell: Cell { @reached.has(cell) == can_walk(@layout, @yard, cell) }
+
+pub fn Tower.new(plot: Plot) -> Tower {
+  claim result.total_poles == plot.poles and result.spare_poles == plot.poles
+
+  layout = Layout { land: plot.land }
+  proof routes.can_stay(layout, plot.yard)
+  Tower {
+    yard: plot.yard,
+    gale_floors: plot.gale_floors,
+    total_poles: plot.poles,
+    spare_poles: plot.poles,
+    crew: List.filled(crew_size, plot.yard),
+    turn: 0,
+    reached: explore(layout, plot.yard),
+    layout,
+  }
+}
+
+pub fn Tower.can_reach(self, cell: Cell) -> Bool {
+  claim result == can_walk(@layout, @yard, cell)
+
+  @reached.has(cell)
+}
+
+// The tower as it would be after a move. It fails with the reason if the move isn't allowed.
+pub fn Tower.after(self, move: Move) -> Tower fails Refusal {
+  // The total number of poles never changes.
+  claim if succeeds { result.total_poles == @total_poles and result.yard == @yard }
+
+  // Whatever the move, a new piece is within reach of a bay that builders could already climb to.
+  claim if succeeds {
+    every cell, _ in result.layout.pieces { @layout.pieces.has(cell) or is_served(self, cell) }
+  }
+
+  // Nothing that's been built is ever lost.
+  claim if succeeds {
+    every cell, piece in @layout.pieces { result.layout.pieces.get(cell) == piece }
+  }
+
+  // Nobody is spirited off a bay that's been cut off. They have a way down from where they stood.
+  claim if succeeds and move is :untie(cell) {
+    every builder in @crew { builder == cell or can_walk(result.layout, @yard, builder) }
+  }
+
+  match move {
+    :lash(cell) => @lash(cell)
+    :untie(cell) => @untie(cell)
+    :install(piece, cell) => @install(piece, cell)
+    :whistle => @whistle()
+  }
+}
+
+spec fn is_served(tower: Tower, cell: Cell) -> Bool {
+  any bay, _ in tower.layout.bays {
+    is_within_reach(cell, bay) and can_walk(tower.layout, tower.yard, bay)
+  }
+}
+
+fn Tower.lash(self, cell: Cell) -> Tower fails Refusal {
+  claim if succeeds { result.layout.bays.has(cell) and result.crew.has(cell) }
+
+  @check_is_free(cell)
+  bay = @layout.bay_for(cell) else fail Refusal.nothing_to_lash_to
+  if bay.poles > @spare_poles { fail Refusal.short_of_poles(bay.poles) }
+
+  var layout = copy @layout
+  layout.bays[cell] = bay
+  @rebuilt(layout, @spare_poles - bay.poles, cell, [cell])
+}
+
+fn Tower.untie(self, cell: Cell) -> Tower fails Refusal {
+  claim if succeeds { not result.layout.bays.has(cell) }
+
+  // It's blamed on another bay only if that one really would fall.
+  claim if fails Refusal.carries_bay {
+    any upper, bay in @layout.bays {
+      bay == :standing and is_on_top_of(upper, cell) and not is_firm(@layout, upper)
+    }
+  }
+
+  bay = @layout.bays.get(cell) else fail Refusal.no_bay
+  if @layout.bays.get(cell.above()) == :standing and not @layout.has_footing(cell.above()) {
+    fail Refusal.carries_bay
+  }
+
+  var layout = copy @layout
+  layout.bays.swap_remove(cell)
+  @rebuilt(layout, @spare_poles + bay.poles, cell, @places_to_untie_from(cell))
+}
+
+// A builder takes a bay apart from the floor that it stood on, or else from a step away.
+fn Tower.places_to_untie_from(self, cell: Cell) -> List<Cell> { [cell] + steps_from(@layout, cell) }
+
+fn Tower.install(self, piece: Piece, cell: Cell) -> Tower fails Refusal {
+  claim if succeeds { result.layout.pieces.get(cell) == piece }
+
+  @check_is_free(cell)
+  if @layout.pieces.has(cell) { fail Refusal.occupied }
+  if piece == :ledge and @layout.has_footing(cell) { fail Refusal.has_footing }
+  if piece == :ledge and @gale_floors.has(cell.floor()) { fail Refusal.in_gale }
+  if not @layout.would_hold(cell, piece) { fail Refusal.nothing_to_hold(piece) }
+  bays = cell.ring().filter(near => @layout.bays.has(near) and @can_reach(near))
+  if bays.is_empty() { fail Refusal.out_of_reach }
+
+  var layout = copy @layout
+  layout.pieces[cell] = piece
+  @rebuilt(layout, @spare_poles, cell, bays)
+}
+
+// Calls everyone down to the yard.
+fn Tower.whistle(self) -> Tower fails Refusal {
+  if @crew.all(builder => builder == @yard) { fail Refusal.crew_is_down }
+  proof routes.can_stay(@layout, @yard)
+  Tower { ..self, crew: List.filled(crew_size, @yard) }
+}
+
+fn Tower.check_is_free(self, cell: Cell) fails Refusal {
+  if not @layout.is_open(cell) or @layout.bays.has(cell) { fail Refusal.occupied }
+  if cell == @yard { fail Refusal.in_yard }
+}
+
+// Has the crew do a job at `cell` that leaves this layout. The builders take turns, and anyone
+// who's in that cell lends a hand. They end up at the first of `places` that has a way down.
+fn Tower.rebuilt(self, take layout: Layout, spare_poles: Size, cell: Cell, places: [Cell]) -> Tower
+    fails Refusal {
+  proved require spare_poles + layout.bays.values().sum(bay => bay.poles) == @total_poles
+  proved require every at, bay in layout.bays {
+    is_supported(layout, at, bay) and layout.is_open(at)
+  }
+
+  // It's refused only if there's nowhere to work from, or somebody would be left with no way down.
+  claim succeeds
+    == ((any place in places { can_walk(old layout, @yard, place) })
+      and every builder in @crew { builder == cell or can_walk(old layout, @yard, builder) })
+
+  reached = explore(layout, @yard)
+  if @crew.find_where(builder => builder != cell and not reached.has(builder)) is some(stranded) {
+    fail Refusal.strands(stranded)
+  }
+
+  place = places.first_where(place => reached.has(place)) else fail Refusal.no_way_up
+  var crew = @crew.map(builder => if builder == cell { place } else { builder })
+  crew[@turn] = place
+  Tower { ..self, layout, spare_poles, crew, turn: (@turn + 1) % crew_size, reached }
+}
