@@ -1,0 +1,48 @@
+// Who lives in the tower. That's worked out from the layout and never stored, so a household goes
+// out again for as long as a bay is put back outside its windows.
+import ./cell { Cell, are_side_by_side }
+import ./layout { Layout }
+
+// How many cells away a bell can be heard, in any direction.
+pub const earshot = 2
+
+// How many people live in this cell. A bedroom has one, and draws one more for a garden next door,
+// and one more for a bell within earshot.
+pub fn household(layout: Layout, cell: Cell) -> Int {
+  // Somebody lives in a bedroom exactly when there's no scaffolding outside any of its windows.
+  claim (result > 0)
+    == (layout.pieces.get(cell) == :bedroom
+      and every bay, _ in layout.bays { not are_side_by_side(cell, bay) })
+  claim 0 <= result <= 3
+
+  if layout.pieces.get(cell) != :bedroom or is_behind_scaffolding(layout, cell) { return 0 }
+  var people = 1
+  if has_garden(layout, cell) { people += 1 }
+  if hears_bell(layout, cell) { people += 1 }
+  people
+}
+
+pub fn population(layout: Layout) -> Int {
+  layout.pieces.keys().sum(cell => household(layout, cell))
+}
+
+// The bedrooms that stand empty until a bay comes down.
+pub fn waiting_bedrooms(layout: Layout) -> Int {
+  layout.pieces.count((cell, piece) => piece == :bedroom and is_behind_scaffolding(layout, cell))
+}
+
+fn is_behind_scaffolding(layout: Layout, cell: Cell) -> Bool {
+  cell.sides().any(side => layout.bays.has(side))
+}
+
+fn has_garden(layout: Layout, cell: Cell) -> Bool {
+  cell.sides().any(side => layout.pieces.get(side) == :garden)
+}
+
+fn hears_bell(layout: Layout, cell: Cell) -> Bool {
+  layout.pieces.any((other, piece) => piece == :bell_loft and distance(cell, other) <= earshot)
+}
+
+fn distance(a: Cell, b: Cell) -> Int {
+  max(max((a.x - b.x).abs(), (a.y - b.y).abs()), (a.z - b.z).abs())
+}
