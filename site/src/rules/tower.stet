@@ -160,7 +160,7 @@ fn Tower.install(self, piece: Piece, cell: Cell) -> Tower fails Refusal {
 fn Tower.whistle(self) -> Tower fails Refusal {
   if @crew.all(builder => builder == @yard) { fail Refusal.crew_is_down }
   proof routes.can_stay(@layout, @yard)
-  Tower { ..self, crew: List.filled(crew_size, @yard) }
+  Tower { ..copy self, crew: List.filled(crew_size, @yard) }
 }
 
 fn Tower.check_is_free(self, cell: Cell) fails Refusal {
@@ -190,5 +190,5 @@ fn Tower.rebuilt(self, take layout: Layout, spare_poles: Size, cell: Cell, place
   place = places.first_where(place => reached.has(place)) else fail Refusal.no_way_up
   var crew = @crew.map(builder => if builder == cell { place } else { builder })
   crew[@turn] = place
-  Tower { ..self, layout, spare_poles, crew, turn: (@turn + 1) % crew_size, reached }
+  Tower { ..copy self, layout, spare_poles, crew, turn: (@turn + 1) % crew_size, reached }
 }

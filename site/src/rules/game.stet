@@ -1,0 +1,53 @@
+// One game: a site, the moves that have been made there, and how near it is to being finished.
+import ./cell { Cell }
+import ./residents
+import ./sites { Site }
+import ./tower { Move, Refusal, Tower }
+
+pub type Game { pub readonly site: Site, pub readonly tower: Tower, pub readonly moves: List<Move> }
+  // A site's poles are all that a game there ever has.
+  claim @tower.total_poles == @site.poles
+
+pub fn Game.new(site: Site) -> Game { Game { site, tower: Tower(site.plot()), moves: [] } }
+
+pub fn Game.play(edit self, move: Move) fails Refusal {
+  // A move that's refused changes nothing.
+  claim if fails { identical(self, old self) } else { @moves == old @moves + [move] }
+
+  @tower = @tower.after(move)
+  @moves.push(move)
+}
+
+pub type Aim = bell | residents | lanterns | poles
+
+pub data Goal { aim: Aim, have: Int, need: Int }
+
+pub fn Goal.is_met(self) -> Bool { @have >= @need }
+
+pub fn Game.goals(self) -> List<Goal> {
+  lanterns = @site.lanterns().size
+  goals: List<Goal> = [
+    Goal { aim: :bell, have: @highest_bell_floor(), need: @site.cloud_floor },
+    Goal {
+      aim: :residents,
+      have: residents.population(@tower.layout),
+      need: @site.residents_wanted,
+    },
+    Goal { aim: :lanterns, have: lanterns - @loose_lanterns().size, need: lanterns },
+    Goal { aim: :poles, have: @tower.spare_poles, need: @tower.total_poles },
+  ]
+
+  goals.filter(goal => goal.need > 0)
+}
+
+pub fn Game.is_finished(self) -> Bool { @goals().all(goal => goal.is_met()) }
+
+pub fn Game.loose_lanterns(self) -> List<Cell> {
+  @site.lanterns().filter(cell => not @tower.layout.pieces.has(cell))
+}
+
+// This is 0 if there's no bell.
+fn Game.highest_bell_floor(self) -> Int {
+  bells = @tower.layout.pieces.filter((_, piece) => piece == :bell_loft)
+  bells.map((cell, _) => cell.floor()).max() else 0
+}
