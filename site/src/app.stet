@@ -1,12 +1,23 @@
 // Only as High as Bamboo: a tower game in which the rooms are free and the scaffolding isn't.
 import browser
 import ./rules/game { Game }
+import ./rules/master
 import ./scene/brush { Brush }
 import ./scene/camera { Camera, Pixel }
 import ./scene/color
 import ./scene/picture
 
-var game = Game(:pond)
+var game = nearly_finished()
+
+fn nearly_finished() -> Game {
+  var sample = Game(:pond)
+  moves = master.moves_for(:pond)
+  for move in moves[..moves.size - 5] {
+    sample.play(move) catch _ { break }
+  }
+
+  sample
+}
 
 fn paint(canvas: HTMLCanvasElement) {
   pen = canvas.get_context("2d") else return

@@ -2,38 +2,95 @@
 import browser
 import ../rules/cell { Cell }
 import ../rules/game { Game }
-import ../rules/layout { Land }
+import ../rules/layout { Bay, Land, Piece }
+import ../rules/residents
+import ./air
+import ./bamboo { Half }
 import ./brush { Brush }
 import ./camera { Camera, Point }
 import ./land
+import ./people
+import ./rooms
 import ./sky
 
-type Figure = land(Cell, Land)
+type Figure =
+  | land(Cell, Land)
+  | piece(Cell, Piece)
+  | bay(Cell, Bay, Half)
+  | yard
+  | builder(Int, Point)
+  | lantern(Cell)
+  | cloud(Int, Point)
 
 // Nothing reaches far out of its own column of cells. So it's enough to draw the columns from far
-// to near, and each one from the bottom up.
+// to near, and each one from the bottom up. Within a cell, `layer` decides.
 data Sprite { nearness: F64, level: F64, figure: Figure }
+
+table layer(figure: Figure) -> F64 {
+  :bay(_, _, :far) or :yard     => 0.1
+  :builder(_, _) or :lantern(_) => 0.2
+  :bay(_, _, :near)             => 0.3
+  else                          => 0.0
+}
 
 pub fn draw(brush: Brush, game: Game) {
   brush.pen.line_cap = :round
   brush.pen.line_join = :round
   sky.draw(brush)
-  for sprite in sprites(brush.camera, game).sorted_by(sprite => (sprite.nearness, sprite.level)) {
+  for floor in game.tower.gale_floors { air.draw_gale(brush, floor) }
+  for sprite in sprites(brush, game).sorted_by(sprite => (sprite.nearness, sprite.level)) {
     draw_figure(brush, game, sprite.figure)
   }
 }
 
-fn sprites(camera: Camera, game: Game) -> List<Sprite> {
-  game.tower.layout.land.map((cell, part) => sprite_at(camera, Point.of(cell), :land(cell, part)))
+fn sprites(brush: Brush, game: Game) -> List<Sprite> {
+  (camera, layout) = (brush.camera, game.tower.layout)
+  var all = layout.land.map((cell, part) => in_cell(camera, cell, :land(cell, part)))
+  for cell, piece in layout.pieces { all.push(in_cell(camera, cell, :piece(cell, piece))) }
+  for cell, bay in layout.bays {
+    for half in Half.all { all.push(in_cell(camera, cell, :bay(cell, bay, half))) }
+  }
+
+  all.push(in_cell(camera, game.tower.yard, :yard))
+  for builder, cell in game.tower.crew {
+    all.push(in_cell(camera, cell, :builder(builder, Point.of(cell))))
+  }
+
+  for cell in game.loose_lanterns() { all.push(in_cell(camera, cell, :lantern(cell))) }
+  for cloud in 0..air.cloud_count {
+    point = air.cloud_position(cloud, game.site.cloud_floor, brush.time)
+    all.push(at_point(camera, point, :cloud(cloud, point)))
+  }
+
+  all
 }
 
-fn sprite_at(camera: Camera, point: Point, figure: Figure) -> Sprite {
-  Sprite { nearness: camera.nearness(point.x, point.y), level: point.z, figure }
+fn in_cell(camera: Camera, cell: Cell, figure: Figure) -> Sprite {
+  at_point(camera, Point.of(cell), figure)
+}
+
+fn at_point(camera: Camera, point: Point, figure: Figure) -> Sprite {
+  Sprite { nearness: camera.nearness(point.x, point.y), level: point.z + layer(figure), figure }
 }
 
 fn draw_figure(brush: Brush, game: Game, figure: Figure) {
-  layout = game.tower.layout
+  (tower, layout) = (game.tower, game.tower.layout)
   match figure {
     :land(cell, part) => land.draw(brush, layout, cell, part)
+    :piece(cell, piece) => rooms.draw(brush, layout, cell, piece, rooms.Life {
+      residents: residents.household(layout, cell),
+    })
+    :bay(cell, bay, half) => bamboo.draw_bay(
+      brush,
+      layout,
+      cell,
+      bay,
+      half,
+      if tower.can_reach(cell) { bamboo.fresh_cane } else { bamboo.cut_off_cane },
+    )
+    :yard => bamboo.draw_yard(brush, tower.yard, tower.spare_poles)
+    :builder(builder, feet) => people.draw_builder(brush, builder, feet, 0.0)
+    :lantern(cell) => air.draw_stray_lantern(brush, cell)
+    :cloud(cloud, point) => air.draw_cloud(brush, cloud, point)
   }
 }

@@ -1,0 +1,45 @@
+// The player's tools, and where each of them can be used.
+import ./cell { Cell }
+import ./layout { Piece }
+import ./tower { Move, Refusal, Tower }
+
+pub table Tool | piece: Piece? {
+  lash         | none
+  untie        | none
+  bedroom      | :bedroom
+  garden       | :garden
+  bell_loft    | :bell_loft
+  ledge        | :ledge
+}
+
+pub fn Tool.move_at(self, cell: Cell) -> Move {
+  if @piece is some(piece) { return :install(piece, cell) }
+  if self == :lash { :lash(cell) } else { :untie(cell) }
+}
+
+// Why a move isn't allowed, or none if it is.
+pub fn refusal(tower: Tower, move: Move) -> Refusal? {
+  _ = tower.after(move) catch reason { return reason }
+  none
+}
+
+// Every cell where the tool can be used now.
+pub fn targets(tower: Tower, tool: Tool) -> List<Cell> {
+  candidates(tower, tool).keys().filter(cell => refusal(tower, tool.move_at(cell)) is none)
+}
+
+fn candidates(tower: Tower, tool: Tool) -> Set<Cell> {
+  layout = tower.layout
+  var cells = Set<Cell>()
+  for bay, _ in layout.bays {
+    cells.extend(bay.ring())
+    cells.extend([bay, bay.above(), bay.below()])
+  }
+
+  if tool == :lash {
+    for cell, _ in layout.land { cells.add(cell.above()) }
+    for cell, _ in layout.pieces { cells.extend(cell.sides()) }
+  }
+
+  cells
+}

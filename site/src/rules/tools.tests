@@ -1,0 +1,36 @@
+import ./game { Game }
+import ./master
+import ./sites { Site }
+
+fn every_target(tower: Tower, tool: Tool) -> Set<Cell> {
+  var cells = Set<Cell>()
+  for x in -4..=4 {
+    for y in -4..=4 {
+      for z in -1..=12 {
+        if refusal(tower, tool.move_at(Cell(x, y, z))) is none { cells.add(Cell(x, y, z)) }
+      }
+    }
+  }
+
+  cells
+}
+
+test "the targets are all the cells where a move is allowed, all through a game" {
+  site = each(Site.pond, Site.rocks)
+  var game = Game(site)
+  for i, move in master.moves_for(site) {
+    game.play(move)
+    if i % 4 != 0 { continue }
+    for tool in Tool.all {
+      expect Set.of(targets(game.tower, tool)) == every_target(game.tower, tool)
+    }
+  }
+}
+
+test "at first there's nothing to do but lash a bay to the ground" {
+  tower = Game(:pond).tower
+  expect Tool.all.filter(tool => not targets(tower, tool).is_empty()) == [Tool.lash]
+
+  // The map has eleven cells of grass besides the yard, but one of those is across the water.
+  expect targets(tower, :lash).size == 10
+}
