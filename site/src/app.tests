@@ -1,10 +1,78 @@
-import test_tabs { css, open_tab }
+import test_tabs { css, wait }
+import ./helpers { label, open_meadow, pixel_of, point, rack, stage, summary, use }
+import ./rules/cell { Cell }
 
 with test_tabs
 
-test "the island is drawn under the sky" {
-  tab = open_tab("/")
-  turf = tab.color_at(css("canvas"), 640.0, 650.0)
-  sky = tab.color_at(css("canvas"), 20.0, 20.0)
-  expect turf.g > turf.r > turf.b and sky.b > sky.g
+test "a bay takes poles from the rack, and untying it gives them back and lets a resident in" {
+  tab = open_meadow()
+  use(tab, "Lash bay", Cell(1, 0, 0))
+  expect rack(tab) == "8 of 12 poles spare" and tab.count(css(".pole.in-use")) == 4
+  use(tab, "Bedroom", Cell(0, 0, 0))
+  expect summary(tab) == "A tower of 1 piece, with 1 bay and 0 residents"
+  use(tab, "Untie", Cell(1, 0, 0))
+  expect rack(tab) == "12 of 12 poles spare" and tab.count(css(".pole.in-use")) == 0
+  expect summary(tab) == "A tower of 1 piece, with 0 bays and 1 resident"
+}
+
+test "the label says what a click would do, or why it wouldn't" {
+  tab = open_meadow()
+  use(tab, "Bedroom", Cell(0, 0, 0))
+  expect label(tab).starts_with("Out of reach.")
+  for z in 0..3 { use(tab, "Lash bay", Cell(1, 0, z)) }
+  point(tab, -1.0, 1.0, 0.0)
+  expect label(tab) == "That takes 4 poles, and the yard has 0. Untie a bay."
+  wait(2s)
+  use(tab, "Untie", Cell(1, 0, 0))
+  expect label(tab) == "The bay above stands on this one."
+  point(tab, 1.0, 0.0, 2.5)
+  expect label(tab) == "Untie the bay on floor 3: 4 poles back"
+  expect summary(tab) == "A tower of 0 pieces, with 3 bays and 0 residents"
+}
+
+test "a drag turns the tower, and builds nothing" {
+  tab = open_meadow()
+  point(tab, 1.0, 0.0, 0.0)
+  tab.pointer_down()
+  (x, y) = pixel_of(1.0, 0.0, 0.0)
+  tab.point_at(stage, x + 250.0, y)
+  tab.pointer_up()
+  wait(2s)
+  expect rack(tab) == "12 of 12 poles spare"
+
+  // The yard was at the front, and has come round to the right.
+  point(tab, 2.0, -2.0, 0.0)
+  expect label(tab) == "The yard has to stay clear for the poles."
+}
+
+test "a finger builds with a tap, is told of a refusal, and does nothing if it's interrupted" {
+  tab = open_meadow()
+  (x, y) = pixel_of(1.0, 0.0, 0.0)
+  tab.finger_down(stage, x, y)
+  tab.cancel_touch()
+  expect rack(tab) == "12 of 12 poles spare"
+  tab.finger_down(stage, x, y)
+  tab.finger_up()
+  expect rack(tab) == "8 of 12 poles spare" and label(tab) == ""
+
+  (pond_x, pond_y) = pixel_of(-2.0, 2.0, 0.0)
+  tab.finger_down(stage, pond_x, pond_y)
+  tab.finger_up()
+  expect label(tab).starts_with("A bay needs ground")
+}
+
+test "the keyboard can aim and build" {
+  tab = open_meadow()
+  tab.press("up")
+  expect label(tab) == "Stand a bay on floor 1: 4 poles"
+  tab.press("f")
+  expect label(tab) == "Stand a bay on floor 2: 4 poles"
+  tab.press("4")
+  tab.press("left")
+  expect label(tab) == "Garden on floor 1"
+  tab.press("f")
+  expect summary(tab) == "A tower of 1 piece, with 1 bay and 0 residents"
+  expect tab.is_enabled("Call crew")
+  tab.press("c")
+  expect tab.is_disabled("Call crew")
 }

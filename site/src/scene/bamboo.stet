@@ -10,7 +10,7 @@ import ./rooms
 pub const fresh_cane = rgb(0xc3c94f)
 pub const cut_off_cane = rgb(0xa39ea3)
 const planks = rgb(0xdcb877)
-const twine = rgb(0xc23b28)
+pub const twine = rgb(0xc23b28)
 const half_bay = 0.39
 
 // A bay is drawn in two halves, so that builders can go between them.

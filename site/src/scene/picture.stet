@@ -2,12 +2,14 @@
 import browser
 import ../rules/cell { Cell }
 import ../rules/game { Game }
-import ../rules/layout { Bay, Land, Piece }
+import ../rules/layout { Bay, Land, Layout, Piece }
 import ../rules/residents
+import ../rules/tools { Tool }
 import ./air
 import ./bamboo { Half }
 import ./brush { Brush }
 import ./camera { Camera, Point }
+import ./guides { Guides }
 import ./land
 import ./people
 import ./rooms
@@ -21,6 +23,7 @@ type Figure =
   | builder(Int, Point)
   | lantern(Cell)
   | cloud(Int, Point)
+  | preview(Cell, Tool)
 
 // Nothing reaches far out of its own column of cells. So it's enough to draw the columns from far
 // to near, and each one from the bottom up. Within a cell, `layer` decides.
@@ -33,14 +36,20 @@ table layer(figure: Figure) -> F64 {
   else                          => 0.0
 }
 
-pub fn draw(brush: Brush, game: Game) {
+pub fn draw(brush: Brush, game: Game, aids: Guides) {
   brush.pen.line_cap = :round
   brush.pen.line_join = :round
   sky.draw(brush)
   for floor in game.tower.gale_floors { air.draw_gale(brush, floor) }
-  for sprite in sprites(brush, game).sorted_by(sprite => (sprite.nearness, sprite.level)) {
-    draw_figure(brush, game, sprite.figure)
+
+  var all = sprites(brush, game)
+  if aids.cursor is some(cell) and aids.refusal is none {
+    all.push(in_cell(brush.camera, cell, :preview(cell, aids.tool)))
   }
+
+  all.sort_by(sprite => (sprite.nearness, sprite.level))
+  for sprite in all { draw_figure(brush, game, sprite.figure) }
+  guides.draw(brush, game.tower, aids)
 }
 
 fn sprites(brush: Brush, game: Game) -> List<Sprite> {
@@ -92,5 +101,15 @@ fn draw_figure(brush: Brush, game: Game, figure: Figure) {
     :builder(builder, feet) => people.draw_builder(brush, builder, feet, 0.0)
     :lantern(cell) => air.draw_stray_lantern(brush, cell)
     :cloud(cloud, point) => air.draw_cloud(brush, cloud, point)
+    :preview(cell, tool) => brush.with_opacity(0.65, () => draw_preview(brush, layout, cell, tool))
+  }
+}
+
+fn draw_preview(brush: Brush, layout: Layout, cell: Cell, tool: Tool) {
+  if tool.piece is some(piece) { rooms.draw(brush, layout, cell, piece, rooms.Life {}) }
+  if tool == :lash and layout.bay_for(cell) is some(bay) {
+    for half in Half.all {
+      bamboo.draw_bay(brush, layout, cell, bay, half, bamboo.fresh_cane)
+    }
   }
 }

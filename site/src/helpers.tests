@@ -1,0 +1,38 @@
+// Steps that the page tests share.
+import test_tabs { BrowserTab, css, open_blank_tab, wait }
+import ./rules/cell { Cell }
+
+pub const stage = css("main > canvas")
+
+pub fn open_meadow() -> BrowserTab {
+  tab = open_blank_tab()
+  tab.set_frame_rate(4)
+  tab.visit("/")
+  wait(500ms)
+  tab
+}
+
+// Where a point is drawn at the start of a game in the usual window. This is worked out apart from
+// the camera: a cell is 800 / 11 pixels wide, and the third floor is 46% of the way down.
+pub fn pixel_of(x: F64, y: F64, z: F64) -> (F64, F64) {
+  (640.0 + (x - y) * 51.43, 368.0 + (x + y) * 25.71 - (z - 2.0) * 69.09)
+}
+
+pub fn point(tab: BrowserTab, x: F64, y: F64, z: F64) {
+  (across, down) = pixel_of(x, y, z)
+  tab.point_at(stage, across, down)
+}
+
+// Chooses a tool, and clicks where its marker for this cell would be.
+pub fn use(tab: BrowserTab, tool: Str, cell: Cell) {
+  tab.click(tool)
+  point(tab, F64(cell.x), F64(cell.y), F64(cell.z) + if tool == "Untie" { 0.5 } else { 0.0 })
+  tab.pointer_down()
+  tab.pointer_up()
+}
+
+pub fn label(tab: BrowserTab) -> Text { tab.texts(css(".cursor-label")).join("") }
+
+pub fn rack(tab: BrowserTab) -> Text { tab.texts(css(".rack p")).join("") }
+
+pub fn summary(tab: BrowserTab) -> Text { tab.name_of(stage) }

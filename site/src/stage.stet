@@ -1,0 +1,122 @@
+// The canvas: its frames, its pointer, and the label that follows the cursor.
+import browser
+import extra/gestures
+import ./lens
+import ./play
+import ./rules/cell { Cell }
+import ./rules/residents
+import ./scene/brush { Brush }
+import ./scene/camera { Pixel, Point }
+import ./scene/color
+import ./scene/guides { Guides }
+import ./scene/picture
+import ./words
+
+var pointers = gestures.Pointers.new()
+
+live description = describe(play.game.tower.layout.pieces.size, play.game.tower.layout.bays.size)
+
+fn describe(pieces: Int, bays: Int) -> Text {
+  people = residents.population(play.game.tower.layout)
+  "A tower of {pieces.with_noun("piece", "pieces")}, with {bays.with_noun("bay", "bays")} and {people.with_noun("resident", "residents")}"
+}
+
+fn animate(canvas: HTMLCanvasElement) {
+  pen = canvas.get_context("2d") else return
+  var last_frame = await Window.next_frame(), time = 0.0
+  loop {
+    fit(canvas, pen)
+    brush = Brush { pen, camera: lens.camera, weather: color.weather_at(play.game.site), time }
+    aids = Guides {
+      tool: play.tool,
+      markers: play.markers,
+      cursor: play.cursor,
+      refusal: play.refusal,
+    }
+
+    picture.draw(brush, play.game, aids)
+
+    // A hidden tab gets no frames, so a long gap counts as a short one.
+    now = await Window.next_frame()
+    seconds = min(now - last_frame, 250.0) / 1000.0
+    last_frame = now
+    time += seconds
+    lens.advance(seconds)
+  }
+}
+
+// Gives the canvas a pixel for each of the screen's, up to two across, and has the pen count in
+// CSS pixels.
+fn fit(canvas: HTMLCanvasElement, pen: CanvasRenderingContext2D) {
+  (width, height) = (F64(canvas.client_width), F64(canvas.client_height))
+  density = min(window.device_pixel_ratio, 2.0)
+  (across, down) =
+    ((width * density).round().to_int_clamped(), (height * density).round().to_int_clamped())
+  if canvas.width != across or canvas.height != down {
+    canvas.width = across
+    canvas.height = down
+  }
+
+  pen.set_transform(density, 0, 0, density, 0, 0)
+  lens.resize(width, height)
+}
+
+fn move_pointer(event: PointerEvent) {
+  if @pointers.move(event) is some(motion) {
+    play.stop_pointing()
+    lens.follow(motion, play.top)
+  } else if not event.touch {
+    play.hover(Pixel { x: event.x, y: event.y })
+  }
+}
+
+fn lift_pointer(event: PointerEvent) {
+  pixel = Pixel { x: event.x, y: event.y }
+  if not @pointers.lift(event) { return lens.let_go() }
+  if event.touch { play.tap(pixel) } else { play.click(pixel) }
+}
+
+pub view Stage() {
+  <canvas
+    role="img"
+    aria-label={@description}
+    on.mount={await animate(element)}
+    on.pointerdown={if event.button == 0 { @pointers.press(event) }}
+    on.pointermove={move_pointer(event)}
+    on.pointerup={lift_pointer(event)}
+    on.pointercancel={
+      @pointers.cancel(event)
+      lens.let_go()
+    }
+    on.pointerleave={if not event.touch { play.stop_pointing() }}
+    on.wheel={
+      event.prevent_default()
+      lens.follow(gestures.wheel(event), play.top)
+    }
+  ></canvas>
+  <div role="status">
+    if play.cursor is some(cell) { <CursorLabel cell={cell}/> }
+  </div>
+}
+
+// The label goes beside the cursor, on whichever side has more room. On a phone it has a fixed
+// place.
+view CursorLabel(cell: Cell) {
+  live at = lens.camera.project(Point.of(cell).up(0.5))
+  live is_on_left = @at.x < lens.camera.width / 2.0 - 1.0
+  live gap = lens.camera.scale * if @is_on_left { -0.95 } else { 0.95 }
+
+  <p
+    class="cursor-label"
+    class.on-left={@is_on_left}
+    class.refused={play.refusal is not none}
+    style.left="{@at.x + @gap}px"
+    style.top="{@at.y}px"
+  >
+    if play.refusal is some(refusal) {
+      {words.explain(refusal, play.game.tower)}
+    } else {
+      {words.offer(play.game.tower, play.tool, cell)}
+    }
+  </p>
+}

@@ -1,0 +1,59 @@
+// What the page says about tools and moves.
+import ./rules/cell { Cell }
+import ./rules/tools { Tool }
+import ./rules/tower { Refusal, Tower }
+
+const builder_names = ["Mei", "Bo", "Tam"]
+
+pub table tool_name(tool: Tool) -> Str {
+  :lash      => "Lash bay"
+  :untie     => "Untie"
+  :bedroom   => "Bedroom"
+  :garden    => "Garden"
+  :bell_loft => "Bell loft"
+  :ledge     => "Ledge"
+}
+
+pub table tool_hint(tool: Tool) -> Str {
+  :lash      => "4 poles on the ground, a ledge or another bay, and 6 hung from a wall"
+  :untie     => "Takes a bay down, and returns its poles to the yard"
+  :bedroom   => "Someone moves in once no bay is outside its windows"
+  :garden    => "Each bedroom beside it draws one more resident. It can't carry anything"
+  :bell_loft => "Each bedroom within two cells draws one more resident"
+  :ledge     => "A footing for bays, with a door to the stairs"
+}
+
+// Says what a move that's allowed would do.
+pub fn offer(tower: Tower, tool: Tool, cell: Cell) -> Text {
+  if tool == :lash and tower.layout.bay_for(cell) is some(bay) {
+    verb = if bay == :hung { "Hang" } else { "Stand" }
+    return "{verb} a bay on floor {cell.floor()}: {bay.poles} poles"
+  }
+
+  if tool == :untie and tower.layout.bays.get(cell) is some(bay) {
+    return "Untie the bay on floor {cell.floor()}: {bay.poles} poles back"
+  }
+
+  "{tool_name(tool)} on floor {cell.floor()}"
+}
+
+pub fn explain(refusal: Refusal, tower: Tower) -> Text {
+  match refusal {
+    :occupied => "Something is already there."
+    :in_yard => "The yard has to stay clear for the poles."
+    :nothing_to_lash_to => "A bay needs ground, a ledge or a bay under it, or a wall beside it."
+    :short_of_poles(needed) =>
+      "That takes {needed} poles, and the yard has {tower.spare_poles}. Untie a bay."
+    :no_way_up => "The builders can't get there. They need a bay or a ledge next to it."
+    :out_of_reach =>
+      "Out of reach. It needs a bay close by on this floor, that builders can climb to."
+    :nothing_to_hold(:ledge) => "A ledge needs a wall to jut from."
+    :nothing_to_hold(_) => "A room sits on ground or walls, or juts from a room that does."
+    :has_footing => "A bay can already stand there."
+    :in_gale => "No ledge would survive the gale on this floor."
+    :no_bay => "There's no bay there."
+    :carries_bay => "The bay above stands on this one."
+    :strands(builder) => "That would strand {builder_names[builder]}. Call the crew down first."
+    :crew_is_down => "The crew is already in the yard."
+  }
+}
