@@ -111,3 +111,36 @@ main > footer {
 /* The poles are grouped in fours, which is one standing bay. */
 .pole:nth-child(4n + 5) { margin-left: 4px }
 .pole.in-use { opacity: 0.16; scale: 1 0.85 }
+
+.advice {
+  max-width: 46rem;
+  margin: 0;
+  padding: 0.4rem 1rem;
+  border-radius: 1.1rem;
+  background: #1f3d3ae0;
+  color: white;
+  text-align: center;
+  text-wrap: balance;
+}
+
+/* The panels at the top */
+.goals {
+  position: absolute;
+  inset: 0.75rem auto auto 0.75rem;
+  width: 16.5rem;
+  padding: 0.8rem 1rem;
+}
+
+.goals h1 { margin: 0 0 0.5rem; font-size: 1.3rem }
+.goals ul { display: grid; gap: 0.35rem; margin: 0; padding: 0; list-style: none }
+.goals li { display: flex; align-items: center; gap: 0.45rem; margin: 0; font-size: 0.9rem }
+.goals li svg { color: #a2957c }
+.goals li strong { margin-left: auto; font-variant-numeric: tabular-nums; white-space: nowrap }
+.goals li.met, .goals li.met svg { color: var(--jade) }
+
+.controls {
+  position: absolute;
+  inset: 0.75rem 0.75rem auto auto;
+  display: flex;
+  padding: 0.25rem;
+}

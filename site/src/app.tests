@@ -1,5 +1,5 @@
 import test_tabs { css, wait }
-import ./helpers { label, open_meadow, pixel_of, point, rack, stage, summary, use }
+import ./helpers { goals, label, open_meadow, pixel_of, point, rack, stage, summary, use }
 import ./rules/cell { Cell }
 
 with test_tabs
@@ -75,4 +75,25 @@ test "the keyboard can aim and build" {
   expect tab.is_enabled("Call crew")
   tab.press("c")
   expect tab.is_disabled("Call crew")
+}
+
+test "the goals count residents and poles, and undo and redo bring both back" {
+  tab = open_meadow()
+  expect tab.is_disabled("Undo") and tab.is_disabled("Redo")
+  use(tab, "Lash bay", Cell(1, 0, 0))
+  use(tab, "Bedroom", Cell(0, 0, 0))
+  use(tab, "Garden", Cell(0, 1, 0))
+  use(tab, "Untie", Cell(1, 0, 0))
+  expect goals(tab) == ["Bell in the clouds floor 5", "Residents 2 / 8", "Poles home 12 / 12"]
+  expect tab.texts(css(".goals .met span")) == ["Poles home"]
+  tab.click("Undo")
+  expect goals(tab)[1..] == ["Residents 0 / 8", "Poles home 8 / 12"]
+  tab.press("ctrl+shift+z")
+  expect goals(tab)[1..] == ["Residents 2 / 8", "Poles home 12 / 12"]
+}
+
+test "a refused move isn't a step to undo" {
+  tab = open_meadow()
+  use(tab, "Bedroom", Cell(0, 0, 0))
+  expect tab.is_disabled("Undo")
 }

@@ -36,3 +36,5 @@ pub fn label(tab: BrowserTab) -> Text { tab.texts(css(".cursor-label")).join("")
 pub fn rack(tab: BrowserTab) -> Text { tab.texts(css(".rack p")).join("") }
 
 pub fn summary(tab: BrowserTab) -> Text { tab.name_of(stage) }
+
+pub fn goals(tab: BrowserTab) -> List<Text> { tab.texts(css(".goals li")) }

@@ -6,7 +6,15 @@ import ./rules/tools { Tool }
 import ./scene/camera { Pixel }
 import ./words
 
-type Order = choose(Tool) | whistle | step(F64, F64) | use_tool | turn(F64) | zoom(F64)
+type Order =
+  | choose(Tool)
+  | whistle
+  | step(F64, F64)
+  | use_tool
+  | undo
+  | redo
+  | turn(F64)
+  | zoom(F64)
 
 var listener = shortcuts.Listener()
 
@@ -20,6 +28,8 @@ live commands: List<Command<Order>> = Tool.all.map(
     command(:step(-1.0, 0.0), "Aim left", "left"),
     command(:step(1.0, 0.0), "Aim right", "right"),
     command(:use_tool, "Use the tool there", "f"),
+    command(:undo, "Undo", "mod+z"),
+    command(:redo, "Redo", "mod+shift+z"),
     command(:turn(1.0), "Turn left", "q"),
     command(:turn(-1.0), "Turn right", "e"),
     command(:zoom(1.25), "Zoom in", "i"),
@@ -37,6 +47,8 @@ pub fn press(event: KeyEvent) {
     :whistle => play.whistle()
     :step(x, y) => play.step(Pixel { x, y })
     :use_tool => play.press_enter()
+    :undo => play.undo()
+    :redo => play.redo()
     :turn(quarters) => lens.turn(quarters)
     :zoom(factor) => lens.zoom(factor)
   }

@@ -27,9 +27,10 @@ pub fn zoom(factor: F64) {
 
 pub fn bring_into_view(z: Int) { @wanted.bring_into_view(F64(z)) }
 
-// A drag turns the tower and slides it up or down, as far as `top`. A pinch zooms.
-pub fn follow(motion: Motion, top: F64) {
-  @wanted.level = (@wanted.level + motion.dy / (@camera.scale * floor_height)).clamp(-1.0, top)
+// A drag turns the tower and slides it up or down, as far as its top floor. A pinch zooms.
+pub fn follow(motion: Motion, top_floor: Int) {
+  @wanted.level =
+    (@wanted.level + motion.dy / (@camera.scale * floor_height)).clamp(-1.0, F64(top_floor))
   if motion.pointer_count == 1 { @wanted.turns -= motion.dx / pixels_to_a_turn }
   zoom(motion.scale)
   if motion.pointer_count > 0 { @shown = @wanted }

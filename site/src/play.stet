@@ -1,4 +1,5 @@
 // The game in progress, the tool that's in hand, and where it's pointed.
+import extra/undo { History }
 import ./lens
 import ./rules/cell { Cell }
 import ./rules/game { Game }
@@ -13,6 +14,10 @@ type Pointing = nowhere | at_pixel(Pixel) | at_cell(Cell)
 pub var game = Game(:meadow)
 pub var tool = Tool.lash
 var pointing = Pointing.nowhere
+var history = History<Game>.new()
+
+pub live can_undo = @history.can_undo()
+pub live can_redo = @history.can_redo()
 
 pub live targets = tools.targets(@game.tower, @tool)
 pub live markers = picking.visible(lens.camera, @game.tower.layout, @tool, @targets)
@@ -28,11 +33,6 @@ pub live refusal: Refusal? = if @cursor is some(cell) {
 } else {
   none
 }
-
-// The height above which there's nothing to look at.
-pub live top = F64(
-  max(@game.tower.layout.pieces.map((cell, _) => cell.floor()).max() else 0, @game.site.cloud_floor)
-)
 
 fn cell_at(pixel: Pixel, chosen: Tool) -> Cell? {
   marked = if chosen == @tool { @targets } else { [] }
@@ -97,6 +97,12 @@ pub fn whistle() { make_move(:whistle) }
 
 // Returns false if the move was refused.
 fn make_move(move: Move) -> ignorable Bool {
+  before = copy @game
   @game.play(move) catch _ { return false }
+  @history.record(before)
   true
 }
+
+pub fn undo() { @history.undo(edit @game) }
+
+pub fn redo() { @history.redo(edit @game) }

@@ -64,7 +64,7 @@ fn fit(canvas: HTMLCanvasElement, pen: CanvasRenderingContext2D) {
 fn move_pointer(event: PointerEvent) {
   if @pointers.move(event) is some(motion) {
     play.stop_pointing()
-    lens.follow(motion, play.top)
+    lens.follow(motion, play.game.top_floor())
   } else if not event.touch {
     play.hover(Pixel { x: event.x, y: event.y })
   }
@@ -91,7 +91,7 @@ pub view Stage() {
     on.pointerleave={if not event.touch { play.stop_pointing() }}
     on.wheel={
       event.prevent_default()
-      lens.follow(gestures.wheel(event), play.top)
+      lens.follow(gestures.wheel(event), play.game.top_floor())
     }
   ></canvas>
   <div role="status">

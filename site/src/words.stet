@@ -1,5 +1,6 @@
-// What the page says about tools and moves.
+// What the page says about tools, moves and goals.
 import ./rules/cell { Cell }
+import ./rules/game { Aim, Goal }
 import ./rules/tools { Tool }
 import ./rules/tower { Refusal, Tower }
 
@@ -31,10 +32,16 @@ pub fn offer(tower: Tower, tool: Tool, cell: Cell) -> Text {
   }
 
   if tool == :untie and tower.layout.bays.get(cell) is some(bay) {
-    return "Untie the bay on floor {cell.floor()}: {bay.poles} poles back"
+    warning = if cuts_off_bay(tower, cell) { ", but it cuts off another bay" } else { "" }
+    return "Untie the bay on floor {cell.floor()}: {bay.poles} poles back{warning}"
   }
 
   "{tool_name(tool)} on floor {cell.floor()}"
+}
+
+fn cuts_off_bay(tower: Tower, untied: Cell) -> Bool {
+  later = tower.after(:untie(untied)) catch _ { return false }
+  later.layout.bays.any((cell, _) => tower.can_reach(cell) and not later.can_reach(cell))
 }
 
 pub fn explain(refusal: Refusal, tower: Tower) -> Text {
@@ -56,4 +63,15 @@ pub fn explain(refusal: Refusal, tower: Tower) -> Text {
     :strands(builder) => "That would strand {builder_names[builder]}. Call the crew down first."
     :crew_is_down => "The crew is already in the yard."
   }
+}
+
+pub table goal_name(aim: Aim) -> Str {
+  :bell      => "Bell in the clouds"
+  :residents => "Residents"
+  :lanterns  => "Lanterns caught"
+  :poles     => "Poles home"
+}
+
+pub fn progress(goal: Goal) -> Text {
+  if goal.aim == :bell { "floor {goal.need}" } else { "{goal.have} / {goal.need}" }
 }

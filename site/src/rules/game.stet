@@ -46,6 +46,11 @@ pub fn Game.loose_lanterns(self) -> List<Cell> {
   @site.lanterns().filter(cell => not @tower.layout.pieces.has(cell))
 }
 
+// The floor of the clouds, or of the highest piece if the tower has gone past them.
+pub fn Game.top_floor(self) -> Int {
+  max(@tower.layout.pieces.map((cell, _) => cell.floor()).max() else 0, @site.cloud_floor)
+}
+
 // This is 0 if there's no bell.
 fn Game.highest_bell_floor(self) -> Int {
   bells = @tower.layout.pieces.filter((_, piece) => piece == :bell_loft)

@@ -13,6 +13,7 @@ import ./guides { Guides }
 import ./land
 import ./people
 import ./rooms
+import ./ruler
 import ./sky
 
 type Figure =
@@ -50,6 +51,7 @@ pub fn draw(brush: Brush, game: Game, aids: Guides) {
   all.sort_by(sprite => (sprite.nearness, sprite.level))
   for sprite in all { draw_figure(brush, game, sprite.figure) }
   guides.draw(brush, game.tower, aids)
+  ruler.draw(brush, game.site, game.top_floor(), aids.cursor?.floor())
 }
 
 fn sprites(brush: Brush, game: Game) -> List<Sprite> {
