@@ -33,8 +33,9 @@ pub view Controls() {
     <Control label="Redo" disabled={not play.can_redo} on.click={play.redo()}>
       <Icon name={icons.redo_2}/>
     </Control>
-    <Control label="Turn left" on.click={lens.turn(1.0)}><Icon name={icons.rotate_cw}/></Control>
-    <Control label="Turn right" on.click={lens.turn(-1.0)}><Icon name={icons.rotate_ccw}/></Control>
+    <Control label="Turn the tower" on.click={lens.turn(1.0)}>
+      <Icon name={icons.rotate_3d}/>
+    </Control>
   </div>
 }
 

@@ -5,6 +5,7 @@ import ./rules/cell { Cell }
 import ./rules/game { Game }
 import ./rules/tools { Tool }
 import ./rules/tower { Move, Refusal }
+import ./scene/bustle { Bustle }
 import ./scene/camera { Pixel }
 import ./scene/picking
 
@@ -13,9 +14,12 @@ type Pointing = nowhere | at_pixel(Pixel) | at_cell(Cell)
 
 pub var game = Game(:meadow)
 pub var tool = Tool.lash
+pub var bustle = Bustle()
+pub var now = 0.0
 var pointing = Pointing.nowhere
 var history = History<Game>.new()
 
+pub live is_finished = @game.is_finished()
 pub live can_undo = @history.can_undo()
 pub live can_redo = @history.can_redo()
 
@@ -99,10 +103,17 @@ pub fn whistle() { make_move(:whistle) }
 fn make_move(move: Move) -> ignorable Bool {
   before = copy @game
   @game.play(move) catch _ { return false }
+  _ = @bustle.note(before.tower, move, @game.tower, @now)
   @history.record(before)
   true
 }
 
-pub fn undo() { @history.undo(edit @game) }
+pub fn undo() {
+  if @history.undo(edit @game) { @bustle = Bustle() }
+}
 
-pub fn redo() { @history.redo(edit @game) }
+pub fn redo() {
+  if @history.redo(edit @game) { @bustle = Bustle() }
+}
+
+pub fn advance(seconds: F64) { @now += seconds }

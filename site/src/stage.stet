@@ -23,26 +23,32 @@ fn describe(pieces: Int, bays: Int) -> Text {
 
 fn animate(canvas: HTMLCanvasElement) {
   pen = canvas.get_context("2d") else return
-  var last_frame = await Window.next_frame(), time = 0.0
+  var last_frame = await Window.next_frame()
   loop {
     fit(canvas, pen)
-    brush = Brush { pen, camera: lens.camera, weather: color.weather_at(play.game.site), time }
-    aids = Guides {
-      tool: play.tool,
-      markers: play.markers,
-      cursor: play.cursor,
-      refusal: play.refusal,
-    }
-
-    picture.draw(brush, play.game, aids)
+    paint(pen)
 
     // A hidden tab gets no frames, so a long gap counts as a short one.
     now = await Window.next_frame()
     seconds = min(now - last_frame, 250.0) / 1000.0
     last_frame = now
-    time += seconds
+    play.advance(seconds)
     lens.advance(seconds)
   }
+}
+
+fn paint(pen: CanvasRenderingContext2D) {
+  // The scenery holds still for anyone who has asked for less motion.
+  time = if Window.matches_media("(prefers-reduced-motion: reduce)") { 0.0 } else { play.now }
+  brush = Brush { pen, camera: lens.camera, weather: color.weather_at(play.game.site), time }
+  aids = Guides {
+    tool: play.tool,
+    markers: play.markers,
+    cursor: play.cursor,
+    refusal: play.refusal,
+  }
+
+  picture.draw(brush, play.game, play.bustle, play.now, play.is_finished, aids)
 }
 
 // Gives the canvas a pixel for each of the screen's, up to two across, and has the pen count in

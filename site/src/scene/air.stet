@@ -3,7 +3,7 @@ import browser
 import math { tau }
 import ../rules/cell { Cell }
 import ./brush { Brush, Square }
-import ./camera { Point }
+import ./camera { Point, Side }
 import ./color { rgb, white }
 import ./noise { noise, noise_at }
 
@@ -74,6 +74,14 @@ pub fn draw_stray_lantern(brush: Brush, cell: Cell) {
     foot.up(0.45 + 0.06 * (brush.time * 1.4 + 6.0 * noise_at(cell, 0)).sin()),
     1.0,
   )
+}
+
+// It hangs from the corner of whatever caught it.
+pub fn draw_caught_lantern(brush: Brush, cell: Cell) {
+  corners = Side.all.map(side => Square(Point.of(cell).up(0.45), 0.56).corner(side, 1.0))
+  if corners.max_by(corner => brush.camera.nearness(corner.x, corner.y)) is some(corner) {
+    draw_lantern(brush, corner, 0.65)
+  }
 }
 
 pub fn draw_lantern(brush: Brush, point: Point, size: F64) {

@@ -7,7 +7,7 @@ import ./camera { Point, Side }
 import ./color { Color, rgb, white }
 import ./rooms
 
-pub const fresh_cane = rgb(0xc3c94f)
+pub const fresh_cane = rgb(0xe6d35a)
 pub const cut_off_cane = rgb(0xa39ea3)
 const planks = rgb(0xdcb877)
 pub const twine = rgb(0xc23b28)
@@ -106,7 +106,7 @@ pub fn draw_yard(brush: Brush, yard: Cell, spare_poles: Int) {
     (layer, place) = (pole / 4, pole % 4)
     end = ground.moved(
       -0.48,
-      F64(place) * 0.09 - 0.4 + 0.04 * F64(layer % 2),
+      F64(place) * 0.09 - 0.46 + 0.04 * F64(layer % 2),
       0.04 + 0.07 * F64(layer),
     )
     draw_pole(brush, end, end.moved(0.96, 0.0, 0.0), fresh_cane)

@@ -54,7 +54,7 @@ pub fn Brush.square(self, square: Square, color: Color) {
   @fill(color)
 }
 
-// The sun is on the viewer's left, whichever way the tower is turned.
+// The light comes from the viewer's left, whichever way the tower is turned.
 pub fn Brush.light_on(self, side: Side) -> F64 { 0.86 - 0.15 * @camera.across(side.dx, side.dy) }
 
 // Draws the sides that face the viewer of a solid that runs from one square to another.
@@ -106,6 +106,17 @@ fn Brush.transformed(self, run: F64, slope: F64, rise: F64, origin: Pixel, paint
   @pen.transform(run, slope, 0.0, rise, origin.x, origin.y)
   paint()
   @pen.restore()
+}
+
+// Within `paint`, everything is this many times as tall, measured from `foot`.
+pub fn Brush.stretched(self, foot: Point, factor: F64, paint: fn()) {
+  @transformed(
+    1.0,
+    0.0,
+    factor,
+    Pixel { x: 0.0, y: @camera.project(foot).y * (1.0 - factor) },
+    paint,
+  )
 }
 
 pub fn Brush.with_opacity(self, opacity: F64, paint: fn()) {

@@ -1,7 +1,9 @@
 // The builders and the residents.
 import browser
+import math { pi, tau }
 import ../rules/cell { Cell }
 import ./brush { Brush }
+import ./bustle { Stride }
 import ./camera { Point }
 import ./color { rgb }
 import ./noise { noise_at, one_of }
@@ -9,13 +11,19 @@ import ./noise { noise_at, one_of }
 const skins = [rgb(0xf3c9a0), rgb(0xd9a273), rgb(0xa9714b)]
 const robes = [rgb(0xc8503c), rgb(0x3f6fa8), rgb(0x4d8f6a), rgb(0x8a5aa0), rgb(0x35505f)]
 const jackets = [rgb(0xd8432e), rgb(0x2f63b0), rgb(0x8447a8)]
+const parasols = [rgb(0xf0482e), rgb(0xffc94a), rgb(0xf58fb0)]
 const ink = rgb(0x2e2a33)
 const straw = rgb(0xf6dc94)
 
-// `stride` runs from -1 to 1 and back as the builder walks.
-pub fn draw_builder(brush: Brush, builder: Int, feet: Point, stride: F64) {
+// Each builder stands a little to one side, where neither a pole nor another builder hides them.
+const standing_offsets = [-0.26, 0.27, 0.1]
+
+pub fn draw_builder(brush: Brush, builder: Int, walk: Stride) {
+  feet = Point.of(walk.from).toward(Point.of(walk.to), walk.share)
+  stride = (walk.share * tau).sin()
   breath = 0.008 * (brush.time * 2.5 + F64(builder) * 2.0).sin()
-  brush.upright(feet, 1.0, () => {
+  brush.upright(feet, 1.15, () => {
+    brush.pen.translate(standing_offsets[builder], if builder == 2 { -0.09 } else { 0.0 })
     brush.oval(0.0, 0.0, 0.11, 0.045, ink.faded(0.25))
     brush.outline([(-0.04 - 0.05 * stride, 0.01), (0.0, 0.2), (0.04 + 0.05 * stride, 0.01)])
     brush.stroke(ink, 0.05)
@@ -45,4 +53,18 @@ pub fn draw_at_window(brush: Brush, home: Cell, residents: Int, sill: F64) {
     brush.disc(x, chin + 0.075, 0.06, ink)
     brush.disc(x, chin + 0.05, 0.052, one_of(skins, home, person + 9))
   }
+}
+
+// Draws a resident with their feet at the pen's origin.
+pub fn draw_with_parasol(brush: Brush, home: Cell, person: Int) {
+  brush.shape(
+    [(-0.1, 0.0), (-0.05, 0.26), (0.05, 0.26), (0.1, 0.0)],
+    one_of(robes, home, person + 6),
+  )
+  brush.disc(0.0, 0.34, 0.07, ink)
+  brush.disc(0.0, 0.315, 0.06, one_of(skins, home, person + 9))
+  brush.rectangle(0.075, 0.18, 0.018, 0.4, ink)
+  brush.pen.begin_path()
+  brush.pen.ellipse(0.08, 0.52, 0.28, 0.17, 0, 0, pi)
+  brush.fill(one_of(parasols, home, person + 12))
 }

@@ -7,7 +7,7 @@ import ./noise { noise }
 
 pub fn draw(brush: Brush) {
   (width, height) = (brush.camera.width, brush.camera.height)
-  brush.blend(0.0, brush.weather.zenith, height * 0.85, brush.weather.horizon)
+  brush.blend(0.0, brush.weather.zenith, height * 0.72, brush.weather.horizon)
   brush.pen.fill_rect(0, 0, width, height)
   if brush.weather.has_stars { draw_stars(brush) }
   draw_sun(brush)
@@ -30,7 +30,7 @@ fn draw_stars(brush: Brush) {
 }
 
 fn draw_sun(brush: Brush) {
-  (x, y) = (brush.camera.width * 0.8, brush.camera.height * 0.27)
+  (x, y) = (brush.camera.width * 0.9, brush.camera.height * 0.3)
   radius = min(brush.camera.width, brush.camera.height) * 0.07
   brush.glow(x, y, radius * 4.0, brush.weather.sun.faded(0.4))
   brush.pen.fill_style = brush.weather.sun.css()

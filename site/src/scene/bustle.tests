@@ -1,0 +1,59 @@
+import ../rules/game { Game }
+import ../rules/master
+
+fn play(edit game: Game, edit bustle: Bustle, move: Move, now: F64) -> F64 {
+  before = copy game.tower
+  game.play(move)
+  bustle.note(before, move, game.tower, now)
+}
+
+test "every pole is drawn once, whether it's in the pile, in the air or in a bay" {
+  var game = Game(:pond), bustle = Bustle(), now = 0.0
+  for move in master.moves_for(:pond) {
+    _ = play(edit game, edit bustle, move, now)
+    for _ in 0..16 {
+      in_bays = bustle.shown(game.tower.layout, now).bays.values().sum(bay => bay.poles)
+      in_air = bustle.flights(now).sum(flight => flight.poles)
+      expect bustle.pile(game.tower, now) + in_air + in_bays == 14
+      now += 0.1
+    }
+
+    expect bustle.shown(game.tower.layout, now) == game.tower.layout
+    expect bustle.pile(game.tower, now) == game.tower.spare_poles
+  }
+}
+
+test "a builder walks a cell at a time from where they were to the job" {
+  var game = Game(:meadow), bustle = Bustle()
+  done = play(edit game, edit bustle, :lash(Cell(2, 0, 0)), 10.0)
+  expect bustle.stride_of(game.tower, 0, 10.0)
+    == Stride { from: Cell(2, 2, 0), to: Cell(2, 1, 0), share: 0.0 }
+  expect bustle.stride_of(game.tower, 0, 10.3).from == Cell(2, 1, 0)
+  expect bustle.stride_of(game.tower, 0, done).from == Cell(2, 0, 0)
+  expect bustle.stride_of(game.tower, 1, 10.1).to == Cell(2, 2, 0)
+}
+
+test "nobody shows at a window until the bay has gone and they've drifted in" {
+  var game = Game(:meadow), bustle = Bustle()
+  home = Cell(0, 0, 0)
+  _ = play(edit game, edit bustle, :lash(Cell(1, 0, 0)), 0.0)
+  _ = play(edit game, edit bustle, :install(:bedroom, home), 5.0)
+  done = play(edit game, edit bustle, :untie(Cell(1, 0, 0)), 10.0)
+  seen = [10.0, done, done + 1.4, done + 1.6].map(
+    now => bustle.at_home(bustle.shown(game.tower.layout, now), home, now)
+  )
+  expect seen == [0, 0, 0, 1]
+}
+
+test "however fast the moves come, no bay is drawn before the one under it" {
+  var game = Game(:meadow), bustle = Bustle()
+  for z in 0..3 {
+    _ = play(edit game, edit bustle, :lash(Cell(-1, -2, z)), 0.0)
+  }
+
+  for tick in 0..30 {
+    floors =
+      bustle.shown(game.tower.layout, F64(tick) * 0.05).bays.map((cell, _) => cell.z).sorted()
+    expect floors == List.filled_by(floors.size, z => z)
+  }
+}
