@@ -3,8 +3,10 @@ import extra/undo { History }
 import ./lens
 import ./rules/cell { Cell }
 import ./rules/game { Game }
+import ./rules/sites { Site }
 import ./rules/tools { Tool }
 import ./rules/tower { Move, Refusal }
+import ./saves
 import ./scene/bustle { Bustle }
 import ./scene/camera { Pixel }
 import ./scene/picking
@@ -105,15 +107,39 @@ fn make_move(move: Move) -> ignorable Bool {
   @game.play(move) catch _ { return false }
   _ = @bustle.note(before.tower, move, @game.tower, @now)
   @history.record(before)
+  saves.save(@game)
   true
 }
 
 pub fn undo() {
-  if @history.undo(edit @game) { @bustle = Bustle() }
+  if @history.undo(edit @game) { jump() }
 }
 
 pub fn redo() {
-  if @history.redo(edit @game) { @bustle = Bustle() }
+  if @history.redo(edit @game) { jump() }
 }
+
+// The game has changed without any builder's help, so there's nothing to animate.
+fn jump() {
+  @bustle = Bustle()
+  saves.save(@game)
+}
+
+// Plays a site's saved moves through again, as far as they're allowed, so they can all be undone.
+pub fn load(site: Site) {
+  @game = Game(site)
+  @history.clear()
+  @bustle = Bustle()
+  @pointing = :nowhere
+  for move in saves.moves_at(site) {
+    @history.change(edit @game, it => it.play(move)) catch _ { break }
+  }
+}
+
+pub fn follow_other_tab() {
+  if saves.moves_at(@game.site) != @game.moves { load(@game.site) }
+}
+
+task open_latest { load(saves.latest_site) }
 
 pub fn advance(seconds: F64) { @now += seconds }

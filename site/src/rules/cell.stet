@@ -9,6 +9,12 @@ pub fn Cell.new(x: Int, y: Int, z: Int) -> Cell { Cell { x, y, z } }
 // The floor's number, as the player counts it.
 pub fn Cell.floor(self) -> Int { @z + 1 }
 
+// No tower gets this far, but a damaged save may name a cell so far off that its neighbors would
+// overflow.
+pub fn Cell.is_far_away(self) -> Bool {
+  [@x, @y, @z].any(coordinate => not -1_000_000 < coordinate < 1_000_000)
+}
+
 pub fn Cell.above(self) -> Cell { Cell(@x, @y, @z + 1) }
 
 pub fn Cell.below(self) -> Cell { Cell(@x, @y, @z - 1) }

@@ -164,6 +164,7 @@ fn Tower.whistle(self) -> Tower fails Refusal {
 }
 
 fn Tower.check_is_free(self, cell: Cell) fails Refusal {
+  if cell.is_far_away() { fail Refusal.no_way_up }
   if not @layout.is_open(cell) or @layout.bays.has(cell) { fail Refusal.occupied }
   if cell == @yard { fail Refusal.in_yard }
 }

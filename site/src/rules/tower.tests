@@ -114,3 +114,12 @@ test "pointless moves are refused" {
   expect tower.after(:untie(Cell(0, 0, 0))) fails Refusal.no_bay
   expect field(8).after(:whistle) fails Refusal.crew_is_down
 }
+
+test "any move at all is either made or refused" (moves: List<Move>) {
+  var tower = scaffolded(2, 14)
+  for move in moves {
+    tower = tower.after(move) catch _ { continue }
+  }
+
+  expect tower.total_poles == 14
+}

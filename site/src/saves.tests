@@ -1,0 +1,57 @@
+import json
+import test_tabs { open_tab, wait }
+import ./helpers { open_meadow, rack, summary, use }
+import ./rules/cell { Cell }
+
+with test_tabs
+
+fn saved(moves: [Move]) -> Text {
+  var records = Map<Site, Record>()
+  records[:meadow] = Record { moves }
+  json.encode(Progress { records })
+}
+
+test "a tower outlasts a reload, and so does its undo" {
+  tab = open_meadow()
+  use(tab, "Lash bay", Cell(1, 0, 0))
+  use(tab, "Garden", Cell(0, 0, 0))
+  use(tab, "Garden", Cell(0, 1, 0))
+  tab.click("Undo")
+  tab.reload()
+  expect summary(tab) == "A tower of 1 piece, with 1 bay and 0 residents"
+  tab.click("Undo")
+  expect summary(tab) == "A tower of 0 pieces, with 1 bay and 0 residents"
+}
+
+test "a save is followed only as far as its first illegal move" {
+  tab = open_meadow()
+  illegal = each(Move.lash(Cell(0, 0, 5)), Move.lash(Cell(Int.max_value(), 0, Int.min_value())))
+  tab.store(:local, "bamboo", saved([:lash(Cell(1, 0, 0)), illegal, :lash(Cell(1, 0, 1))]))
+  tab.reload()
+  expect rack(tab) == "8 of 12 poles spare"
+}
+
+test "a save that can't be read gives a fresh game" {
+  tab = open_meadow()
+  tab.store(:local, "bamboo", "\{not json")
+  tab.reload()
+  use(tab, "Lash bay", Cell(1, 0, 0))
+  expect rack(tab) == "8 of 12 poles spare"
+}
+
+test "two tabs build the same tower, and neither erases the other's work" {
+  (first, second) = (open_meadow(), open_meadow())
+  use(first, "Lash bay", Cell(1, 0, 0))
+  use(second, "Bedroom", Cell(0, 0, 0))
+  use(first, "Untie", Cell(1, 0, 0))
+  for tab in [first, second] {
+    expect summary(tab) == "A tower of 1 piece, with 0 bays and 1 resident"
+  }
+}
+
+test "the game goes on when the storage is full" {
+  tab = open_meadow()
+  tab.set_storage_full(true)
+  for z in 0..2 { use(tab, "Lash bay", Cell(1, 0, z)) }
+  expect rack(tab) == "4 of 12 poles spare"
+}
