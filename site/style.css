@@ -144,3 +144,106 @@ main > footer {
   display: flex;
   padding: 0.25rem;
 }
+
+/* The closing card, and the caption while the master builds */
+.closing { padding: 0.9rem 1.5rem 1rem; text-align: center; animation: rise 0.6s ease-out }
+.closing h2 { margin: 0; font-size: 1.5rem }
+.closing p { margin: 0.2rem 0 0.7rem }
+.closing .row { justify-content: center }
+
+@keyframes rise { from { opacity: 0; translate: 0 2rem } }
+
+.caption { display: flex; flex-wrap: wrap; align-items: center; justify-content: center; gap: 0.5rem 1rem; padding: 0.5rem 1rem 0.5rem 0.4rem }
+.caption > p { margin: 0 }
+
+/* The title */
+.title {
+  position: absolute;
+  top: 50%;
+  left: 2.5rem;
+  translate: 0 -50%;
+  display: grid;
+  gap: 1rem;
+  width: 25rem;
+  max-height: calc(100% - 1.5rem);
+  padding: 1.75rem 1.75rem 1.25rem;
+  overflow: auto;
+}
+
+.title h1 { margin: 0; color: var(--jade); font-size: 4.2rem; line-height: 0.95 }
+.title h1 small { display: block; color: var(--ink); font-size: 1.6rem; font-style: italic; font-weight: 400; line-height: 1.3 }
+.title > p { margin: 0 }
+.title > .primary { min-height: 2.9rem; font-size: 1.05rem }
+
+.sites { margin: 0 -0.5rem; padding: 0; list-style: none }
+.sites li { margin: 0 }
+
+.sites button {
+  display: grid;
+  grid-template-columns: auto 1fr auto;
+  align-items: center;
+  gap: 0 0.7rem;
+  width: 100%;
+  padding: 0.45rem 0.5rem;
+  border-radius: 10px;
+  text-align: left;
+}
+
+.sites button:hover { background: #f5ead0 }
+.sites small { grid-column: 2 / 4; color: #6b6255; font-size: 0.82rem }
+.standing { color: var(--jade); font-size: 0.8rem; white-space: nowrap }
+
+.seal {
+  display: grid;
+  place-items: center;
+  grid-row: span 2;
+  width: 2.1rem;
+  height: 2.1rem;
+  border: 2px solid #b93f28;
+  border-radius: 7px;
+  color: #b93f28;
+  font: 700 1.15rem var(--font-heading);
+}
+
+.done .seal { background: #b93f28; color: white }
+
+/* Help */
+dialog.help { width: 40rem; background: var(--paper) }
+.lessons { display: grid; grid-template-columns: repeat(auto-fit, minmax(15rem, 1fr)); gap: 1rem 1.5rem }
+.lessons div { display: block }
+.lessons dt { color: var(--jade); font: 700 1.15rem var(--font-heading) }
+.lessons dd { margin: 0.2rem 0 0 }
+
+/* On a phone, the panels become bars along the top and the bottom. */
+@media (max-width: 720px) {
+  .title { inset: 50% 0.5rem 0.5rem; translate: none; gap: 0.7rem; width: auto; padding: 1rem 1.1rem }
+  .title h1 { font-size: 2.5rem }
+  .title h1 small { font-size: 1.1rem }
+  .title > p { font-size: 0.9rem }
+
+  .goals { inset: 0.5rem 0.5rem auto; width: auto; padding: 0.45rem 0.75rem }
+  .goals h1 { margin-bottom: 0.15rem; font-size: 1rem }
+  .goals ul { grid-template-columns: 1fr 1fr; gap: 0 0.8rem }
+  .goals li { gap: 0.25rem; font-size: 0.75rem; white-space: nowrap }
+  .controls { inset: 5.7rem auto auto 0.5rem; flex-direction: column; padding: 0.1rem }
+
+  main > footer { inset: auto 0.5rem 0.5rem }
+  .advice { font-size: 0.85rem }
+  .toolbar { display: grid; grid-template-columns: repeat(7, 1fr); gap: 0; width: 100%; padding: 0.3rem }
+  .tool { width: auto; font-size: 0.66rem }
+  .tool canvas, .tool svg { height: 2.5rem }
+  .tool canvas { width: 2.5rem }
+  .rack { display: flex; grid-column: 1 / -1; align-items: center; justify-content: center; gap: 0.7rem; margin: 0; padding: 0.15rem 0 0.35rem; border: 0 }
+  .pole { height: 1.2rem }
+
+  .cursor-label, .cursor-label.on-left { left: 55% !important; top: 5.9rem !important; translate: -50% 0 }
+}
+
+/* In a low window, the tools make do with less height. */
+@media (max-height: 520px) and (min-width: 721px) {
+  .goals { width: 13.5rem; padding: 0.5rem 0.7rem }
+  .goals h1 { font-size: 1rem }
+  .goals li, .advice { font-size: 0.78rem }
+  .tool canvas, .tool svg, .pole { height: 1.8rem }
+  .tool canvas { width: 1.8rem }
+}

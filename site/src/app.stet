@@ -1,21 +1,24 @@
 // Only as High as Bamboo: a tower game in which the rooms are free and the scaffolding isn't.
+import widgets/dialog
 import widgets/tooltips
-import ./advice
+import ./footer { Footer }
 import ./keys
 import ./panels { Controls, Goals }
-import ./play
+import ./screens
 import ./stage { Stage }
-import ./toolbar { Toolbar }
+import ./title { Title }
 
 view Page() {
   <main class="light" on.keydown={keys.press(event)}>
     <Stage/>
-    <Goals/>
-    <Controls/>
-    <footer>
-      <p class="advice" role="status">{advice.advise(play.game)}</p>
-      <Toolbar/>
-    </footer>
+    if screens.screen == :title {
+      <Title/>
+    } else {
+      <Goals/>
+      if screens.screen == :playing { <Controls/> }
+      <Footer/>
+    }
+    <dialog.ConfirmDialog/>
     <tooltips.Tooltips/>
   </main>
 }

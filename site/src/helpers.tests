@@ -1,21 +1,18 @@
 // Steps that the page tests share.
+import json
 import test_tabs { BrowserTab, css, open_blank_tab, wait }
 import ./rules/cell { Cell }
+import ./rules/sites { Site }
+import ./rules/tower { Move }
 
 pub const stage = css("main > canvas")
 
-pub fn open_meadow() -> BrowserTab {
-  tab = open_blank_tab()
-  tab.set_frame_rate(4)
-  tab.visit("/")
-  wait(500ms)
-  tab
-}
+pub fn open_meadow() -> BrowserTab { open_saved(:meadow, []) }
 
 // Where a point is drawn at the start of a game in the usual window. This is worked out apart from
-// the camera: a cell is 800 / 11 pixels wide, and the third floor is 46% of the way down.
+// the camera: a cell is 800 / 11 pixels wide, and the third floor is 43% of the way down.
 pub fn pixel_of(x: F64, y: F64, z: F64) -> (F64, F64) {
-  (640.0 + (x - y) * 51.43, 368.0 + (x + y) * 25.71 - (z - 2.0) * 69.09)
+  (640.0 + (x - y) * 51.43, 344.0 + (x + y) * 25.71 - (z - 2.0) * 69.09)
 }
 
 pub fn point(tab: BrowserTab, x: F64, y: F64, z: F64) {
@@ -38,3 +35,22 @@ pub fn rack(tab: BrowserTab) -> Text { tab.texts(css(".rack p")).join("") }
 pub fn summary(tab: BrowserTab) -> Text { tab.name_of(stage) }
 
 pub fn goals(tab: BrowserTab) -> List<Text> { tab.texts(css(".goals li")) }
+
+// Opens a site with these moves already saved there.
+pub fn open_saved(site: Site, moves: [Move]) -> BrowserTab {
+  tab = open_blank_tab()
+  tab.set_frame_rate(4)
+  tab.store(
+    :local,
+    "bamboo",
+    `{"records":[[`
+      + json.encode(site)
+      + `,{"moves":`
+      + json.encode(List.filled_by(moves.size, i => moves[i]))
+      + "}]]}",
+  )
+  tab.visit("/")
+  tab.click(site.title)
+  wait(500ms)
+  tab
+}

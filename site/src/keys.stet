@@ -4,6 +4,7 @@ import ./lens
 import ./play
 import ./rules/tools { Tool }
 import ./scene/camera { Pixel }
+import ./screens
 import ./words
 
 type Order =
@@ -40,8 +41,16 @@ fn command(id: Order, label: Str, take keys: shortcuts.Keys) -> Command<Order> {
   Command { id, label, keys }
 }
 
+fn applies(order: Order) -> Bool {
+  match order {
+    :turn(_) | :zoom(_) => true
+    :undo | :redo => screens.screen == :playing
+    else => screens.has_tools
+  }
+}
+
 pub fn press(event: KeyEvent) {
-  order = @listener.press(event, @commands) else return
+  order = @listener.press(event, @commands.filter(command => applies(command.id))) else return
   match order {
     :choose(tool) => play.choose(tool)
     :whistle => play.whistle()

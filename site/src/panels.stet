@@ -1,8 +1,11 @@
 // The panels at the top of the window: the site's goals, and the buttons that aren't tools.
 import icons { Icon }
+import widgets/dialog
+import ./help { Help }
 import ./lens
 import ./play
 import ./rules/game { Goal }
+import ./screens
 import ./words
 
 pub view Goals() {
@@ -25,7 +28,18 @@ view GoalRow(goal: Goal) {
   </li>
 }
 
+action start_over() {
+  skip if running
+
+  detail = "This clears your tower at {play.game.site.title}."
+  if await dialog.confirm("Start over?", detail: detail, accept: "Clear it", is_destructive: true) {
+    play.start_over()
+  }
+}
+
 pub view Controls() {
+  var shows_help = false
+
   <div class="controls panel">
     <Control label="Undo" disabled={not play.can_undo} on.click={play.undo()}>
       <Icon name={icons.undo_2}/>
@@ -36,7 +50,17 @@ pub view Controls() {
     <Control label="Turn the tower" on.click={lens.turn(1.0)}>
       <Icon name={icons.rotate_3d}/>
     </Control>
+    <Control label="Start over" disabled={play.game.moves.is_empty()} on.click={start_over()}>
+      <Icon name={icons.eraser}/>
+    </Control>
+    <Control label="How to play" on.click={@shows_help = true}>
+      <Icon name={icons.circle_question_mark}/>
+    </Control>
+    <Control label="Choose a site" on.click={screens.show_title()}>
+      <Icon name={icons.map}/>
+    </Control>
   </div>
+  if @shows_help { <Help on.close={@shows_help = false}/> }
 }
 
 view Control(label: Str, children: view(), ...button) {

@@ -10,6 +10,7 @@ import ./saves
 import ./scene/bustle { Bustle }
 import ./scene/camera { Pixel }
 import ./scene/picking
+import ./screens
 
 // A mouse stays over a pixel while the tower changes under it. Keys and fingers choose a cell.
 type Pointing = nowhere | at_pixel(Pixel) | at_cell(Cell)
@@ -22,6 +23,10 @@ var pointing = Pointing.nowhere
 var history = History<Game>.new()
 
 pub live is_finished = @game.is_finished()
+
+// The closing card is up until the player chooses to go on.
+pub var is_celebrating = false
+
 pub live can_undo = @history.can_undo()
 pub live can_redo = @history.can_redo()
 
@@ -95,7 +100,7 @@ fn point_at(cell: Cell) {
 
 fn use_tool(cell: Cell) -> ignorable Bool {
   if not make_move(@tool.move_at(cell)) { return false }
-  if @tool != :untie { lens.bring_into_view(cell.z) }
+  if not @is_celebrating { lens.bring_into_view(cell.z) }
   true
 }
 
@@ -103,13 +108,29 @@ pub fn whistle() { make_move(:whistle) }
 
 // Returns false if the move was refused.
 fn make_move(move: Move) -> ignorable Bool {
-  before = copy @game
-  @game.play(move) catch _ { return false }
-  _ = @bustle.note(before.tower, move, @game.tower, @now)
+  (before, was_finished) = (copy @game, @is_finished)
+  if not perform(move) { return false }
   @history.record(before)
   saves.save(@game)
+  if @is_finished and not was_finished { celebrate() }
   true
 }
+
+// Makes a move and has the builders act it out, whether it's the player's or the master's.
+pub fn perform(move: Move) -> ignorable Bool {
+  before = copy @game.tower
+  @game.play(move) catch _ { return false }
+  _ = @bustle.note(before, move, @game.tower, @now)
+  true
+}
+
+fn celebrate() {
+  @is_celebrating = true
+  @pointing = :nowhere
+  lens.show_whole_tower(@game.top_floor())
+}
+
+pub fn keep_building() { @is_celebrating = false }
 
 pub fn undo() {
   if @history.undo(edit @game) { jump() }
@@ -119,27 +140,36 @@ pub fn redo() {
   if @history.redo(edit @game) { jump() }
 }
 
+pub fn start_over() {
+  @history.change(edit @game, it => it = Game(it.site))
+  lens.start_over()
+  jump()
+}
+
 // The game has changed without any builder's help, so there's nothing to animate.
 fn jump() {
   @bustle = Bustle()
+  @is_celebrating = false
   saves.save(@game)
 }
 
-// Plays a site's saved moves through again, as far as they're allowed, so they can all be undone.
-pub fn load(site: Site) {
+pub fn load(site: Site) { put_on_show(site, saves.moves_at(site)) }
+
+// Plays these moves from the start, as far as they're allowed, so that they can all be undone.
+pub fn put_on_show(site: Site, moves: [Move]) {
   @game = Game(site)
   @history.clear()
   @bustle = Bustle()
+  @tool = :lash
   @pointing = :nowhere
-  for move in saves.moves_at(site) {
+  @is_celebrating = false
+  for move in moves {
     @history.change(edit @game, it => it.play(move)) catch _ { break }
   }
 }
 
 pub fn follow_other_tab() {
-  if saves.moves_at(@game.site) != @game.moves { load(@game.site) }
+  if screens.screen == :playing and saves.moves_at(@game.site) != @game.moves { load(@game.site) }
 }
-
-task open_latest { load(saves.latest_site) }
 
 pub fn advance(seconds: F64) { @now += seconds }

@@ -1,15 +1,8 @@
-import json
 import test_tabs { open_tab, wait }
-import ./helpers { open_meadow, rack, summary, use }
+import ./helpers { open_meadow, open_saved, rack, summary, use }
 import ./rules/cell { Cell }
 
 with test_tabs
-
-fn saved(moves: [Move]) -> Text {
-  var records = Map<Site, Record>()
-  records[:meadow] = Record { moves }
-  json.encode(Progress { records })
-}
 
 test "a tower outlasts a reload, and so does its undo" {
   tab = open_meadow()
@@ -18,16 +11,15 @@ test "a tower outlasts a reload, and so does its undo" {
   use(tab, "Garden", Cell(0, 1, 0))
   tab.click("Undo")
   tab.reload()
+  tab.click("Heron Meadow")
   expect summary(tab) == "A tower of 1 piece, with 1 bay and 0 residents"
   tab.click("Undo")
   expect summary(tab) == "A tower of 0 pieces, with 1 bay and 0 residents"
 }
 
 test "a save is followed only as far as its first illegal move" {
-  tab = open_meadow()
   illegal = each(Move.lash(Cell(0, 0, 5)), Move.lash(Cell(Int.max_value(), 0, Int.min_value())))
-  tab.store(:local, "bamboo", saved([:lash(Cell(1, 0, 0)), illegal, :lash(Cell(1, 0, 1))]))
-  tab.reload()
+  tab = open_saved(:meadow, [:lash(Cell(1, 0, 0)), illegal, :lash(Cell(1, 0, 1))])
   expect rack(tab) == "8 of 12 poles spare"
 }
 
@@ -35,6 +27,7 @@ test "a save that can't be read gives a fresh game" {
   tab = open_meadow()
   tab.store(:local, "bamboo", "\{not json")
   tab.reload()
+  tab.click("Heron Meadow")
   use(tab, "Lash bay", Cell(1, 0, 0))
   expect rack(tab) == "8 of 12 poles spare"
 }

@@ -10,6 +10,7 @@ import ./scene/camera { Pixel, Point }
 import ./scene/color
 import ./scene/guides { Guides }
 import ./scene/picture
+import ./screens
 import ./words
 
 var pointers = gestures.Pointers.new()
@@ -48,7 +49,14 @@ fn paint(pen: CanvasRenderingContext2D) {
     refusal: play.refusal,
   }
 
-  picture.draw(brush, play.game, play.bustle, play.now, play.is_finished, aids)
+  picture.draw(
+    brush,
+    play.game,
+    play.bustle,
+    play.now,
+    play.is_finished,
+    if screens.has_tools { aids } else { none },
+  )
 }
 
 // Gives the canvas a pixel for each of the screen's, up to two across, and has the pen count in
@@ -71,7 +79,7 @@ fn move_pointer(event: PointerEvent) {
   if @pointers.move(event) is some(motion) {
     play.stop_pointing()
     lens.follow(motion, play.game.top_floor())
-  } else if not event.touch {
+  } else if screens.has_tools and not event.touch {
     play.hover(Pixel { x: event.x, y: event.y })
   }
 }
@@ -79,6 +87,7 @@ fn move_pointer(event: PointerEvent) {
 fn lift_pointer(event: PointerEvent) {
   pixel = Pixel { x: event.x, y: event.y }
   if not @pointers.lift(event) { return lens.let_go() }
+  if not screens.has_tools { return }
   if event.touch { play.tap(pixel) } else { play.click(pixel) }
 }
 

@@ -41,7 +41,7 @@ view ToolButton(tool: Tool) {
   </button>
 }
 
-view PoleRack() {
+pub view PoleRack() {
   live spare = play.game.tower.spare_poles
   live total = play.game.tower.total_poles
 

@@ -1,10 +1,19 @@
-// What the page says about tools, moves and goals.
+// What the page says about sites, tools, moves and goals.
 import ./rules/cell { Cell }
 import ./rules/game { Aim, Goal }
+import ./rules/sites { Site }
 import ./rules/tools { Tool }
 import ./rules/tower { Refusal, Tower }
 
 const builder_names = ["Mei", "Bo", "Tam"]
+
+pub table blurb(site: Site) -> Str {
+  :meadow => "Learn to leapfrog, under low clouds."
+  :pond   => "Lean out over the water for stray lanterns."
+  :pass   => "Most floors are too windy for a ledge."
+  :rocks  => "No ledges at all. Climb from rock to rock."
+  :moon   => "Two bays, and a long night."
+}
 
 pub table tool_name(tool: Tool) -> Str {
   :lash      => "Lash bay"

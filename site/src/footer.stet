@@ -1,0 +1,58 @@
+// What's along the bottom of the window: the tools, the closing card, or the master's caption.
+import ./advice
+import ./play
+import ./saves
+import ./screens
+import ./toolbar { PoleRack, Toolbar }
+
+pub view Footer() {
+  <footer>
+    if screens.screen == :watching {
+      <Caption/>
+    } else if play.is_celebrating {
+      <ClosingCard/>
+    } else {
+      <p class="advice" role="status">{advice.advise(play.game)}</p>
+      <Toolbar/>
+    }
+  </footer>
+}
+
+view Caption() {
+  <div class="caption panel">
+    <PoleRack/>
+    <p>
+      if play.is_finished {
+        "The master builder has finished."
+      } else {
+        "The master builder is at work."
+      }
+    </p>
+    <button class="primary" autofocus on.click={screens.start(play.game.site)}>
+      "Back to my tower"
+    </button>
+  </div>
+}
+
+view ClosingCard() {
+  live game = play.game
+  live bays = @game.moves.count(move => move is :lash(_))
+
+  <section class="closing panel" role="status">
+    <h2>"A bell rings in the clouds"</h2>
+    <p>
+      "You finished in {@game.moves.size} moves, and lashed {@bays} bays from the same {@game.site.poles} poles."
+      if saves.best_at(@game.site) is some(best) and best < @game.moves.size {
+        " Your best is {best}."
+      }
+    </p>
+    <div class="row">
+      <button on.click={play.keep_building()}>"Keep building"</button>
+      if @game.site.next() is some(next) {
+        <button class="primary" on.click={screens.start(next)}>"On to {next.title}"</button>
+      } else {
+        <button class="primary" on.click={screens.show_title()}>"Choose a site"</button>
+      }
+    </div>
+  </section>
+}

@@ -1,0 +1,43 @@
+// The dialog that explains the game.
+import widgets/dialog
+import ./keys { KeySheet }
+import ./screens
+
+pub view Help(on.close) {
+  <dialog.Dialog class="help" aria-label="How to play" on.close={on.close()}>
+    <h2>"How to play"</h2>
+    <dl class="lessons">
+      <Lesson title="Lash">
+        "A bay takes 4 poles, and stands on the ground, a ledge or another bay. With 6 poles, it can hang from a wall."
+      </Lesson>
+      <Lesson title="Build">
+        "Builders reach the eight cells round a bay, on its own floor, if they can climb to it. A room sits on ground or walls, or juts from a room that does."
+      </Lesson>
+      <Lesson title="Leapfrog">
+        "Leave a ledge near the top, untie your bays, and stand them on it. Builders get to a ledge by the stairs inside."
+      </Lesson>
+      <Lesson title="Move in">
+        "A bedroom stays empty while a bay is outside a window. It houses one, plus one for a garden beside it, and one for a bell within two cells."
+      </Lesson>
+    </dl>
+    <p>
+      "Drag sideways to turn the tower, and up or down to climb. Pinch, or scroll with Ctrl held, to zoom."
+    </p>
+    <details class="wide-only"><summary>"Keyboard"</summary><KeySheet/></details>
+    <div class="row">
+      <button
+        on.click={
+          screens.watch_master()
+          on.close()
+        }
+      >
+        "Watch the master build this site"
+      </button>
+      <button class="primary end" autofocus on.click={on.close()}>"Got it"</button>
+    </div>
+  </dialog.Dialog>
+}
+
+view Lesson(title: Str, children: view()) {
+  <div><dt>{title}</dt><dd>children()</dd></div>
+}

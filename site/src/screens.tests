@@ -1,0 +1,82 @@
+import test_tabs { BrowserTab, css, open_blank_tab, wait }
+import ./helpers { goals, open_meadow, open_saved, point, rack, summary, use }
+import ./rules/cell { Cell }
+
+with test_tabs
+
+// Opens the meadow with one bay left to untie, and unties it.
+fn finish_meadow() -> BrowserTab {
+  moves = master.moves_for(:meadow)
+  tab = open_saved(:meadow, moves[..moves.size - 1])
+  expect not tab.is_visible("A bell rings in the clouds")
+  for key in ["2", "up", "f"] { tab.press(key) }
+  tab
+}
+
+test "finishing a site is celebrated, recorded, and leads on to the next" {
+  tab = finish_meadow()
+  expect tab.is_visible("A bell rings in the clouds")
+  expect tab.texts(css(".closing p"))
+    == ["You finished in 22 moves, and lashed 6 bays from the same 12 poles."]
+
+  // From the ground up, the six bedrooms house 2, 1, 1, 1, 3 and 2.
+  expect goals(tab)[1] == "Residents 10 / 8" and tab.count(css(".goals .met")) == 3
+  tab.click("On to Lantern Pond")
+  expect rack(tab) == "14 of 14 poles spare" and goals(tab)[2] == "Lanterns caught 0 / 3"
+  tab.click("Choose a site")
+  expect tab.texts(css(".standing"))
+    == ["Best: 22 moves", "14 poles", "16 poles", "12 poles", "10 poles"]
+}
+
+test "the tools rest while the closing card is up, and building on doesn't spoil the record" {
+  tab = finish_meadow()
+  for key in ["1", "up", "f"] { tab.press(key) }
+  expect summary(tab) == "A tower of 10 pieces, with 0 bays and 10 residents"
+  tab.click("Keep building")
+  for key in ["1", "up", "f", "2", "up", "f"] { tab.press(key) }
+  expect tab.has_text(css(".closing p"), "in 24 moves")
+    and tab.has_text(css(".closing p"), "Your best is 22.")
+  tab.click("Undo")
+  expect not tab.is_visible("A bell rings in the clouds") and rack(tab) == "8 of 12 poles spare"
+}
+
+test "the title's tower can't be built on, and is never saved" {
+  tab = open_blank_tab()
+  tab.set_frame_rate(2)
+  tab.visit("/")
+  wait(500ms)
+  before = summary(tab)
+  for key in ["2", "up", "f", "ctrl+z"] { tab.press(key) }
+  expect summary(tab) == before
+  wait(3s)
+  expect summary(tab) != before and tab.stored(:local, "bamboo") is none
+  tab.click("Start building")
+  wait(2s)
+  expect summary(tab) == "A tower of 0 pieces, with 0 bays and 0 residents"
+}
+
+test "watching the master leaves the player's own tower as it was" {
+  tab = open_saved(:meadow, [:lash(Cell(-1, 0, 0))])
+  tab.click("How to play")
+  tab.click("Watch the master build this site")
+  wait(4500ms)
+  expect summary(tab) == "A tower of 3 pieces, with 1 bay and 1 resident"
+  tab.click("Back to my tower")
+  wait(2s)
+  expect summary(tab) == "A tower of 0 pieces, with 1 bay and 0 residents"
+  tab.click("Choose a site")
+  expect tab.is_visible("Continue at Heron Meadow")
+    and tab.texts(css(".standing"))[0] == "Under way"
+}
+
+test "starting over asks first, and can be undone" {
+  tab = open_saved(:meadow, [:lash(Cell(-1, 0, 0))])
+  tab.click("Start over")
+  tab.press("escape")
+  expect rack(tab) == "8 of 12 poles spare"
+  tab.click("Start over")
+  tab.click("Clear it")
+  expect rack(tab) == "12 of 12 poles spare" and tab.is_disabled("Start over")
+  tab.click("Undo")
+  expect rack(tab) == "8 of 12 poles spare"
+}
