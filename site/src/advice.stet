@@ -74,8 +74,6 @@ fn out_of_poles(tower: Tower, lowest_bay: Int, top_bay: Int) -> Text {
 
 // The highest floor that has a ledge or a rock which builders can walk to.
 fn highest_footing(tower: Tower) -> Int {
-  layout = tower.layout
-  places = layout.pieces.keys() + layout.land.map((cell, _) => cell.above())
-  footings = places.filter(cell => routes.is_doorstep(layout, cell) and tower.can_reach(cell))
+  footings = routes.doorsteps(tower.layout).filter(cell => tower.can_reach(cell))
   footings.map(cell => cell.floor()).max() else 1
 }

@@ -34,6 +34,11 @@ pub fn is_doorstep(layout: Layout, cell: Cell) -> Bool {
   layout.is_open(cell) and layout.has_footing(cell)
 }
 
+pub fn doorsteps(layout: Layout) -> List<Cell> {
+  places = layout.pieces.keys() + layout.land.map((cell, _) => cell.above())
+  places.filter(cell => is_doorstep(layout, cell))
+}
+
 pub spec data Route { cells: List<Cell> }
 
 pub spec fn leads(layout: Layout, route: Route, from: Cell, to: Cell) -> Bool {

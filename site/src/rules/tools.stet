@@ -1,6 +1,7 @@
 // The player's tools, and where each of them can be used.
 import ./cell { Cell }
 import ./layout { Piece }
+import ./routes
 import ./tower { Move, Refusal, Tower }
 
 pub table Tool | piece: Piece? {
@@ -28,6 +29,7 @@ pub fn targets(tower: Tower, tool: Tool) -> List<Cell> {
   candidates(tower, tool).keys().filter(cell => refusal(tower, tool.move_at(cell)) is none)
 }
 
+// Trying a move takes a search, so only the cells next to a bay or a doorstep are tried.
 fn candidates(tower: Tower, tool: Tool) -> Set<Cell> {
   layout = tower.layout
   var cells = Set<Cell>()
@@ -37,8 +39,7 @@ fn candidates(tower: Tower, tool: Tool) -> Set<Cell> {
   }
 
   if tool == :lash {
-    for cell, _ in layout.land { cells.add(cell.above()) }
-    for cell, _ in layout.pieces { cells.extend(cell.sides()) }
+    for doorstep in routes.doorsteps(layout) { cells.extend(doorstep.sides() + [doorstep]) }
   }
 
   cells

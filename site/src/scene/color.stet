@@ -34,11 +34,14 @@ pub fn Color.mixed(self, other: Color, share: F64) -> Color {
   }
 }
 
+// A browser reads this form faster than any other, and each frame has thousands of colors.
 pub fn Color.css(self) -> Text {
-  "rgb({channel(@red)} {channel(@green)} {channel(@blue)} / {channel(@opacity * 100.0)}%)"
+  "#{hex(@red)}{hex(@green)}{hex(@blue)}{hex(@opacity * 255.0)}"
 }
 
-fn channel(level: F64) -> Int { level.round().to_int_clamped(0, 255) }
+const hex_bytes: List<Text> = List.filled_by(256, byte => byte.hex(2))
+
+fn hex(level: F64) -> Str { hex_bytes[level.round().to_int_clamped(0, 255)] }
 
 pub data Weather {
   zenith: Color,

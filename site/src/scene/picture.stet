@@ -54,6 +54,7 @@ pub fn draw(brush: Brush, game: Game, bustle: Bustle, now: F64, is_finished: Boo
     all.push(in_cell(brush.camera, cell, :preview(cell, tool)))
   }
 
+  all.retain(sprite => is_in_view(brush.camera, sprite))
   all.sort_by(sprite => (sprite.nearness, sprite.level))
   for sprite in all { draw_figure(brush, scene, sprite.figure) }
   draw_effects(brush, scene)
@@ -61,6 +62,14 @@ pub fn draw(brush: Brush, game: Game, bustle: Bustle, now: F64, is_finished: Boo
     guides.draw(brush, game.tower, shown)
     ruler.draw(brush, game.site, game.top_floor(), shown.cursor?.floor())
   }
+}
+
+// Only the tower can be far taller than the window, so nothing else is worth leaving out.
+fn is_in_view(camera: Camera, sprite: Sprite) -> Bool {
+  :piece(cell, _) = sprite.figure else return true
+  margin = 3.0 * camera.scale
+  y = camera.project(Point.of(cell)).y
+  y > -margin and y < camera.height + margin
 }
 
 fn still_sprites(camera: Camera, scene: Scene) -> List<Sprite> {
