@@ -6,6 +6,7 @@ import ./lens
 import ./play
 import ./rules/game { Goal }
 import ./screens
+import ./sound
 import ./words
 
 pub view Goals() {
@@ -52,6 +53,9 @@ pub view Controls() {
     </Control>
     <Control label="Start over" disabled={play.game.moves.is_empty()} on.click={start_over()}>
       <Icon name={icons.eraser}/>
+    </Control>
+    <Control label={if sound.is_on { "Mute" } else { "Unmute" }} on.click={sound.toggle()}>
+      <Icon name={if sound.is_on { icons.volume_2 } else { icons.volume_x }}/>
     </Control>
     <Control label="How to play" on.click={@shows_help = true}>
       <Icon name={icons.circle_question_mark}/>

@@ -3,14 +3,16 @@ import extra/undo { History }
 import ./lens
 import ./rules/cell { Cell }
 import ./rules/game { Game }
+import ./rules/residents { population }
 import ./rules/sites { Site }
 import ./rules/tools { Tool }
 import ./rules/tower { Move, Refusal }
 import ./saves
-import ./scene/bustle { Bustle }
+import ./scene/bustle { Bustle, parasol_drift }
 import ./scene/camera { Pixel }
 import ./scene/picking
 import ./screens
+import ./sound
 
 // A mouse stays over a pixel while the tower changes under it. Keys and fingers choose a cell.
 type Pointing = nowhere | at_pixel(Pixel) | at_cell(Cell)
@@ -108,23 +110,33 @@ pub fn whistle() { make_move(:whistle) }
 
 // Returns false if the move was refused.
 fn make_move(move: Move) -> ignorable Bool {
-  (before, was_finished) = (copy @game, @is_finished)
-  if not perform(move) { return false }
+  before = copy @game
+  delay = perform(move) catch _ {
+    sound.play_refusal()
+    return false
+  }
+
+  sound.play_move(move, delay)
+  if population(@game.tower.layout) > population(before.tower.layout) {
+    sound.play_welcome(delay + parasol_drift)
+  }
+
+  if @is_finished and not before.is_finished() { celebrate() }
   @history.record(before)
   saves.save(@game)
-  if @is_finished and not was_finished { celebrate() }
   true
 }
 
-// Makes a move and has the builders act it out, whether it's the player's or the master's.
-pub fn perform(move: Move) -> ignorable Bool {
+// Makes a move and has the builders act it out, whether it's the player's or the master's. Returns
+// how many seconds they'll take.
+pub fn perform(move: Move) -> ignorable F64 fails Refusal {
   before = copy @game.tower
-  @game.play(move) catch _ { return false }
-  _ = @bustle.note(before, move, @game.tower, @now)
-  true
+  @game.play(move)
+  @bustle.note(before, move, @game.tower, @now) - @now
 }
 
 fn celebrate() {
+  sound.play_peal()
   @is_celebrating = true
   @pointing = :nowhere
   lens.show_whole_tower(@game.top_floor())

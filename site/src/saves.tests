@@ -48,3 +48,12 @@ test "the game goes on when the storage is full" {
   for z in 0..2 { use(tab, "Lash bay", Cell(1, 0, z)) }
   expect rack(tab) == "4 of 12 poles spare"
 }
+
+test "muting is remembered" {
+  tab = open_meadow()
+  tab.click("Mute")
+  tab.reload()
+  tab.click("Heron Meadow")
+  tab.click("Unmute")
+  expect tab.is_visible("Mute")
+}

@@ -47,6 +47,6 @@ task perform {
   lens.show_whole_tower(@site.cloud_floor)
   for move in moves[head_start..] {
     await sleep(1s)
-    play.perform(move)
+    play.perform(move) catch _ { panic("the master's move was refused") }
   }
 }

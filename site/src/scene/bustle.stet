@@ -10,7 +10,7 @@ const seconds_a_step = 0.11
 const shortest_job = 0.35
 const longest_job = 0.9
 const flight_home = 0.6
-const parasol_drift = 1.5
+pub const parasol_drift = 1.5
 
 // After this long, nothing about a job is still moving.
 const settling_time = 4.0
