@@ -46,7 +46,7 @@ main > footer {
 .cursor-label {
   position: absolute;
   width: max-content;
-  max-width: 15rem;
+  max-width: 17.5rem;
   margin: 0;
   padding: 0.3rem 0.6rem;
   border-radius: 8px;
@@ -147,7 +147,7 @@ main > footer {
 
 /* The closing card, and the caption while the master builds */
 .closing { padding: 0.9rem 1.5rem 1rem; text-align: center; animation: rise 0.6s ease-out }
-.closing h2 { margin: 0; font-size: 1.5rem }
+.closing h2 { margin: 0; font: 700 1.6rem var(--font-heading) }
 .closing p { margin: 0.2rem 0 0.7rem }
 .closing .row { justify-content: center }
 
@@ -171,7 +171,7 @@ main > footer {
 }
 
 .title h1 { margin: 0; color: var(--jade); font-size: 4.2rem; line-height: 0.95 }
-.title h1 small { display: block; color: var(--ink); font-size: 1.6rem; font-style: italic; font-weight: 400; line-height: 1.3 }
+.title h1 small { letter-spacing: 0; display: block; color: var(--ink); font-size: 1.6rem; font-style: italic; font-weight: 400; line-height: 1.3 }
 .title > p { margin: 0 }
 .title > .primary { min-height: 2.9rem; font-size: 1.05rem }
 
@@ -209,6 +209,7 @@ main > footer {
 
 /* Help */
 dialog.help { width: 40rem; background: var(--paper) }
+dialog.help h2 { font: 700 1.6rem var(--font-heading) }
 .lessons { display: grid; grid-template-columns: repeat(auto-fit, minmax(15rem, 1fr)); gap: 1rem 1.5rem }
 .lessons div { display: block }
 .lessons dt { color: var(--jade); font: 700 1.15rem var(--font-heading) }
@@ -230,7 +231,7 @@ dialog.help { width: 40rem; background: var(--paper) }
   main > footer { inset: auto 0.5rem 0.5rem }
   .advice { font-size: 0.85rem }
   .toolbar { display: grid; grid-template-columns: repeat(7, 1fr); gap: 0; width: 100%; padding: 0.3rem }
-  .tool { width: auto; font-size: 0.66rem }
+  .tool { width: auto; font-size: 0.62rem }
   .tool canvas, .tool svg { height: 2.5rem }
   .tool canvas { width: 2.5rem }
   .rack { display: flex; grid-column: 1 / -1; align-items: center; justify-content: center; gap: 0.7rem; margin: 0; padding: 0.15rem 0 0.35rem; border: 0 }

@@ -1,5 +1,7 @@
 import test_tabs { css, wait }
-import ./helpers { goals, label, open_meadow, pixel_of, point, rack, stage, summary, use }
+import ./helpers {
+  goals, label, open_meadow, open_saved, pixel_of, point, rack, stage, summary, use,
+}
 import ./rules/cell { Cell }
 
 with test_tabs
@@ -96,4 +98,31 @@ test "a refused move isn't a step to undo" {
   tab = open_meadow()
   use(tab, "Bedroom", Cell(0, 0, 0))
   expect tab.is_disabled("Undo")
+}
+
+test "a right click unties a bay without changing the tool, unless there's a refusal to explain" {
+  tab = open_saved(:meadow, [:lash(Cell(1, 0, 0)), :lash(Cell(1, 0, 1)), :lash(Cell(1, 0, 2))])
+  point(tab, 1.0, 0.0, 2.5)
+  tab.right_click(stage)
+  expect rack(tab) == "4 of 12 poles spare"
+    and tab.texts(css("[aria-pressed=true]")) == ["Lash bay"]
+  point(tab, 1.0, 0.0, 0.5)
+  tab.right_click(stage)
+  expect rack(tab) == "4 of 12 poles spare" and label(tab) == "The bay above stands on this one."
+}
+
+test "the page says to turn the tower when every target is behind it" {
+  tab = open_saved(:meadow, [
+    :lash(Cell(-1, 0, 0)),
+    :install(:bedroom, Cell(0, 0, 0)),
+    :lash(Cell(-1, 0, 1)),
+    :install(:bedroom, Cell(0, 0, 1)),
+    :install(:bedroom, Cell(0, 1, 1)),
+    :install(:ledge, Cell(-1, 1, 1)),
+  ])
+  tab.click("Ledge")
+  expect tab.has_text(css(".advice"), "out of sight")
+  tab.click("Turn the tower")
+  wait(2s)
+  expect not tab.has_text(css(".advice"), "out of sight")
 }

@@ -12,7 +12,13 @@ pub view Footer() {
     } else if play.is_celebrating {
       <ClosingCard/>
     } else {
-      <p class="advice" role="status">{advice.advise(play.game)}</p>
+      <p class="advice" role="status">
+        if play.markers.is_empty() and not play.targets.is_empty() {
+          "Every spot for that is out of sight. Drag sideways to turn the tower."
+        } else {
+          {advice.advise(play.game)}
+        }
+      </p>
       <Toolbar/>
     }
   </footer>

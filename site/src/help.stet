@@ -19,9 +19,15 @@ pub view Help(on.close) {
       <Lesson title="Move in">
         "A bedroom stays empty while a bay is outside a window. It houses one, plus one for a garden beside it, and one for a bell within two cells."
       </Lesson>
+      <Lesson title="Mind the crew">
+        "A bay can't come down if another stands on it, or if it's a builder's only way home. Call the crew down, or untie the far bay first."
+      </Lesson>
+      <Lesson title="Wind and lanterns">
+        "No ledge can be built on a floor with a red number. To catch a stray lantern, put a room or a ledge in the cell where it hangs."
+      </Lesson>
     </dl>
     <p>
-      "Drag sideways to turn the tower, and up or down to climb. Pinch, or scroll with Ctrl held, to zoom."
+      "Drag sideways to turn the tower, and up or down to climb. Pinch, or scroll with Ctrl held, to zoom. A right click unties a bay."
     </p>
     <details class="wide-only"><summary>"Keyboard"</summary><KeySheet/></details>
     <div class="row">

@@ -55,7 +55,7 @@ pub fn press(event: KeyEvent) {
     :choose(tool) => play.choose(tool)
     :whistle => play.whistle()
     :step(x, y) => play.step(Pixel { x, y })
-    :use_tool => play.press_enter()
+    :use_tool => play.use_at_cursor()
     :undo => play.undo()
     :redo => play.redo()
     :turn(quarters) => lens.turn(quarters)

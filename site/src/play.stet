@@ -37,7 +37,7 @@ pub live markers = picking.visible(lens.camera, @game.tower.layout, @tool, @targ
 
 pub live cursor: Cell? = match @pointing {
   :nowhere => none
-  :at_pixel(pixel) => cell_at(pixel, @tool)
+  :at_pixel(pixel) => cell_at(pixel)
   :at_cell(cell) => cell
 }
 
@@ -47,9 +47,8 @@ pub live refusal: Refusal? = if @cursor is some(cell) {
   none
 }
 
-fn cell_at(pixel: Pixel, chosen: Tool) -> Cell? {
-  marked = if chosen == @tool { @targets } else { [] }
-  picking.pick(lens.camera, @game.tower.layout, chosen, marked, pixel)
+fn cell_at(pixel: Pixel) -> Cell? {
+  picking.pick(lens.camera, @game.tower.layout, @tool, @targets, pixel)
 }
 
 pub fn choose(chosen: Tool) {
@@ -66,10 +65,17 @@ pub fn click(pixel: Pixel) {
   if @cursor is some(cell) { use_tool(cell) }
 }
 
+// The right button unties, whatever tool is in hand. If that's refused, the tool changes, so that
+// the label says why.
+pub fn right_click(pixel: Pixel) {
+  cell = picking.pick(lens.camera, @game.tower.layout, :untie, [], pixel) else return
+  if not make_move(:untie(cell)) { @tool = :untie }
+}
+
 // A finger can't hover, so a tap that's refused leaves the cursor there to say why.
 pub fn tap(pixel: Pixel) {
   @pointing = :nowhere
-  cell = cell_at(pixel, @tool) else return
+  cell = cell_at(pixel) else return
   if not use_tool(cell) { @pointing = :at_cell(cell) }
 }
 
@@ -84,7 +90,7 @@ pub fn step(arrow: Pixel) {
   if next is some(cell) { point_at(cell) }
 }
 
-pub fn press_enter() {
+pub fn use_at_cursor() {
   cell = @cursor else return
   if use_tool(cell) and @pointing is :at_cell(_) {
     if highest_target() is some(next) { point_at(next) } else { @pointing = :nowhere }

@@ -75,6 +75,11 @@ fn fit(canvas: HTMLCanvasElement, pen: CanvasRenderingContext2D) {
   lens.resize(width, height)
 }
 
+fn press_pointer(event: PointerEvent) {
+  if event.button == 0 { @pointers.press(event) }
+  if event.button == 2 and screens.has_tools { play.right_click(Pixel { x: event.x, y: event.y }) }
+}
+
 fn move_pointer(event: PointerEvent) {
   if @pointers.move(event) is some(motion) {
     play.stop_pointing()
@@ -96,7 +101,8 @@ pub view Stage() {
     role="img"
     aria-label={@description}
     on.mount={await animate(element)}
-    on.pointerdown={if event.button == 0 { @pointers.press(event) }}
+    on.pointerdown={press_pointer(event)}
+    on.contextmenu={event.prevent_default()}
     on.pointermove={move_pointer(event)}
     on.pointerup={lift_pointer(event)}
     on.pointercancel={

@@ -11,7 +11,7 @@ pub table blurb(site: Site) -> Str {
   :meadow => "Learn to leapfrog, under low clouds."
   :pond   => "Lean out over the water for stray lanterns."
   :pass   => "Most floors are too windy for a ledge."
-  :rocks  => "No ledges at all. Climb from rock to rock."
+  :rocks  => "Too wild for ledges. Climb from rock to rock."
   :moon   => "Two bays, and a long night."
 }
 

@@ -30,14 +30,14 @@ pub fn Site.lanterns(self) -> List<Cell> {
 pub fn Site.gale_floors(self) -> List<Int> {
   match self {
     :pass => [3, 4, 6, 7, 9, 10]
-    :rocks => [2, 3, 4, 5, 6, 7, 8, 9, 10]
+    :rocks => [1, 2, 3, 4, 5, 6, 7, 8, 9, 10]
     else => []
   }
 }
 
-fn Site.floating_rocks(self) -> List<Cell> {
+pub fn Site.floating_rocks(self) -> List<Cell> {
   if self != :rocks { return [] }
-  [Cell(0, -2, 1), Cell(1, -2, 1), Cell(-2, -1, 3), Cell(-1, 1, 5), Cell(-1, 2, 5), Cell(1, 0, 7)]
+  [Cell(0, -2, 1), Cell(-2, -1, 3), Cell(-1, 1, 5), Cell(1, 0, 7)]
 }
 
 // Each map is centered on the origin, with x running across it and y down. It has grass ("."),

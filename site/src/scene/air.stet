@@ -57,9 +57,8 @@ pub fn draw_gale(brush: Brush, floor: Int) {
   }
 }
 
-// A dotted line drops to the ground, since height and distance look alike in this projection.
-pub fn draw_stray_lantern(brush: Brush, cell: Cell) {
-  foot = Point.of(cell)
+// A dotted line from something that floats down to the ground, which shows where it is.
+pub fn draw_plumb_line(brush: Brush, foot: Point) {
   ground = Point { ..foot, z: 0.0 }
   brush.pen.set_line_dash([2.0, 6.0])
   brush.line(foot, ground, white.faded(0.6), 0.025)
@@ -69,6 +68,11 @@ pub fn draw_stray_lantern(brush: Brush, cell: Cell) {
   }
 
   brush.pen.set_line_dash(List<F64>())
+}
+
+pub fn draw_stray_lantern(brush: Brush, cell: Cell) {
+  foot = Point.of(cell)
+  draw_plumb_line(brush, foot)
   draw_lantern(
     brush,
     foot.up(0.45 + 0.06 * (brush.time * 1.4 + 6.0 * noise_at(cell, 0)).sin()),

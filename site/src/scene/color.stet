@@ -58,7 +58,7 @@ pub fn weather_at(site: Site) -> Weather {
     :pond => weather(0x5b5f9e, 0xffcf9e, 0x8a6390, 0xfff0c4, 0xffeee4, false)
     :pass => weather(0x5b87a6, 0xe3ebe6, 0x4a7080, 0xf4f7f0, 0xf0f6fa, false)
     :rocks => weather(0x62aeb8, 0xffe0d0, 0xb07f94, 0xfff4dc, 0xfff6f0, false)
-    :moon => weather(0x111a3d, 0x51639c, 0x1b2750, 0xfdf6d8, 0xa9b6e4, true)
+    :moon => weather(0x111a3d, 0x51639c, 0x1b2750, 0xfdf6d8, 0xbcc6ec, true)
   }
 }
 

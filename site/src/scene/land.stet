@@ -2,6 +2,7 @@
 import browser
 import ../rules/cell { Cell }
 import ../rules/layout { Land, Layout }
+import ./air
 import ./brush { Brush, Square }
 import ./camera { Point, Side }
 import ./color { rgb, white }
@@ -18,7 +19,14 @@ const half_tile = 0.506
 
 pub fn draw(brush: Brush, layout: Layout, cell: Cell, land: Land) {
   if land == :pine { return draw_pine(brush, cell) }
-  if not layout.land.has(cell.below()) { draw_root(brush, cell) }
+  if not layout.land.has(cell.below()) {
+    if cell.z > 0 and is_clear_below(layout, cell) {
+      air.draw_plumb_line(brush, Point.of(cell.above()))
+    }
+
+    draw_root(brush, cell)
+  }
+
   top = Square(Point.of(cell).up(1.0), half_tile)
   if cell.z >= 0 and layout.land.has(cell.below()) {
     brush.taper(
@@ -30,6 +38,10 @@ pub fn draw(brush: Brush, layout: Layout, cell: Cell, land: Land) {
 
   if land == :water { return draw_water(brush, layout, cell, top) }
   if layout.land.get(cell.above()) != :rock { draw_turf(brush, cell, top) }
+}
+
+fn is_clear_below(layout: Layout, cell: Cell) -> Bool {
+  not layout.pieces.any((other, _) => (other.x, other.y) == (cell.x, cell.y) and other.z < cell.z)
 }
 
 // The island is deepest in the middle. A rock that floats by itself ends in a short point.

@@ -60,7 +60,7 @@ pub fn draw(brush: Brush, game: Game, bustle: Bustle, now: F64, is_finished: Boo
   draw_effects(brush, scene)
   if aids is some(shown) {
     guides.draw(brush, game.tower, shown)
-    ruler.draw(brush, game.site, game.top_floor(), shown.cursor?.floor())
+    ruler.draw(brush, game, shown.cursor?.floor())
   }
 }
 

@@ -22,7 +22,7 @@ fn Frame.clearing(self) -> Clearing {
     (true, true) => (0.0, 0.0, @height * 0.5)
     (true, false) => (menu_width, 0.0, @height)
     (false, true) => (0.0, 100.0, @height - 150.0)
-    (false, false) => (0.0, 0.0, @height * 0.86)
+    (false, false) => (0.0, 0.0, @height - 112.0)
   }
 
   Clearing {
