@@ -1,5 +1,7 @@
 import ../rules/game { Game }
 import ../rules/master
+import ../rules/sites { Site }
+import ../rules/tools { Tool }
 
 fn play(edit game: Game, edit bustle: Bustle, move: Move, now: F64) -> F64 {
   before = copy game.tower
@@ -55,5 +57,29 @@ test "however fast the moves come, no bay is drawn before the one under it" {
     floors =
       bustle.shown(game.tower.layout, F64(tick) * 0.05).bays.map((cell, _) => cell.z).sorted()
     expect floors == List.filled_by(floors.size, z => z)
+  }
+}
+
+test "whatever the player does, each builder's walk takes only real steps" (
+  site: Site,
+  choices: List<(Tool, u8)>,
+) {
+  var game = Game(site), bustle = Bustle()
+  for i, (tool, choice) in choices {
+    cells = tools.targets(game.tower, tool).sorted_by(cell => -cell.z)
+    if cells.is_empty() { continue }
+    before = copy game.tower
+    _ = play(edit game, edit bustle, tool.move_at(cells[Int(choice) % cells.size]), F64(i))
+    for builder, walk in bustle.walks {
+      if walk.start != F64(i) { continue }
+      expect walk.way.first() == before.crew[builder]
+        and walk.way.last() == game.tower.crew[builder]
+      for step in 1..walk.way.size {
+        layouts = [before.layout, game.tower.layout]
+        expect layouts.any(
+          layout => routes.steps_from(layout, walk.way[step - 1]).has(walk.way[step])
+        )
+      }
+    }
   }
 }

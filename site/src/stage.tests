@@ -1,0 +1,95 @@
+// These read pixels back from the canvas, at points that are worked out by hand.
+import test_tabs { BrowserTab, css, open_blank_tab, wait }
+import ./helpers { label, open_meadow, open_saved, pixel_of, point, rack, stage, use }
+import ./rules/master
+import ./rules/tower { Move }
+
+with test_tabs
+
+const lamplight = (255, 212, 119)
+const shutters = (85, 88, 110)
+const fresh_cane = (230, 211, 90)
+
+fn color_of(tab: BrowserTab, x: F64, y: F64, z: F64) -> (Int, Int, Int) {
+  (across, down) = pixel_of(x, y, z)
+  seen = tab.color_at(stage, across, down)
+  (seen.r, seen.g, seen.b)
+}
+
+const two_bedrooms: List<Move> = [
+  :lash(Cell(1, 0, 0)),
+  :install(:bedroom, Cell(0, 0, 0)),
+  :lash(Cell(1, 0, 1)),
+  :install(:bedroom, Cell(0, 0, 1)),
+]
+
+test "a window lights up when its own bay comes down, and is shuttered if that goes back" {
+  tab = open_saved(:meadow, two_bedrooms)
+  expect color_of(tab, -0.05, 0.5, 1.58) == shutters
+  use(tab, "Untie", Cell(1, 0, 1))
+  wait(3s)
+  expect color_of(tab, -0.13, 0.5, 1.55) == lamplight
+  expect color_of(tab, -0.05, 0.5, 0.58) == shutters
+  use(tab, "Lash bay", Cell(1, 0, 1))
+  tab.hover("Untie")
+  wait(2s)
+  expect color_of(tab, -0.05, 0.5, 1.58) == shutters
+}
+
+test "poles leave the pile, and stand where they were lashed" {
+  tab = open_meadow()
+  expect color_of(tab, 2.42, 1.54, 0.18) == fresh_cane
+  expect color_of(tab, -0.61, -0.61, 0.85) != fresh_cane
+  for z in 0..2 { use(tab, "Lash bay", Cell(-1, -1, z)) }
+  tab.hover("Untie")
+  wait(2s)
+  expect color_of(tab, 2.42, 1.54, 0.18) != fresh_cane
+  expect color_of(tab, -0.61, -0.61, 0.85) == fresh_cane
+}
+
+test "the page won't strand a builder, warns of cutting a bay off, and then draws it gray" {
+  tab = open_saved(
+    :pass,
+    two_bedrooms + [
+      :install(:bedroom, Cell(0, 1, 1)),
+      :untie(Cell(1, 0, 1)),
+      :lash(Cell(1, 0, 1)),
+      :lash(Cell(1, 1, 1)),
+    ],
+  )
+
+  // The pass's light is cool, so the cane's colors differ a little from the meadow's.
+  expect color_of(tab, 0.61, 1.39, 1.55) == (216, 204, 88)
+  use(tab, "Untie", Cell(1, 0, 1))
+  expect label(tab) == "That would strand Bo. Call the crew down first."
+  expect rack(tab) == "2 of 16 poles spare"
+
+  tab.press("c")
+  expect label(tab) == "Untie the bay on floor 2: 4 poles back, but it cuts off another bay"
+  use(tab, "Untie", Cell(1, 0, 1))
+  tab.hover("Untie")
+  wait(2s)
+  expect rack(tab) == "6 of 16 poles spare"
+    and tab.has_text(css(".advice"), "A gray bay is cut off")
+  expect color_of(tab, 0.61, 1.39, 1.55) == (153, 152, 160)
+}
+
+test "on a phone, the panels fit and keep apart" {
+  tab = open_saved(:pass, two_bedrooms)
+  tab.resize(360, 640)
+  panels = tab.bounding_boxes(css(".goals, .controls, .advice, .toolbar"))
+  for i, panel in panels {
+    expect panel.x >= 0.0 and panel.x + panel.width <= 360.0 and panel.y + panel.height <= 640.0
+    expect not panels[..i].any(other => other.overlaps(panel))
+  }
+
+  expect not tab.overflows_horizontally(css(".goals, .toolbar"))
+}
+
+test "random clicks and keys break nothing" {
+  set_time_limit(3m)
+  tab = open_saved(:pond, master.moves_for(:pond)[..9])
+  tab.resize(740, 480)
+  tab.set_frame_rate(1)
+  tab.run_random_steps(40)
+}
