@@ -36,13 +36,14 @@ pub fn Bustle.new() -> Bustle { Bustle { jobs: [], arrivals: [], walks: Map() } 
 pub fn Bustle.note(edit self, before: Tower, move: Move, after: Tower, now: F64) -> F64 {
   @jobs.retain(job => now < job.done + settling_time)
   @arrivals.retain(arrival => arrival.progress(now) < 1.0)
-  walked =
-    @send_crew(before, after, if move is :lash(_) { after.layout } else { before.layout }, now)
-  (cell, work) = work_of(move, before.layout, after.layout) else return now
+  start = @earliest_start(move, now)
+  layout = if move is :lash(_) { after.layout } else { before.layout }
+  walked = @send_crew(before, after, layout, start)
+  (cell, work) = work_of(move, before.layout, after.layout) else return start
 
   // Jobs finish in the order that they were asked for, so nothing appears before its support.
-  done = max(max(walked, now + shortest_job), @jobs.last()?.done else now)
-  @jobs.push(Job { work, cell, start: now, done })
+  done = max(max(walked, start + shortest_job), @jobs.last()?.done else now)
+  @jobs.push(Job { work, cell, start, done })
   for home, _ in after.layout.pieces {
     (had, has) = (residents.household(before.layout, home), residents.household(after.layout, home))
     if has > had {
@@ -51,6 +52,14 @@ pub fn Bustle.note(edit self, before: Tower, move: Move, after: Tower, now: F64)
   }
 
   done
+}
+
+// Jobs start in order too, and a new bay waits for any poles that are still on their way home.
+fn Bustle.earliest_start(self, move: Move, now: F64) -> F64 {
+  in_turn = max(now, @jobs.last()?.start else now)
+  if move is not :lash(_) { return in_turn }
+  untying = @jobs.last_where(job => job.work is :strike(_)) else return in_turn
+  max(in_turn, untying.done + flight_home)
 }
 
 fn work_of(move: Move, before: Layout, after: Layout) -> (Cell, Work)? {
@@ -63,14 +72,14 @@ fn work_of(move: Move, before: Layout, after: Layout) -> (Cell, Work)? {
 }
 
 // Returns when the last builder gets there.
-fn Bustle.send_crew(edit self, before: Tower, after: Tower, layout: Layout, now: F64) -> F64 {
-  var last = now
+fn Bustle.send_crew(edit self, before: Tower, after: Tower, layout: Layout, start: F64) -> F64 {
+  var last = start
   for builder, from in before.crew {
     if from == after.crew[builder] { continue }
     way = routes.way_between(layout, from, after.crew[builder])
       else panic("a builder has no way to the job")
-    end = now + min(F64(way.size) * seconds_a_step, longest_job)
-    @walks[builder] = Walk { way, start: now, end }
+    end = start + min(F64(way.size) * seconds_a_step, longest_job)
+    @walks[builder] = Walk { way, start, end }
     last = max(last, end)
   }
 
@@ -97,7 +106,7 @@ pub data Stride { from: Cell, to: Cell, share: F64 }
 
 pub fn Bustle.stride_of(self, tower: Tower, builder: Int, now: F64) -> Stride {
   if @walks.get(builder) is some(walk) and now < walk.end {
-    steps = F64(walk.way.size - 1) * (now - walk.start) / (walk.end - walk.start)
+    steps = F64(walk.way.size - 1) * max(now - walk.start, 0.0) / (walk.end - walk.start)
     at = steps.floor().to_int_clamped(0, max(walk.way.size - 2, 0))
     return Stride { from: walk.way[at], to: walk.way[at + 1], share: steps - F64(at) }
   }
@@ -110,7 +119,7 @@ pub data Flight { poles: Int, cell: Cell, share: F64 }
 
 pub fn Bustle.flights(self, now: F64) -> List<Flight> {
   @jobs.filter_map(job => match job.work {
-    :raise(bay) if now < job.done => some(Flight {
+    :raise(bay) if job.start <= now < job.done => some(Flight {
       poles: bay.poles,
       cell: job.cell,
       share: (now - job.start) / (job.done - job.start),
@@ -124,7 +133,7 @@ pub fn Bustle.flights(self, now: F64) -> List<Flight> {
 // The poles to draw in the yard. It's short of the tower's count while some are on their way back.
 pub fn Bustle.pile(self, tower: Tower, now: F64) -> Int {
   standing = @shown(tower.layout, now).bays.values().sum(bay => bay.poles)
-  max(tower.total_poles - standing - @flights(now).sum(flight => flight.poles), 0)
+  tower.total_poles - standing - @flights(now).sum(flight => flight.poles)
 }
 
 // This is below 0 until they set out, and 1 when they land.

@@ -9,19 +9,20 @@ fn play(edit game: Game, edit bustle: Bustle, move: Move, now: F64) -> F64 {
   bustle.note(before, move, game.tower, now)
 }
 
-test "every pole is drawn once, whether it's in the pile, in the air or in a bay" {
+test "no pole is drawn leaving the yard before it has got back, at any pace" {
+  ticks_a_move = each(1, 4, 30)
   var game = Game(:pond), bustle = Bustle(), now = 0.0
   for move in master.moves_for(:pond) {
     _ = play(edit game, edit bustle, move, now)
-    for _ in 0..16 {
-      in_bays = bustle.shown(game.tower.layout, now).bays.values().sum(bay => bay.poles)
-      in_air = bustle.flights(now).sum(flight => flight.poles)
-      expect bustle.pile(game.tower, now) + in_air + in_bays == 14
+    for _ in 0..ticks_a_move {
+      expect 0 <= bustle.pile(game.tower, now) <= 14
       now += 0.1
     }
 
-    expect bustle.shown(game.tower.layout, now) == game.tower.layout
-    expect bustle.pile(game.tower, now) == game.tower.spare_poles
+    if ticks_a_move == 30 {
+      expect bustle.shown(game.tower.layout, now) == game.tower.layout
+      expect bustle.pile(game.tower, now) == game.tower.spare_poles
+    }
   }
 }
 
@@ -69,9 +70,10 @@ test "whatever the player does, each builder's walk takes only real steps" (
     cells = tools.targets(game.tower, tool).sorted_by(cell => -cell.z)
     if cells.is_empty() { continue }
     before = copy game.tower
-    _ = play(edit game, edit bustle, tool.move_at(cells[Int(choice) % cells.size]), F64(i))
+    now = F64(i) * 10.0
+    _ = play(edit game, edit bustle, tool.move_at(cells[Int(choice) % cells.size]), now)
     for builder, walk in bustle.walks {
-      if walk.start != F64(i) { continue }
+      if walk.start != now { continue }
       expect walk.way.first() == before.crew[builder]
         and walk.way.last() == game.tower.crew[builder]
       for step in 1..walk.way.size {
