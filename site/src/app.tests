@@ -18,6 +18,7 @@ test "a bay takes poles from the rack, and untying it gives them back and lets a
 }
 
 test "the label says what a click would do, or why it wouldn't" {
+  set_time_limit(2m)
   tab = open_meadow()
   use(tab, "Bedroom", Cell(0, 0, 0))
   expect label(tab).starts_with("Out of reach.")

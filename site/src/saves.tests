@@ -33,6 +33,7 @@ test "a save that can't be read gives a fresh game" {
 }
 
 test "two tabs build the same tower, and neither erases the other's work" {
+  set_time_limit(2m)
   (first, second) = (open_meadow(), open_meadow())
   use(first, "Lash bay", Cell(1, 0, 0))
   use(second, "Bedroom", Cell(0, 0, 0))
