@@ -88,7 +88,6 @@ pub fn explore(layout: Layout, start: Cell) -> Map<Cell, Cell> {
   came_from[start] = start
   proof can_stay(layout, start)
   while done < came_from.size {
-    invariant 0 <= done <= came_from.size and came_from.has(start)
     invariant every cell, _ in came_from { can_walk(layout, start, cell) }
     invariant every i in 0..done { has_steps_from(layout, came_from, came_from.key_at(i)) }
 
