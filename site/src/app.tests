@@ -3,6 +3,7 @@ import ./helpers {
   goals, label, open_meadow, open_saved, pixel_of, point, rack, stage, summary, use,
 }
 import ./rules/cell { Cell }
+import ./rules/master
 
 with test_tabs
 
@@ -126,4 +127,29 @@ test "the page says to turn the tower when every target is behind it" {
   tab.click("Turn the tower")
   wait(2s)
   expect not tab.has_text(css(".advice"), "out of sight")
+}
+
+test "a hung bay's price is quoted before it's paid" {
+  tab = open_saved(:meadow, [
+    :lash(Cell(1, 0, 0)), :install(:bedroom, Cell(0, 0, 0)), :lash(Cell(1, 0, 1)),
+    :install(:bedroom, Cell(0, 0, 1)),
+  ])
+  point(tab, 0.0, 0.5, 1.5)
+  expect label(tab) == "That takes 6 poles, and the yard has 4. Untie a bay."
+
+  lake = open_saved(:pond, [:lash(Cell(0, 1, 0)), :install(:bedroom, Cell(1, 1, 0))])
+  point(lake, 2.0, 1.0, 0.0)
+  expect label(lake) == "Hang a bay on floor 1: 6 poles"
+  use(lake, "Lash bay", Cell(2, 1, 0))
+  expect rack(lake) == "4 of 14 poles spare"
+}
+
+test "building in a lantern's cell catches that one alone" {
+  moves = master.moves_for(:pond)
+  catching =
+    moves.find(:install(:garden, Cell(2, -1, 2))) else panic("the master's plan has changed")
+  tab = open_saved(:pond, moves[..catching])
+  expect goals(tab)[2] == "Lanterns caught 0 / 3"
+  use(tab, "Garden", Cell(2, -1, 2))
+  expect goals(tab)[2] == "Lanterns caught 1 / 3"
 }
