@@ -55,8 +55,8 @@ the test of whether a cell is open. Those are only tested.
 - What holds a room up, the gale, the size of a household, the goals and the advice.
 - That the marked spots are just the allowed ones, and which cell the pointer means.
 - The page: mouse, touch and keys, undo, saving, two tabs at once, damaged saves and a phone's layout.
-- The picture, at a few pixels: lit and shuttered windows, the pile of poles, and whole and cut-off bays.
-  The rest of it has only been looked at, and nobody has listened to the sound.
+- The picture, at a few pixels: lit and shuttered windows, the pile of poles, whole and cut-off bays, a
+  builder, the markers and the clouds. The rest of it has only been looked at, and nobody has listened to the sound.
 
 ## The code
 

@@ -74,6 +74,32 @@ test "the page won't strand a builder, warns of cutting a bay off, and then draw
   expect color_of(tab, 0.61, 1.39, 1.55) == (153, 152, 160)
 }
 
+test "a builder is drawn on the bay that she lashed, and leaves it when she's called" {
+  red_jacket = (216, 67, 46)
+  tab = open_saved(:meadow, [:lash(Cell(-1, 1, 0))])
+  expect color_of(tab, -1.21, 1.21, 0.33) == red_jacket
+  tab.press("c")
+  wait(2s)
+  expect color_of(tab, -1.21, 1.21, 0.33) != red_jacket
+  expect color_of(tab, 1.79, 2.21, 0.33) == red_jacket
+}
+
+test "the markers are where the chosen tool can be used" {
+  marker = (255, 255, 255)
+  tab = open_saved(:meadow, [:lash(Cell(-1, -1, 0))])
+  expect color_of(tab, 1.0, 0.0, 0.0) == marker
+  tab.press("3")
+  wait(500ms)
+  expect color_of(tab, 1.0, 0.0, 0.0) != marker and color_of(tab, 0.0, 0.0, 0.0) == marker
+}
+
+test "the clouds are drawn at the floor that the goal names" {
+  tab = open_meadow()
+  places = [-4.0, -3.0, -2.0, 2.0, 3.0, 4.0]
+  expect places.count(x => color_of(tab, x, -x, 4.7).0 > 225) >= 5
+  expect places.count(x => color_of(tab, x, -x, 2.7).0 > 225) == 0
+}
+
 test "on a phone, the panels fit and keep apart" {
   tab = open_saved(:pass, two_bedrooms)
   tab.resize(360, 640)
