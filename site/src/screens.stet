@@ -46,7 +46,9 @@ task perform {
   lens.make_room_for_menu(@screen == :title)
   lens.show_whole_tower(@site.cloud_floor)
   for move in moves[head_start..] {
-    await sleep(1s)
+    // This waits on the picture's clock, which stops in a hidden tab, so moves can't pile up.
+    due = play.now + 1.0
+    await until play.now >= due
     play.perform(move) catch _ { panic("the master's move was refused") }
   }
 }

@@ -80,3 +80,15 @@ test "starting over asks first, and can be undone" {
   tab.click("Undo")
   expect rack(tab) == "8 of 12 poles spare"
 }
+
+test "the master waits while the tab is hidden" {
+  tab = open_meadow()
+  tab.click("How to play")
+  tab.click("Watch the master build this site")
+  tab.hide()
+  wait(1m)
+  tab.show()
+  expect summary(tab) == "A tower of 0 pieces, with 0 bays and 0 residents"
+  wait(1500ms)
+  expect summary(tab) == "A tower of 0 pieces, with 1 bay and 0 residents"
+}

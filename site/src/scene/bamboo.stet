@@ -20,7 +20,7 @@ pub fn draw_bay(brush: Brush, layout: Layout, cell: Cell, bay: Bay, half: Half, 
   foot = Point.of(cell)
   if half == :far {
     if bay == :hung and rooms.wall_side(layout, cell) is some(wall) {
-      draw_braces(brush, foot, wall, cane)
+      draw_braces(brush, foot, wall, layout.has_walls(wall.of(cell).below()), cane)
     }
 
     if not layout.has_footing(cell) { draw_deck(brush, foot) }
@@ -73,11 +73,13 @@ fn draw_deck(brush: Brush, foot: Point) {
   }
 }
 
-fn draw_braces(brush: Brush, foot: Point, wall: Side, cane: Color) {
+// The braces prop the bay from the wall below, or hold it from above if there's no wall there.
+fn draw_braces(brush: Brush, foot: Point, wall: Side, has_wall_below: Bool, cane: Color) {
+  anchor = if has_wall_below { -0.65 } else { 0.85 }
   for along in [-half_bay, half_bay] {
     draw_pole(
       brush,
-      foot.at_side(wall, 0.5, along, -0.65),
+      foot.at_side(wall, 0.5, along, anchor),
       foot.at_side(wall, -half_bay, along, 0.0),
       cane,
     )
