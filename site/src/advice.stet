@@ -15,7 +15,7 @@ pub fn advise(game: Game) -> Text {
     else return "The tower is finished. Keep building if you like, or choose another site."
   waiting = residents.waiting_bedrooms(layout)
   match goal.aim {
-    :bell => toward_clouds(tower, game.site.cloud_floor)
+    :bell => describe(toward_clouds(tower, game.site.cloud_floor))
     :residents if waiting > 0 => "Scaffolding is keeping {waiting.with_noun("bedroom", "bedrooms")} empty. Untie it from the top down."
     :residents =>
       "You need more residents. Add bedrooms, with gardens beside them and bells nearby."
@@ -24,52 +24,61 @@ pub fn advise(game: Game) -> Text {
   }
 }
 
-fn toward_clouds(tower: Tower, cloud_floor: Int) -> Text {
+// What to do next on the way to the clouds.
+type Step =
+  | first_bay
+  | first_bedroom
+  | bell_loft
+  | room(floor: Int)
+  | stand_bay(floor: Int)
+  | stack_bay(floor: Int)
+  | restack
+  | ledge(floor: Int)
+  | find_rock
+  | move_up(floor: Int)
+
+fn describe(step: Step) -> Text {
+  match step {
+    :first_bay =>
+      "Everything is built from scaffolding. Choose a marked spot, and lash a bay there."
+    :first_bedroom => "Choose Bedroom, and put one next to the bay."
+    :bell_loft => "You've reached the clouds! Put a bell loft up here."
+    :room(floor) => "Put a room on floor {floor}, within reach of a bay."
+    :stand_bay(floor) =>
+      "Stand a bay on floor {floor}. The builders get there by the stairs inside."
+    :stack_bay(floor) => "Stack another bay on top, to reach floor {floor}."
+    :restack => "You're out of poles. Untie a bay, and stack it on another to get higher."
+    :ledge(floor) => "You're out of poles. Build a ledge on floor {floor}, to stand them on next."
+    :find_rock => "You're out of poles, and no ledge would last here. Look for rock to stand on, and build a room beside it."
+    :move_up(floor) => "Untie the old bays from the top down, and stand them on floor {floor}."
+  }
+}
+
+fn toward_clouds(tower: Tower, cloud_floor: Int) -> Step {
   layout = tower.layout
   footing = highest_footing(tower)
   bay_floors = layout.bays.map((cell, _) => cell.floor())
   (some(lowest_bay), some(top_bay)) = (bay_floors.min(), bay_floors.max()) else {
-    if footing > 1 {
-      return "Stand a bay on floor {footing}. The builders get there by the stairs inside."
-    }
-
-    return "Everything is built from scaffolding. Choose a marked spot, and lash a bay there."
+    return if footing > 1 { :stand_bay(footing) } else { :first_bay }
   }
 
   walls =
     layout.pieces.filter((_, piece) => piece.has_walls).map((cell, _) => cell.floor()).max() else 0
-  if walls == 0 { return "Choose Bedroom, and put one next to the bay." }
-  if top_bay >= cloud_floor and walls + 1 >= cloud_floor {
-    return "You've reached the clouds! Put a bell loft up here."
-  }
-
-  if walls < top_bay and walls + 1 >= lowest_bay {
-    return "Put a room on floor {walls + 1}, within reach of a bay."
-  }
-
-  if footing > lowest_bay {
-    return "Untie the old bays from the top down, and stand them on floor {footing}."
-  }
-
-  if tower.spare_poles >= Bay.standing.poles {
-    return "Stack another bay on top, to reach floor {top_bay + 1}."
-  }
-
+  if walls == 0 { return :first_bedroom }
+  if top_bay >= cloud_floor and walls + 1 >= cloud_floor { return :bell_loft }
+  if walls < top_bay and walls + 1 >= lowest_bay { return :room(walls + 1) }
+  if footing > lowest_bay { return :move_up(footing) }
+  if tower.spare_poles >= Bay.standing.poles { return :stack_bay(top_bay + 1) }
   out_of_poles(tower, lowest_bay, top_bay)
 }
 
-fn out_of_poles(tower: Tower, lowest_bay: Int, top_bay: Int) -> Text {
-  if lowest_bay == top_bay {
-    return "You're out of poles. Untie a bay, and stack it on another to get higher."
-  }
-
+fn out_of_poles(tower: Tower, lowest_bay: Int, top_bay: Int) -> Step {
+  if lowest_bay == top_bay { return :restack }
   for floor in reverse lowest_bay + 1..=top_bay {
-    if not tower.gale_floors.has(floor) {
-      return "You're out of poles. Build a ledge on floor {floor}, to stand them on next."
-    }
+    if not tower.gale_floors.has(floor) { return :ledge(floor) }
   }
 
-  "You're out of poles, and no ledge would last here. Look for rock to stand on, and build a room beside it."
+  :find_rock
 }
 
 // The highest floor that has a ledge or a rock which builders can walk to.
