@@ -1,8 +1,10 @@
 // One sentence on what to do next, which is how the page teaches the game.
+import ./rules/cell { Cell }
 import ./rules/game { Aim, Game }
 import ./rules/layout { Bay }
 import ./rules/residents
 import ./rules/routes
+import ./rules/tools { Tool, refusal }
 import ./rules/tower { Tower }
 
 pub fn advise(game: Game) -> Text {
@@ -55,6 +57,20 @@ fn describe(step: Step) -> Text {
 }
 
 fn toward_clouds(tower: Tower, cloud_floor: Int) -> Step {
+  // Whatever it says to build can be built now, and on the floor that it names.
+  claim match result {
+    :first_bay => any cell: Cell { allows(tower, :lash, cell) }
+    :first_bedroom | :find_rock => any cell: Cell { allows(tower, :bedroom, cell) }
+    :bell_loft => any cell: Cell {
+      cell.floor() >= cloud_floor and allows(tower, :bell_loft, cell)
+    }
+    :room(floor) => allows_on(tower, :bedroom, floor)
+    :stand_bay(floor) | :stack_bay(floor) => allows_on(tower, :lash, floor)
+    :ledge(floor) => allows_on(tower, :ledge, floor)
+    :restack => any cell: Cell { allows(tower, :untie, cell) }
+    :move_up(_) => true
+  }
+
   layout = tower.layout
   footing = highest_footing(tower)
   bay_floors = layout.bays.map((cell, _) => cell.floor())
@@ -85,4 +101,12 @@ fn out_of_poles(tower: Tower, lowest_bay: Int, top_bay: Int) -> Step {
 fn highest_footing(tower: Tower) -> Int {
   footings = routes.doorsteps(tower.layout).filter(cell => tower.can_reach(cell))
   footings.map(cell => cell.floor()).max() else 1
+}
+
+spec fn allows(tower: Tower, tool: Tool, cell: Cell) -> Bool {
+  refusal(tower, tool.move_at(cell)) is none
+}
+
+spec fn allows_on(tower: Tower, tool: Tool, floor: Int) -> Bool {
+  any cell: Cell { cell.floor() == floor and allows(tower, tool, cell) }
 }

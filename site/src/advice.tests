@@ -1,4 +1,6 @@
+import random { Rng }
 import ./rules/cell { Cell }
+import ./rules/master
 import ./rules/sites { Site }
 import ./rules/tower { Move }
 
@@ -117,4 +119,79 @@ test "a garden is mentioned while it caps the tower, and not if there's another 
   expect advise(game) == "A garden carries nothing. Stack another bay on top, to reach floor 2."
   game.play(:install(:bedroom, Cell(0, 1, 0)))
   expect advise(game) == "Stack another bay on top, to reach floor 2."
+}
+
+const digits = ascii_set("0123456789")
+
+// The floor that a line of advice names, if it names one.
+fn floor_in(words: Str) -> Int? {
+  rest = try words.cut_text("floor ").1
+  rest[..rest.skip(0, digits)].to_int()
+}
+
+// The tool that a line of advice says to use now on the way up, and the floors that it means.
+fn request(game: Game, words: Str) -> (Tool, List<Int>)? {
+  top = game.top_floor() + 4
+  floors = if floor_in(words) is some(floor) { [floor] } else { List.filled_by(top, z => z + 1) }
+  if words.contains("Untie the old bays") { return none }
+  if words.contains("Untie a bay") { return (Tool.untie, floors) }
+  if words.contains("bell loft") {
+    return (Tool.bell_loft, floors.filter(floor => floor >= game.site.cloud_floor))
+  }
+
+  if words.contains("a ledge") { return (Tool.ledge, floors) }
+  if words.contains("a room") or words.contains("Bedroom") { return (Tool.bedroom, floors) }
+  if words.contains(" a bay") or words.contains("another bay") { return (Tool.lash, floors) }
+  none
+}
+
+// This tries every cell over the island, and doesn't rely on the marked spots.
+fn random_move(game: Game, tool: Tool, floors: [Int], edit rng: Rng) -> Move? {
+  var moves = floors.flat_map(floor => List.filled_by(121, i => {
+    tool.move_at(Cell(i % 11 - 5, i / 11 - 5, floor - 1))
+  }))
+
+  rng.shuffle(edit moves)
+  moves.first_where(move => refusal(game.tower, move) is none)
+}
+
+// Every state of a careless game. It copies some of the master's moves, with slips, and then mixes
+// what the advice asks for with moves of its own.
+fn careless_game(site: Site, edit rng: Rng) -> List<Game> {
+  var game = Game(site), states: List<Game> = [Game(site)]
+  plan = master.moves_for(site)
+  copied = [0, rng.below(plan.size), plan.size][rng.below(3)]
+  forgetfulness = rng.float()
+  for planned in plan[..copied] {
+    if planned is :install(:garden, _) and rng.chance(forgetfulness) { continue }
+    move = if planned is :install(_, cell) and rng.chance(0.03) {
+      Move.install(:garden, cell)
+    } else {
+      planned
+    }
+
+    game.play(move) catch _ { continue }
+    states.push(game)
+  }
+
+  for _ in 0..40 {
+    near = rng.choice(game.tower.layout.bays.keys())?.z else 0
+    whim: (Tool, List<Int>) = (Tool.all[rng.below(Tool.all.size)], [near + 1, near + 2])
+    (tool, floors) = if rng.chance(0.5) { request(game, advise(game)) else whim } else { whim }
+    game.play(random_move(game, tool, floors, edit rng) else continue)
+    states.push(game)
+  }
+
+  states
+}
+
+test "whatever the advice asks for can be done now, where it says" (site: Site, seed: u32) {
+  var rng = random.new(seed), impossible = List<Text>()
+  for game in careless_game(site, edit rng) {
+    words = advise(game)
+    (tool, floors) = request(game, words) else continue
+    if random_move(game, tool, floors, edit rng) is none { impossible.push(words) }
+  }
+
+  expect impossible == []
 }
