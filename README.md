@@ -32,6 +32,15 @@ The brief leaves these details open, so they're this game's own.
   cells. If a bay goes back up outside a window, they go out until it's down again.
 - A bay with nobody on it may be cut off. It turns gray, and is no use until there's a way to it.
 
+## The advice
+
+It looks at most two moves ahead and doesn't plan, so following it may not finish a site.
+
+- It names a room, a ledge or a bay for a floor only if one can go there now. If no room can go above the
+  highest ones, it asks for a lower room that could carry another. If it finds no step, it says that it
+  sees no way up and points to Undo, though there may be a way that takes more moves.
+- Where a garden caps the tower, it says that a garden carries nothing.
+
 ## What's proved
 
 These hold for every tower and every move, as claims in site/src/rules.

@@ -1,10 +1,10 @@
-// One sentence on what to do next, which is how the page teaches the game.
+// One line on what to do next, which is how the page teaches the game.
 import ./rules/cell { Cell }
 import ./rules/game { Aim, Game }
-import ./rules/layout { Bay }
+import ./rules/layout { Bay, Layout }
 import ./rules/residents
 import ./rules/routes
-import ./rules/tools { Tool, refusal }
+import ./rules/tools { Tool, has_target, refusal }
 import ./rules/tower { Tower }
 
 pub fn advise(game: Game) -> Text {
@@ -17,7 +17,11 @@ pub fn advise(game: Game) -> Text {
     else return "The tower is finished. Keep building if you like, or choose another site."
   waiting = residents.waiting_bedrooms(layout)
   match goal.aim {
-    :bell => describe(toward_clouds(tower, game.site.cloud_floor))
+    :bell => {
+      step = toward_clouds(tower, game.site.cloud_floor)
+      warning = if is_garden_in_the_way(layout, step) { "A garden carries nothing. " } else { "" }
+      warning + describe(step)
+    }
     :residents if waiting > 0 => "Scaffolding is keeping {waiting.with_noun("bedroom", "bedrooms")} empty. Untie it from the top down."
     :residents =>
       "You need more residents. Add bedrooms, with gardens beside them and bells nearby."
@@ -32,12 +36,14 @@ type Step =
   | first_bedroom
   | bell_loft
   | room(floor: Int)
+  | lower_room(floor: Int)
   | stand_bay(floor: Int)
   | stack_bay(floor: Int)
   | restack
   | ledge(floor: Int)
   | find_rock
   | move_up(floor: Int)
+  | no_way_up
 
 fn describe(step: Step) -> Text {
   match step {
@@ -46,6 +52,7 @@ fn describe(step: Step) -> Text {
     :first_bedroom => "Choose Bedroom, and put one next to the bay."
     :bell_loft => "You've reached the clouds! Put a bell loft up here."
     :room(floor) => "Put a room on floor {floor}, within reach of a bay."
+    :lower_room(floor) => "Put a room on floor {floor}, where another can go on top of it."
     :stand_bay(floor) =>
       "Stand a bay on floor {floor}. The builders get there by the stairs inside."
     :stack_bay(floor) => "Stack another bay on top, to reach floor {floor}."
@@ -53,6 +60,7 @@ fn describe(step: Step) -> Text {
     :ledge(floor) => "You're out of poles. Build a ledge on floor {floor}, to stand them on next."
     :find_rock => "You're out of poles, and no ledge would last here. Look for rock to stand on, and build a room beside it."
     :move_up(floor) => "Untie the old bays from the top down, and stand them on floor {floor}."
+    :no_way_up => "I see no way up from here. Use Undo, and try another way."
   }
 }
 
@@ -64,43 +72,98 @@ fn toward_clouds(tower: Tower, cloud_floor: Int) -> Step {
     :bell_loft => any cell: Cell {
       cell.floor() >= cloud_floor and allows(tower, :bell_loft, cell)
     }
-    :room(floor) => allows_on(tower, :bedroom, floor)
+    :room(floor) | :lower_room(floor) => allows_on(tower, :bedroom, floor)
     :stand_bay(floor) | :stack_bay(floor) => allows_on(tower, :lash, floor)
     :ledge(floor) => allows_on(tower, :ledge, floor)
     :restack => any cell: Cell { allows(tower, :untie, cell) }
-    :move_up(_) => true
+    :move_up(_) | :no_way_up => true
   }
 
   layout = tower.layout
   footing = highest_footing(tower)
   bay_floors = layout.bays.map((cell, _) => cell.floor())
   (some(lowest_bay), some(top_bay)) = (bay_floors.min(), bay_floors.max()) else {
+    if not has_target(tower, :lash, cell => cell.floor() == footing) { return :no_way_up }
     return if footing > 1 { :stand_bay(footing) } else { :first_bay }
   }
 
-  walls =
-    layout.pieces.filter((_, piece) => piece.has_walls).map((cell, _) => cell.floor()).max() else 0
-  if walls == 0 { return :first_bedroom }
-  if top_bay >= cloud_floor and walls + 1 >= cloud_floor { return :bell_loft }
-  if walls < top_bay and walls + 1 >= lowest_bay { return :room(walls + 1) }
+  walls = highest_walls(layout)
+  if walls == 0 {
+    return if has_target(tower, :bedroom, _ => true) { :first_bedroom } else { :no_way_up }
+  }
+
+  if top_bay >= cloud_floor and walls + 1 >= cloud_floor {
+    if has_target(tower, :bell_loft, cell => cell.floor() >= cloud_floor) { return :bell_loft }
+  }
+
+  if walls < top_bay {
+    if has_target(tower, :bedroom, cell => cell.floor() == walls + 1) { return :room(walls + 1) }
+    for floor in reverse lowest_bay..=walls {
+      if can_start_rooms(tower, floor) { return :lower_room(floor) }
+    }
+  }
+
   if footing > lowest_bay { return :move_up(footing) }
-  if tower.spare_poles >= Bay.standing.poles { return :stack_bay(top_bay + 1) }
-  out_of_poles(tower, lowest_bay, top_bay)
+
+  // The bays are above the rooms already, so a higher one would be no help.
+  if walls < top_bay { return :no_way_up }
+  if tower.spare_poles < Bay.standing.poles { return out_of_poles(tower, lowest_bay, top_bay) }
+  if can_stack(tower, top_bay + 1) { :stack_bay(top_bay + 1) } else { :no_way_up }
 }
 
 fn out_of_poles(tower: Tower, lowest_bay: Int, top_bay: Int) -> Step {
-  if lowest_bay == top_bay { return :restack }
-  for floor in reverse lowest_bay + 1..=top_bay {
-    if not tower.gale_floors.has(floor) { return :ledge(floor) }
+  if lowest_bay == top_bay {
+    can_restack = has_target(tower, :untie, cell => {
+      later = tower.after(:untie(cell)) catch _ { return false }
+      can_stack(later, top_bay + 1)
+    })
+
+    return if can_restack { :restack } else { :no_way_up }
   }
 
-  :find_rock
+  var is_all_gale = true
+  for floor in reverse lowest_bay + 1..=top_bay {
+    if tower.gale_floors.has(floor) { continue }
+    is_all_gale = false
+    if has_target(tower, :ledge, cell => cell.floor() == floor) { return :ledge(floor) }
+  }
+
+  if is_all_gale and has_target(tower, :bedroom, _ => true) { :find_rock } else { :no_way_up }
+}
+
+fn can_stack(tower: Tower, floor: Int) -> Bool {
+  has_target(tower, :lash, cell => cell.floor() == floor and tower.layout.bays.has(cell.below()))
+}
+
+// Whether a room can go on this floor, and then another on top of it.
+fn can_start_rooms(tower: Tower, floor: Int) -> Bool {
+  has_target(tower, :bedroom, cell => {
+    if cell.floor() != floor { return false }
+    later = tower.after(:install(:bedroom, cell)) catch _ { return false }
+    refusal(later, :install(:bedroom, cell.above())) is none
+  })
 }
 
 // The highest floor that has a ledge or a rock which builders can walk to.
 fn highest_footing(tower: Tower) -> Int {
   footings = routes.doorsteps(tower.layout).filter(cell => tower.can_reach(cell))
   footings.map(cell => cell.floor()).max() else 1
+}
+
+// This is 0 if nothing has walls.
+fn highest_walls(layout: Layout) -> Int {
+  layout.pieces.filter((_, piece) => piece.has_walls).map((cell, _) => cell.floor()).max() else 0
+}
+
+// Whether a garden caps the highest rooms, and leaves no other roof there to build on.
+fn is_garden_in_the_way(layout: Layout, step: Step) -> Bool {
+  top = highest_walls(layout)
+  rooms = layout.pieces.keys().filter(cell => cell.floor() == top and layout.has_walls(cell))
+  if step == :bell_loft or not rooms.any(room => layout.pieces.get(room.above()) == :garden) {
+    return false
+  }
+
+  step is :lower_room(_) | :no_way_up or not rooms.any(room => layout.is_open(room.above()))
 }
 
 spec fn allows(tower: Tower, tool: Tool, cell: Cell) -> Bool {

@@ -153,3 +153,14 @@ test "building in a lantern's cell catches that one alone" {
   use(tab, "Garden", Cell(2, -1, 2))
   expect goals(tab)[2] == "Lanterns caught 1 / 3"
 }
+
+test "the advice follows the tower through a garden on top, and an undo" {
+  tab = open_saved(:meadow, [
+    :lash(Cell(1, 0, 0)), :install(:bedroom, Cell(0, 0, 0)), :lash(Cell(1, 0, 1)),
+  ])
+  use(tab, "Garden", Cell(0, 0, 1))
+  expect tab.texts(css(".advice"))
+    == ["A garden carries nothing. Put a room on floor 1, where another can go on top of it."]
+  tab.click("Undo")
+  expect tab.texts(css(".advice")) == ["Put a room on floor 2, within reach of a bay."]
+}

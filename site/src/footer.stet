@@ -6,6 +6,9 @@ import ./screens
 import ./toolbar { PoleRack, Toolbar }
 
 pub view Footer() {
+  // The advice tries moves, so it's worked out when the game changes, and not as the tower turns.
+  live next_step = advice.advise(play.game)
+
   <footer>
     if screens.screen == :watching {
       <Caption/>
@@ -16,7 +19,7 @@ pub view Footer() {
         if play.markers.is_empty() and not play.targets.is_empty() {
           "Every spot for that is out of sight. Drag sideways to turn the tower."
         } else {
-          {advice.advise(play.game)}
+          {@next_step}
         }
       </p>
       <Toolbar/>

@@ -29,6 +29,12 @@ pub fn targets(tower: Tower, tool: Tool) -> List<Cell> {
   candidates(tower, tool).keys().filter(cell => refusal(tower, tool.move_at(cell)) is none)
 }
 
+// Whether the tool can be used now in some cell that's wanted. It stops at the first.
+pub fn has_target(tower: Tower, tool: Tool, is_wanted: fn(Cell) -> Bool) -> Bool {
+  cells = candidates(tower, tool).keys()
+  cells.any(cell => is_wanted(cell) and refusal(tower, tool.move_at(cell)) is none)
+}
+
 // Trying a move takes a search, so only the cells next to a bay or a doorstep are tried.
 fn candidates(tower: Tower, tool: Tool) -> Set<Cell> {
   layout = tower.layout
