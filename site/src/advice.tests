@@ -121,6 +121,39 @@ test "a garden is mentioned while it caps the tower, and not if there's another 
   expect advise(game) == "Stack another bay on top, to reach floor 2."
 }
 
+test "the bays aren't sent up to a crag that only they lead to" {
+  game = game_after(:pass, [
+    :lash(Cell(-1, -2, 0)), :install(:bedroom, Cell(-1, -1, 0)),
+    :lash(Cell(-1, -2, 1)), :install(:bedroom, Cell(-1, -1, 1)),
+  ])
+  expect advise(game) == "Stack another bay on top, to reach floor 3."
+}
+
+test "the bays are sent up to a crag once a room has a door onto it" {
+  game = game_after(:pass, [
+    :lash(Cell(-1, -1, 0)), :install(:bedroom, Cell(-1, -2, 0)),
+    :lash(Cell(-1, -1, 1)), :install(:bedroom, Cell(-1, -2, 1)),
+  ])
+  expect advise(game) == "Untie the old bays from the top down, and stand them on floor 2."
+}
+
+test "no ledge is asked for beside a room that has no stairs from the ground" {
+  game = game_after(:moon, [
+    :lash(Cell(-2, -2, 0)), :lash(Cell(-2, -2, 1)), :install(:bedroom, Cell(-2, -3, 1)),
+  ])
+  expect refusal(game.tower, :install(:ledge, Cell(-1, -3, 1))) is none
+  expect advise(game) == "I see no way up from here. Use Undo, and try another way."
+}
+
+test "the bays aren't sent up if untying the top one would cut off the one below" {
+  game = game_after(:moon, [
+    :lash(Cell(2, -1, 0)), :install(:bedroom, Cell(1, 0, 0)),
+    :lash(Cell(2, -1, 1)), :install(:bedroom, Cell(1, 0, 1)), :install(:ledge, Cell(2, 0, 1)),
+    :install(:garden, Cell(1, -1, 0)), :install(:garden, Cell(2, 0, 0)),
+  ])
+  expect advise(game) == "I see no way up from here. Use Undo, and try another way."
+}
+
 const digits = ascii_set("0123456789")
 
 // The floor that a line of advice names, if it names one.
