@@ -3,7 +3,7 @@ import ./rules/cell { Cell }
 import ./rules/game { Aim, Game }
 import ./rules/layout { Bay, Layout }
 import ./rules/residents
-import ./rules/routes
+import ./rules/routes { can_walk }
 import ./rules/tools { Tool, has_target, refusal }
 import ./rules/tower { Tower }
 
@@ -77,6 +77,15 @@ fn toward_clouds(tower: Tower, cloud_floor: Int) -> Step {
     :ledge(floor) => allows_on(tower, :ledge, floor)
     :restack => any cell: Cell { allows(tower, :untie, cell) }
     :move_up(_) | :no_way_up => true
+  }
+
+  // The bays are sent up only to a footing that builders can walk to without them.
+  claim if result is :move_up(floor) {
+    any cell: Cell {
+      cell.floor() == floor
+        and routes.is_doorstep(tower.layout, cell)
+        and can_walk(tower.layout.without_bays(), tower.yard, cell)
+    }
   }
 
   layout = tower.layout

@@ -228,3 +228,57 @@ test "whatever the advice asks for can be done now, where it says" (site: Site, 
 
   expect impossible == []
 }
+
+// The highest bay that can come down without cutting off another.
+fn next_to_untie(game: Game) -> Cell? {
+  game.tower.layout.bays.keys().sorted_by(cell => -cell.z).first_where(cell => {
+    later = game.tower.after(:untie(cell)) catch _ { return false }
+    later.layout.bays.all((other, _) => later.can_reach(other))
+  })
+}
+
+// This is none if the bays can't all come down without lashing another.
+fn with_bays_down(take start: Game) -> Game? {
+  var game = start
+  while not game.tower.layout.bays.is_empty() {
+    if refusal(game.tower, :whistle) is none { game.play(:whistle) }
+    game.play(:untie(try next_to_untie(game)))
+  }
+
+  game
+}
+
+test "when the bays are sent up, one can stand there once they're down" (site: Site, seed: u32) {
+  var rng = random.new(seed)
+  for game in careless_game(site, edit rng) {
+    words = advise(game)
+    if not words.contains("stand them on floor") { continue }
+    floor = floor_in(words) else panic("the floor is missing")
+    bare = with_bays_down(game) else panic("the bays can't be untied")
+    expect random_move(bare, :lash, [floor], edit rng) is not none
+  }
+}
+
+// The move that the advice asks for on the way up, at any spot that it allows.
+fn obedient_move(game: Game, edit rng: Rng) -> Move? {
+  words = advise(game)
+  if words.contains("Untie the old bays") {
+    if refusal(game.tower, :whistle) is none { return :whistle }
+    return :untie(try next_to_untie(game))
+  }
+
+  (tool, floors) = try request(game, words)
+  random_move(game, tool, floors, edit rng)
+}
+
+test "following the advice upward never comes back to the same tower" (site: Site, seed: u32) {
+  var rng = random.new(seed)
+  states = careless_game(site, edit rng)
+  var game = copy states[rng.below(states.size)], seen = List<Layout>()
+  for _ in 0..40 {
+    move = obedient_move(game, edit rng) else break
+    if move != :whistle { seen.push(game.tower.layout) }
+    game.play(move)
+    expect not seen.has(game.tower.layout)
+  }
+}

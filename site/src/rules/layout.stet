@@ -27,6 +27,8 @@ pub data Layout {
   bays: Map<Cell, Bay> = Map(),
 }
 
+pub fn Layout.without_bays(self) -> Layout { Layout { land: @land, pieces: @pieces } }
+
 pub fn Layout.has_walls(self, cell: Cell) -> Bool {
   @pieces.get(cell) is some(piece) and piece.has_walls
 }
