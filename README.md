@@ -34,12 +34,15 @@ The brief leaves these details open, so they're this game's own.
 
 ## The advice
 
-It looks at most two moves ahead and doesn't plan, so following it may not finish a site.
+It looks at most two moves ahead, and at the tower as it would be with every bay untied. It doesn't plan
+beyond that, so following it may not finish a site.
 
 - It names a room, a ledge or a bay for a floor only if one can go there now. If no room can go above the
   highest ones, it asks for a lower room that could carry another. If it finds no step, it says that it
   sees no way up and points to Undo, though there may be a way that takes more moves.
 - Where a garden caps the tower, it says that a garden carries nothing.
+- It says to move the bays up to a floor only if they can all be untied, and the builders could then
+  still walk to a footing there. It asks for a ledge only if one on that floor would be such a footing.
 
 ## What's proved
 

@@ -112,7 +112,9 @@ fn toward_clouds(tower: Tower, cloud_floor: Int) -> Step {
     }
   }
 
-  if footing > lowest_bay { return :move_up(footing) }
+  if footing > lowest_bay {
+    return if can_take_down(tower) { :move_up(footing) } else { :no_way_up }
+  }
 
   // The bays are above the rooms already, so a higher one would be no help.
   if walls < top_bay { return :no_way_up }
@@ -134,7 +136,9 @@ fn out_of_poles(tower: Tower, lowest_bay: Int, top_bay: Int) -> Step {
   for floor in reverse lowest_bay + 1..=top_bay {
     if tower.gale_floors.has(floor) { continue }
     is_all_gale = false
-    if has_target(tower, :ledge, cell => cell.floor() == floor) { return :ledge(floor) }
+    if has_target(tower, :ledge, cell => cell.floor() == floor and is_good_ledge(tower, cell)) {
+      return :ledge(floor)
+    }
   }
 
   if is_all_gale and has_target(tower, :bedroom, _ => true) { :find_rock } else { :no_way_up }
@@ -153,10 +157,32 @@ fn can_start_rooms(tower: Tower, floor: Int) -> Bool {
   })
 }
 
-// The highest floor that has a ledge or a rock which builders can walk to.
+// Whether every bay can be untied in some order, if the crew is called down before each.
+fn can_take_down(tower: Tower) -> Bool {
+  if tower.layout.bays.is_empty() { return true }
+
+  // The whistle is refused only if the crew is down already.
+  ready = tower.after(:whistle) catch _ { tower }
+  tower.layout.bays.any((cell, _) => {
+    later = ready.after(:untie(cell)) catch _ { return false }
+    can_take_down(later)
+  })
+}
+
+// Whether builders could walk to a ledge here with every bay down.
+fn is_good_ledge(tower: Tower, cell: Cell) -> Bool {
+  later = tower.after(:install(:ledge, cell)) catch _ { return false }
+  lasting_footings(later).has(cell)
+}
+
 fn highest_footing(tower: Tower) -> Int {
-  footings = routes.doorsteps(tower.layout).filter(cell => tower.can_reach(cell))
-  footings.map(cell => cell.floor()).max() else 1
+  lasting_footings(tower).map(cell => cell.floor()).max() else panic("the yard is always a footing")
+}
+
+// The ground, rocks and ledges that builders could still walk to with every bay down.
+fn lasting_footings(tower: Tower) -> List<Cell> {
+  reached = routes.explore(tower.layout.without_bays(), tower.yard)
+  routes.doorsteps(tower.layout).filter(cell => reached.has(cell))
 }
 
 // This is 0 if nothing has walls.
