@@ -21,9 +21,9 @@ test "someone who does just what the advice says gets a bell into the clouds" {
     ("room on floor 4", :install(:bedroom, Cell(0, 0, 3))),
     ("to reach floor 5", :lash(Cell(0, 1, 4))),
     ("Put a bell loft", :install(:bell_loft, Cell(0, 0, 4))),
-    ("keeping 2 bedrooms empty", :untie(Cell(0, 1, 4))),
-    ("keeping 2 bedrooms empty", :untie(Cell(0, 1, 3))),
-    ("keeping 1 bedroom empty", :untie(Cell(0, 1, 2))),
+    ("more residents", :untie(Cell(0, 1, 4))),
+    ("more residents", :untie(Cell(0, 1, 3))),
+    ("more residents", :untie(Cell(0, 1, 2))),
     ("more residents", :whistle),
   ]
 
@@ -152,6 +152,54 @@ test "the bays aren't sent up if untying the top one would cut off the one below
     :install(:garden, Cell(1, -1, 0)), :install(:garden, Cell(2, 0, 0)),
   ])
   expect advise(game) == "I see no way up from here. Use Undo, and try another way."
+}
+
+fn after_the_first_bell() -> Game {
+  var game = game_after(:meadow, up_the_meadow)
+  game.play(:install(:bell_loft, Cell(0, 0, 4)))
+  for z in reverse 2..=4 { game.play(:untie(Cell(0, 1, z))) }
+  game
+}
+
+test "the bay that's needed for more homes stays up until there are enough" {
+  var game = after_the_first_bell()
+  expect residents.population(game.tower.layout) == 6
+  game.play(:lash(Cell(1, 0, 0)))
+  expect residents.population(game.tower.layout) == 5
+  more_homes = "You need more residents. Add bedrooms, with gardens beside them and bells nearby."
+  expect advise(game) == more_homes
+
+  game.play(:install(:bedroom, Cell(1, 1, 0)))
+  expect advise(game) == more_homes
+  game.play(:install(:bedroom, Cell(1, -1, 0)))
+  expect residents.population(game.tower.layout) == 5
+  expect advise(game) == "Scaffolding is keeping 3 bedrooms empty. Untie it from the top down."
+  game.play(:untie(Cell(1, 0, 0)))
+  expect residents.population(game.tower.layout) == 8 and game.is_finished()
+}
+
+test "the bay that's needed for the last lantern stays up until it's caught" {
+  var game = Game(:moon)
+  for move in master.moves_for(:moon) {
+    if move is not :install(:garden, _) { game.play(move) }
+  }
+
+  expect advise(game).starts_with("Catch each lantern")
+  game.play(:lash(Cell(1, 0, 2)))
+  game.play(:lash(Cell(1, 0, 3)))
+  expect advise(game).ends_with("Untie it from the top down, once every lantern is caught.")
+  game.play(:install(:garden, Cell(2, -1, 3)))
+  expect game.loose_lanterns().size == 1
+}
+
+test "it doesn't say to untie for the residents if that would cut off a bay" {
+  var game = after_the_first_bell()
+  for z in 0..3 { game.play(:lash(Cell(1, 1, z))) }
+  for cell in [Cell(0, 1, 0), Cell(2, 1, 0), Cell(1, 2, 0)] { game.play(:install(:garden, cell)) }
+  game.play(:install(:bedroom, Cell(1, 0, 0)))
+  expect residents.population(game.tower.layout) == 7
+  expect advise(game)
+    == "A bay is boxed in, and untying would cut it off. Lash another way to it, or undo."
 }
 
 const digits = ascii_set("0123456789")
