@@ -330,3 +330,23 @@ test "following the advice upward never comes back to the same tower" (site: Sit
     expect not seen.has(game.tower.layout)
   }
 }
+
+test "after the bell, it says to untie only when that leaves nothing to build" (
+  site: Site,
+  seed: u32,
+) {
+  var rng = random.new(seed)
+  for game in careless_game(site, edit rng) {
+    if not game.goals().any(goal => goal.aim == :bell and goal.is_met()) { continue }
+    (words, bare) = (advise(game), with_bays_down(game))
+    says_to_untie = words.contains("Untie it") or words.contains("untie every bay")
+    if not says_to_untie and not words.contains("more residents") { continue }
+    if says_to_untie { expect bare is not none }
+    goals = (bare else continue).goals()
+    unmet = goals.filter(goal => not goal.is_met()).map(goal => goal.aim)
+    expect unmet.has(:residents) == not says_to_untie
+    if says_to_untie {
+      expect unmet.has(:lanterns) == words.contains("once every lantern")
+    }
+  }
+}
