@@ -43,6 +43,9 @@ beyond that, so following it may not finish a site.
 - Where a garden caps the tower, it says that a garden carries nothing.
 - It says to move the bays up to a floor only if they can all be untied, and the builders could then
   still walk to a footing there. It asks for a ledge only if one on that floor would be such a footing.
+- It says to untie for the residents' sake only if taking every bay down would meet that goal, and
+  otherwise asks for more homes. If a lantern is still loose, it says to catch that first. If a bay is
+  boxed in, so that they can't all come down, it says so.
 
 ## What's proved
 

@@ -15,16 +15,21 @@ pub fn advise(game: Game) -> Text {
 
   goal = game.goals().first_where(goal => not goal.is_met())
     else return "The tower is finished. Keep building if you like, or choose another site."
-  waiting = residents.waiting_bedrooms(layout)
   match goal.aim {
     :bell => {
       step = toward_clouds(tower, game.site.cloud_floor)
       warning = if is_garden_in_the_way(layout, step) { "A garden carries nothing. " } else { "" }
       warning + describe(step)
     }
-    :residents if waiting > 0 => "Scaffolding is keeping {waiting.with_noun("bedroom", "bedrooms")} empty. Untie it from the top down."
-    :residents =>
+    :residents if residents.population(layout.without_bays()) < goal.need =>
       "You need more residents. Add bedrooms, with gardens beside them and bells nearby."
+    :residents | :poles if not can_take_down(tower) =>
+      "A bay is boxed in, and untying would cut it off. Lash another way to it, or undo."
+    :residents => {
+      waiting = residents.waiting_bedrooms(layout).with_noun("bedroom", "bedrooms")
+      when = if game.loose_lanterns().is_empty() { "" } else { ", once every lantern is caught" }
+      "Scaffolding is keeping {waiting} empty. Untie it from the top down{when}."
+    }
     :lanterns => "Catch each lantern by building where it hangs. A room can jut one cell farther on each floor."
     :poles => "Now untie every bay, and bring the poles home."
   }

@@ -195,8 +195,8 @@ test "the bay that's needed for the last lantern stays up until it's caught" {
 test "it doesn't say to untie for the residents if that would cut off a bay" {
   var game = after_the_first_bell()
   for z in 0..3 { game.play(:lash(Cell(1, 1, z))) }
-  for cell in [Cell(0, 1, 0), Cell(2, 1, 0), Cell(1, 2, 0)] { game.play(:install(:garden, cell)) }
-  game.play(:install(:bedroom, Cell(1, 0, 0)))
+  for cell in Cell(1, 1, 0).sides() { game.play(:install(:garden, cell)) }
+  game.play(:install(:bedroom, Cell(1, 0, 1)))
   expect residents.population(game.tower.layout) == 7
   expect advise(game)
     == "A bay is boxed in, and untying would cut it off. Lash another way to it, or undo."
