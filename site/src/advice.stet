@@ -1,7 +1,7 @@
 // One line on what to do next, which is how the page teaches the game.
 import ./rules/cell { Cell }
 import ./rules/game { Aim, Game }
-import ./rules/layout { Bay, Layout }
+import ./rules/layout { Bay, Layout, is_firm }
 import ./rules/residents
 import ./rules/routes { can_walk }
 import ./rules/tools { Tool, has_target, refusal }
@@ -75,7 +75,7 @@ fn toward_clouds(tower: Tower, cloud_floor: Int) -> Step {
     :first_bay => any cell: Cell { allows(tower, :lash, cell) }
     :first_bedroom | :find_rock => any cell: Cell { allows(tower, :bedroom, cell) }
     :bell_loft => any cell: Cell {
-      cell.floor() >= cloud_floor and allows(tower, :bell_loft, cell)
+      cell.z + 1 >= cloud_floor and allows(tower, :bell_loft, cell)
     }
     :room(floor) | :lower_room(floor) => allows_on(tower, :bedroom, floor)
     :stand_bay(floor) | :stack_bay(floor) => allows_on(tower, :lash, floor)
@@ -85,13 +85,7 @@ fn toward_clouds(tower: Tower, cloud_floor: Int) -> Step {
   }
 
   // The bays are sent up only to a footing that builders can walk to without them.
-  claim if result is :move_up(floor) {
-    any cell: Cell {
-      cell.floor() == floor
-        and routes.is_doorstep(tower.layout, cell)
-        and can_walk(tower.layout.without_bays(), tower.yard, cell)
-    }
-  }
+  claim if result is :move_up(floor) { has_lasting_footing(tower, floor) }
 
   layout = tower.layout
   footing = highest_footing(tower)
@@ -181,6 +175,8 @@ fn is_good_ledge(tower: Tower, cell: Cell) -> Bool {
 }
 
 fn highest_footing(tower: Tower) -> Int {
+  claim has_lasting_footing(tower, result)
+
   lasting_footings(tower).map(cell => cell.floor()).max() else panic("the yard is always a footing")
 }
 
@@ -211,5 +207,14 @@ spec fn allows(tower: Tower, tool: Tool, cell: Cell) -> Bool {
 }
 
 spec fn allows_on(tower: Tower, tool: Tool, floor: Int) -> Bool {
-  any cell: Cell { cell.floor() == floor and allows(tower, tool, cell) }
+  any cell: Cell { cell.z + 1 == floor and allows(tower, tool, cell) }
+}
+
+spec fn has_lasting_footing(tower: Tower, floor: Int) -> Bool {
+  any cell: Cell {
+    cell.z + 1 == floor
+      and tower.layout.is_open(cell)
+      and is_firm(tower.layout, cell)
+      and can_walk(tower.layout.without_bays(), tower.yard, cell)
+  }
 }
