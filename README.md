@@ -49,7 +49,7 @@ beyond that, so following it may not finish a site.
 
 ## What's proved
 
-These hold for every tower and every move, as claims in site/src/rules.
+These hold for every tower and every move, as claims in site/src/rules and site/src/advice.stet.
 
 - A room or a ledge is placed only within reach of a bay that builders could already climb to.
 - Every bay is always supported, and none is inside a room or a rock.
@@ -60,14 +60,19 @@ These hold for every tower and every move, as claims in site/src/rules.
 - A refused move changes nothing in the game, and no move removes a room or a ledge.
 - The search for where builders can go finds every cell that some route leads to, and no other. Each move
   runs that search on the tower that it would leave, and is refused if it would strand someone.
+- When the advice's step toward the clouds is to put a room, a ledge or a bay on a floor, the rules allow
+  one there now. When it's to move the bays up, builders could walk to a footing on that floor with no
+  bays. Putting a step into words is only tested, and so is finding one at all.
 
-The claims and the code share the tables of which pieces have walls and how many poles a bay takes, and
-the test of whether a cell is open. Those are only tested.
+The claims and the code share the tables of which pieces have walls and how many poles a bay takes, the
+test of whether a cell is open, and the copy of a layout that has no bays. Those are only tested.
 
 ## What's only tested
 
 - That fair moves are accepted, and that all five sites can be finished.
-- What holds a room up, the gale, the size of a household, the goals and the advice.
+- What holds a room up, the gale, the size of a household and the goals.
+- The rest of the advice, by examples and on drawn games: when it mentions a garden, that the bays can
+  come down when it says so, when to untie after the bell, and that following it upward makes no circle.
 - That the marked spots are just the allowed ones, and which cell the pointer means.
 - The page: mouse, touch and keys, undo, saving, two tabs at once, damaged saves and a phone's layout.
 - The picture, at a few pixels: lit and shuttered windows, the pile of poles, whole and cut-off bays, a

@@ -191,7 +191,8 @@ fn highest_walls(layout: Layout) -> Int {
   layout.pieces.filter((_, piece) => piece.has_walls).map((cell, _) => cell.floor()).max() else 0
 }
 
-// Whether a garden caps the highest rooms, and leaves no other roof there to build on.
+// Whether a garden sits on one of the highest rooms, and either no roof there is free or the step
+// can't use one. It's no obstacle if the bell can be hung anyway.
 fn is_garden_in_the_way(layout: Layout, step: Step) -> Bool {
   top = highest_walls(layout)
   rooms = layout.pieces.keys().filter(cell => cell.floor() == top and layout.has_walls(cell))

@@ -202,6 +202,15 @@ test "it doesn't say to untie for the residents if that would cut off a bay" {
     == "A bay is boxed in, and untying would cut it off. Lash another way to it, or undo."
 }
 
+test "the advice never gives up on the master's way to the clouds" {
+  site = each(Site.meadow, Site.pond, Site.pass, Site.rocks, Site.moon)
+  var game = Game(site)
+  for move in master.moves_for(site) {
+    game.play(move)
+    expect not advise(game).contains("no way up")
+  }
+}
+
 const digits = ascii_set("0123456789")
 
 // The floor that a line of advice names, if it names one.
