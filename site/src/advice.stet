@@ -1,7 +1,7 @@
 // One line on what to do next, which is how the page teaches the game.
 import ./rules/cell { Cell }
 import ./rules/game { Aim, Game }
-import ./rules/layout { Bay, Layout, is_firm }
+import ./rules/layout { Bay, Layout, is_clear, is_firm, stripped }
 import ./rules/residents
 import ./rules/routes { can_walk }
 import ./rules/tools { Tool, has_target, refusal }
@@ -214,8 +214,8 @@ spec fn allows_on(tower: Tower, tool: Tool, floor: Int) -> Bool {
 spec fn has_lasting_footing(tower: Tower, floor: Int) -> Bool {
   any cell: Cell {
     cell.z + 1 == floor
-      and tower.layout.is_open(cell)
+      and is_clear(tower.layout, cell)
       and is_firm(tower.layout, cell)
-      and can_walk(tower.layout.without_bays(), tower.yard, cell)
+      and can_walk(stripped(tower.layout), tower.yard, cell)
   }
 }

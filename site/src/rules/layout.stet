@@ -27,14 +27,22 @@ pub data Layout {
   bays: Map<Cell, Bay> = Map(),
 }
 
-pub fn Layout.without_bays(self) -> Layout { Layout { land: @land, pieces: @pieces } }
+pub fn Layout.without_bays(self) -> Layout {
+  claim identical(result, stripped(self))
+
+  Layout { land: @land, pieces: @pieces }
+}
 
 pub fn Layout.has_walls(self, cell: Cell) -> Bool {
+  claim result == is_walled(self, cell)
+
   @pieces.get(cell) is some(piece) and piece.has_walls
 }
 
 // Whether there's room for a bay or a builder here.
 pub fn Layout.is_open(self, cell: Cell) -> Bool {
+  claim result == is_clear(self, cell)
+
   not @land.has(cell) and @pieces.get(cell) is none | some(:ledge)
 }
 
@@ -71,6 +79,24 @@ pub fn Layout.is_seated(self, cell: Cell) -> Bool {
   @land.get(cell.below()) == :rock or @has_walls(cell.below())
 }
 
+// The rest of this file is what the claims mean by their words. None of it calls the code above, or
+// reads its tables, so that a slip there can't change a claim too.
+
+pub spec fn poles_in(bay: Bay) -> Int {
+  if bay == :hung { 6 } else { 4 }
+}
+
+pub spec fn is_walled(layout: Layout, cell: Cell) -> Bool {
+  layout.pieces.get(cell) == :bedroom or layout.pieces.get(cell) == :bell_loft
+}
+
+// No rock, water, pine or room takes up the cell.
+pub spec fn is_clear(layout: Layout, cell: Cell) -> Bool {
+  not (layout.land.has(cell) or is_walled(layout, cell) or layout.pieces.get(cell) == :garden)
+}
+
+pub spec fn stripped(layout: Layout) -> Layout { Layout { ..layout, bays: Map() } }
+
 // A standing bay rests on the ground, on a ledge or on another bay, and a hung one on a wall.
 pub spec fn is_supported(layout: Layout, cell: Cell, bay: Bay) -> Bool {
   match bay {
@@ -85,5 +111,5 @@ pub spec fn is_firm(layout: Layout, cell: Cell) -> Bool {
 }
 
 pub spec fn touches_wall(layout: Layout, cell: Cell) -> Bool {
-  any side, piece in layout.pieces { piece.has_walls and are_side_by_side(cell, side) }
+  any side, _ in layout.pieces { is_walled(layout, side) and are_side_by_side(cell, side) }
 }

@@ -1,7 +1,7 @@
 // Where builders can get to. Rooms have stairs inside, but their only doors open onto the ground
 // and onto ledges, so nobody climbs out of a window.
 import ./cell { Cell, are_side_by_side, is_on_top_of }
-import ./layout { Layout, is_firm }
+import ./layout { Layout, is_clear, is_firm, is_walled }
 
 // Whether a builder can go straight from one cell to the other.
 pub spec fn is_step(layout: Layout, a: Cell, b: Cell) -> Bool {
@@ -13,7 +13,7 @@ pub spec fn is_step(layout: Layout, a: Cell, b: Cell) -> Bool {
 spec fn is_ladder_or_stair(layout: Layout, a: Cell, b: Cell) -> Bool {
   upper = if a.z > b.z { a } else { b }
   is_ladder = layout.bays.has(a) and layout.bays.has(b) and layout.pieces.get(upper) != :ledge
-  is_ladder or (layout.has_walls(a) and layout.has_walls(b))
+  is_ladder or (is_walled(layout, a) and is_walled(layout, b))
 }
 
 spec fn is_level_way(layout: Layout, a: Cell, b: Cell) -> Bool {
@@ -22,11 +22,11 @@ spec fn is_level_way(layout: Layout, a: Cell, b: Cell) -> Bool {
 }
 
 spec fn is_door_or_room(layout: Layout, cell: Cell) -> Bool {
-  layout.has_walls(cell) or (layout.is_open(cell) and is_firm(layout, cell))
+  is_walled(layout, cell) or (is_clear(layout, cell) and is_firm(layout, cell))
 }
 
 spec fn is_door_or_bay(layout: Layout, cell: Cell) -> Bool {
-  layout.bays.has(cell) or (layout.is_open(cell) and is_firm(layout, cell))
+  layout.bays.has(cell) or (is_clear(layout, cell) and is_firm(layout, cell))
 }
 
 // Open ground or a ledge. A room that's next to one has a door onto it.

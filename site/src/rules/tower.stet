@@ -2,7 +2,7 @@
 // the type, and only this file can make one, so no handler or saved game can break them.
 import json { Json }
 import ./cell { Cell, are_side_by_side, is_on_top_of, is_within_reach }
-import ./layout { Land, Layout, Piece, is_firm, is_supported }
+import ./layout { Land, Layout, Piece, is_clear, is_firm, is_supported, poles_in }
 import ./routes { can_walk, explore, is_step, steps_from }
 
 pub const crew_size = 3
@@ -39,12 +39,12 @@ pub type Tower {
   reached: Map<Cell, Cell>,
 }
   // Every pole is either in the yard or in a bay.
-  claim @spare_poles + @layout.bays.values().sum(bay => bay.poles) == @total_poles
+  claim @spare_poles + @layout.bays.values().sum(poles_in) == @total_poles
   // No bay is ever unsupported, and no builder is ever stranded.
   claim every cell, bay in @layout.bays { is_supported(@layout, cell, bay) }
   claim every builder in @crew { can_walk(@layout, @yard, builder) }
   // No bay is inside a rock or a room.
-  claim every cell, _ in @layout.bays { @layout.is_open(cell) }
+  claim every cell, _ in @layout.bays { is_clear(@layout, cell) }
   claim @crew.size == crew_size and @turn < crew_size
   claim every cell: Cell { @reached.has(cell) == can_walk(@layout, @yard, cell) }
 
@@ -173,9 +173,9 @@ fn Tower.check_is_free(self, cell: Cell) fails Refusal {
 // who's in that cell lends a hand. They end up at the first of `places` that has a way down.
 fn Tower.rebuilt(self, take layout: Layout, spare_poles: Size, cell: Cell, places: [Cell]) -> Tower
     fails Refusal {
-  proved require spare_poles + layout.bays.values().sum(bay => bay.poles) == @total_poles
+  proved require spare_poles + layout.bays.values().sum(poles_in) == @total_poles
   proved require every at, bay in layout.bays {
-    is_supported(layout, at, bay) and layout.is_open(at)
+    is_supported(layout, at, bay) and is_clear(layout, at)
   }
 
   // It's refused only if there's nowhere to work from, or somebody would be left with no way down.
