@@ -1,18 +1,31 @@
 // One game: a site, the moves that have been made there, and how near it is to being finished.
 import ./cell { Cell }
 import ./residents
+import ./rulebook { is_outcome }
 import ./sites { Site }
 import ./tower { Move, Refusal, Tower }
 
 pub type Game { pub readonly site: Site, pub readonly tower: Tower, pub readonly moves: List<Move> }
   // A site's poles are all that a game there ever has.
   claim @tower.total_poles == @site.poles
+  // The gale is always the site's own.
+  claim @tower.gale_floors == @site.gale_floors()
 
-pub fn Game.new(site: Site) -> Game { Game { site, tower: Tower(site.plot()), moves: [] } }
+pub fn Game.new(site: Site) -> Game {
+  claim result.site == site and result.moves.is_empty()
+  claim result.tower.layout.pieces.is_empty() and result.tower.layout.bays.is_empty()
+
+  Game { site, tower: Tower(site.plot()), moves: [] }
+}
 
 pub fn Game.play(edit self, move: Move) fails Refusal {
   // A move that's refused changes nothing.
   claim if fails { identical(self, old self) } else { @moves == old @moves + [move] }
+
+  // One that's accepted is made, on this game's tower.
+  claim if succeeds {
+    is_outcome(old @tower.layout, move, @tower.layout) and @site == old @site
+  }
 
   @tower = @tower.after(move)
   @moves.push(move)

@@ -4,6 +4,7 @@ import json { Json }
 import ./cell { Cell, are_side_by_side, is_on_top_of, is_within_reach }
 import ./layout { Land, Layout, Piece, is_clear, is_firm, is_supported, poles_in }
 import ./routes { can_walk, explore, is_step, steps_from }
+import ./rulebook { is_outcome }
 
 pub const crew_size = 3
 
@@ -50,6 +51,9 @@ pub type Tower {
 
 pub fn Tower.new(plot: Plot) -> Tower {
   claim result.total_poles == plot.poles and result.spare_poles == plot.poles
+  claim identical(result.layout.land, plot.land) and result.gale_floors == plot.gale_floors
+  claim result.layout.pieces.is_empty() and result.layout.bays.is_empty()
+  claim result.yard == plot.yard and every builder in result.crew { builder == plot.yard }
 
   layout = Layout { land: plot.land }
   proof routes.can_stay(layout, plot.yard)
@@ -75,6 +79,15 @@ pub fn Tower.can_reach(self, cell: Cell) -> Bool {
 pub fn Tower.after(self, move: Move) -> Tower fails Refusal {
   // The total number of poles never changes.
   claim if succeeds { result.total_poles == @total_poles and result.yard == @yard }
+
+  // A move does what was asked in its own cell, and leaves every other cell and the gale alone.
+  claim if succeeds { is_outcome(@layout, move, result.layout) }
+  claim if succeeds { result.gale_floors == @gale_floors }
+
+  // The whistle brings everyone down.
+  claim if succeeds and move == :whistle {
+    every builder in result.crew { builder == @yard }
+  }
 
   // Whatever the move, a new piece is within reach of a bay that builders could already climb to.
   claim if succeeds {
