@@ -71,11 +71,15 @@ pub fn Layout.bay_for(self, cell: Cell) -> Bay? {
 
 // A room sits on rock or on walls, or juts out from a room that does. A ledge juts from any wall.
 pub fn Layout.would_hold(self, cell: Cell, piece: Piece) -> Bool {
+  claim result == is_held(self, cell, piece)
+
   if piece == :ledge { return @is_by_wall(cell) }
   @is_seated(cell) or cell.sides().any(side => @has_walls(side) and @is_seated(side))
 }
 
 pub fn Layout.is_seated(self, cell: Cell) -> Bool {
+  claim result == sits(self, cell)
+
   @land.get(cell.below()) == :rock or @has_walls(cell.below())
 }
 
@@ -105,11 +109,40 @@ pub spec fn is_supported(layout: Layout, cell: Cell, bay: Bay) -> Bool {
   }
 }
 
+// A room sits on the ground or on walls, or juts out one cell from a room that does. A ledge juts
+// from any wall.
+pub spec fn is_held(layout: Layout, cell: Cell, piece: Piece) -> Bool {
+  opaque
+  if piece == :ledge { return touches_wall(layout, cell) }
+  sits(layout, cell) or any side, _ in layout.pieces {
+    are_side_by_side(cell, side) and is_walled(layout, side) and sits(layout, side)
+  }
+}
+
+spec fn sits(layout: Layout, cell: Cell) -> Bool {
+  is_on_rock(layout, cell)
+    or any lower, _ in layout.pieces { is_walled(layout, lower) and is_on_top_of(cell, lower) }
+}
+
 pub spec fn is_firm(layout: Layout, cell: Cell) -> Bool {
-  layout.pieces.get(cell) == :ledge
-    or any lower, land in layout.land { land == :rock and is_on_top_of(cell, lower) }
+  layout.pieces.get(cell) == :ledge or is_on_rock(layout, cell)
+}
+
+pub spec fn is_on_rock(layout: Layout, cell: Cell) -> Bool {
+  any lower, land in layout.land { land == :rock and is_on_top_of(cell, lower) }
 }
 
 pub spec fn touches_wall(layout: Layout, cell: Cell) -> Bool {
   any side, _ in layout.pieces { is_walled(layout, side) and are_side_by_side(cell, side) }
+}
+
+// Building more never takes away what holds a piece up.
+pub proof fn stays_held(layout: Layout, later: Layout, cell: Cell, piece: Piece) {
+  require is_held(layout, cell, piece) and identical(later.land, layout.land)
+  require every at, built in layout.pieces { later.pieces.get(at) == built }
+  claim is_held(later, cell, piece)
+
+  prove every at: Cell {
+    if sits(layout, at) { sits(later, at) }
+  }
 }

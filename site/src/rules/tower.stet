@@ -2,7 +2,9 @@
 // the type, and only this file can make one, so no handler or saved game can break them.
 import json { Json }
 import ./cell { Cell, are_side_by_side, is_on_top_of, is_within_reach }
-import ./layout { Land, Layout, Piece, is_clear, is_firm, is_supported, poles_in }
+import ./layout {
+  Land, Layout, Piece, is_clear, is_firm, is_held, is_supported, poles_in, stays_held,
+}
 import ./routes { can_walk, explore, is_step, steps_from }
 import ./rulebook { is_outcome }
 
@@ -46,6 +48,14 @@ pub type Tower {
   claim every builder in @crew { can_walk(@layout, @yard, builder) }
   // No bay is inside a rock or a room.
   claim every cell, _ in @layout.bays { is_clear(@layout, cell) }
+  // Every room and ledge is held up, and none is inside the land.
+  claim every cell, piece in @layout.pieces {
+    is_held(@layout, cell, piece) and not @layout.land.has(cell)
+  }
+  // No ledge is in a gale.
+  claim every cell, piece in @layout.pieces { piece != :ledge or not @gale_floors.has(cell.z + 1) }
+  // Nothing is ever built in the yard.
+  claim not @layout.pieces.has(@yard) and not @layout.bays.has(@yard)
   claim @crew.size == crew_size and @turn < crew_size
   claim every cell: Cell { @reached.has(cell) == can_walk(@layout, @yard, cell) }
 
@@ -191,6 +201,16 @@ fn Tower.rebuilt(self, take layout: Layout, spare_poles: Size, cell: Cell, place
     is_supported(layout, at, bay) and is_clear(layout, at)
   }
 
+  proved require identical(layout.land, @layout.land)
+  proved require every at, piece in @layout.pieces { layout.pieces.get(at) == piece }
+  proved require every at, piece in layout.pieces {
+    is_held(@layout, at, piece)
+      and not layout.land.has(at)
+      and (piece != :ledge or not @gale_floors.has(at.z + 1))
+  }
+
+  proved require not layout.pieces.has(@yard) and not layout.bays.has(@yard)
+
   // It's refused only if there's nowhere to work from, or somebody would be left with no way down.
   claim succeeds
     == ((any place in places { can_walk(old layout, @yard, place) })
@@ -204,5 +224,9 @@ fn Tower.rebuilt(self, take layout: Layout, spare_poles: Size, cell: Cell, place
   place = places.first_where(place => reached.has(place)) else fail Refusal.no_way_up
   var crew = @crew.map(builder => if builder == cell { place } else { builder })
   crew[@turn] = place
+  prove every at, piece in layout.pieces { is_held(layout, at, piece) } by {
+    stays_held(@layout, layout, at, piece)
+  }
+
   Tower { ..copy self, layout, spare_poles, crew, turn: (@turn + 1) % crew_size, reached }
 }
