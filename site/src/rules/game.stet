@@ -1,7 +1,7 @@
 // One game: a site, the moves that have been made there, and how near it is to being finished.
 import ./cell { Cell }
 import ./residents
-import ./rulebook { is_outcome }
+import ./rulebook { is_fair, is_outcome }
 import ./sites { Site }
 import ./tower { Move, Refusal, Tower }
 
@@ -19,6 +19,8 @@ pub fn Game.new(site: Site) -> Game {
 }
 
 pub fn Game.play(edit self, move: Move) fails Refusal {
+  claim succeeds == is_fair(old @tower, move)
+
   // A move that's refused changes nothing.
   claim if fails { identical(self, old self) } else { @moves == old @moves + [move] }
 

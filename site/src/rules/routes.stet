@@ -196,3 +196,21 @@ pub proof fn can_come_back(layout: Layout, from: Cell, to: Cell) {
     }
   }
 }
+
+// No way is lost while the land and the pieces stay the same, and no bay comes down.
+pub proof fn keeps_way(layout: Layout, later: Layout, from: Cell, to: Cell) {
+  require can_walk(layout, from, to) and identical(later.land, layout.land)
+  require every cell: Cell { later.pieces.get(cell) == layout.pieces.get(cell) }
+  require every cell, _ in layout.bays { later.bays.has(cell) }
+  claim can_walk(later, from, to)
+
+  prove every a: Cell {
+    every b: Cell {
+      if is_step(layout, a, b) { is_step(later, a, b) }
+    }
+  }
+
+  prove every route: Route {
+    if leads(layout, route, from, to) { leads(later, route, from, to) }
+  }
+}

@@ -6,7 +6,9 @@ import ./layout {
   Land, Layout, Piece, is_clear, is_firm, is_held, is_supported, poles_in, stays_held,
 }
 import ./routes { can_walk, explore, is_step, steps_from }
-import ./rulebook { is_outcome }
+import ./rulebook {
+  can_walk_after, carries_bay, is_fair, is_outcome, may_install, may_lash, may_untie, shows_ways,
+}
 
 pub const crew_size = 3
 
@@ -87,6 +89,9 @@ pub fn Tower.can_reach(self, cell: Cell) -> Bool {
 
 // The tower as it would be after a move. It fails with the reason if the move isn't allowed.
 pub fn Tower.after(self, move: Move) -> Tower fails Refusal {
+  // Every fair move is accepted, and no other.
+  claim succeeds == is_fair(self, move)
+
   // The total number of poles never changes.
   claim if succeeds { result.total_poles == @total_poles and result.yard == @yard }
 
@@ -129,6 +134,7 @@ spec fn is_served(tower: Tower, cell: Cell) -> Bool {
 }
 
 fn Tower.lash(self, cell: Cell) -> Tower fails Refusal {
+  claim succeeds == may_lash(self, cell)
   claim if succeeds { result.layout.bays.has(cell) and result.crew.has(cell) }
 
   @check_is_free(cell)
@@ -137,18 +143,20 @@ fn Tower.lash(self, cell: Cell) -> Tower fails Refusal {
 
   var layout = copy @layout
   layout.bays[cell] = bay
+  proof shows_ways(self, :lash(cell), layout)
+  prove every builder in @crew { can_walk(layout, @yard, builder) } by {
+    routes.keeps_way(@layout, layout, @yard, builder)
+  }
+
   @rebuilt(layout, @spare_poles - bay.poles, cell, [cell])
 }
 
 fn Tower.untie(self, cell: Cell) -> Tower fails Refusal {
+  claim succeeds == may_untie(self, cell)
   claim if succeeds { not result.layout.bays.has(cell) }
 
   // It's blamed on another bay only if that one really would fall.
-  claim if fails Refusal.carries_bay {
-    any upper, bay in @layout.bays {
-      bay == :standing and is_on_top_of(upper, cell) and not is_firm(@layout, upper)
-    }
-  }
+  claim if fails Refusal.carries_bay { carries_bay(@layout, cell) }
 
   bay = @layout.bays.get(cell) else fail Refusal.no_bay
   if @layout.bays.get(cell.above()) == :standing and not @layout.has_footing(cell.above()) {
@@ -157,6 +165,7 @@ fn Tower.untie(self, cell: Cell) -> Tower fails Refusal {
 
   var layout = copy @layout
   layout.bays.swap_remove(cell)
+  proof shows_ways(self, :untie(cell), layout)
   @rebuilt(layout, @spare_poles + bay.poles, cell, @places_to_untie_from(cell))
 }
 
@@ -164,6 +173,7 @@ fn Tower.untie(self, cell: Cell) -> Tower fails Refusal {
 fn Tower.places_to_untie_from(self, cell: Cell) -> List<Cell> { [cell] + steps_from(@layout, cell) }
 
 fn Tower.install(self, piece: Piece, cell: Cell) -> Tower fails Refusal {
+  claim succeeds == may_install(self, piece, cell)
   claim if succeeds { result.layout.pieces.get(cell) == piece }
 
   @check_is_free(cell)
@@ -176,6 +186,7 @@ fn Tower.install(self, piece: Piece, cell: Cell) -> Tower fails Refusal {
 
   var layout = copy @layout
   layout.pieces[cell] = piece
+  proof shows_ways(self, :install(piece, cell), layout)
   @rebuilt(layout, @spare_poles, cell, bays)
 }
 
