@@ -96,6 +96,21 @@ test "the goals count residents and poles, and undo and redo bring both back" {
   expect goals(tab)[1..] == ["Residents 2 / 8", "Poles home 12 / 12"]
 }
 
+test "both counts of residents leave out the one bedroom that's behind a bay, whenever it is" {
+  tab = open_saved(:meadow, [
+    :lash(Cell(1, 0, 0)), :install(:bedroom, Cell(0, 0, 0)),
+    :install(:bedroom, Cell(0, 1, 0)), :install(:garden, Cell(1, 1, 0)),
+    :install(:bedroom, Cell(0, -1, 0)), :install(:bell_loft, Cell(1, -1, 0)),
+  ])
+
+  // All three hear the bell. The two at the bay's corners house 3 and 2, and the one beside it 2.
+  expect goals(tab)[1] == "Residents 5 / 8" and summary(tab).ends_with("1 bay and 5 residents")
+  for key in ["2", "up", "f"] { tab.press(key) }
+  expect goals(tab)[1] == "Residents 7 / 8" and summary(tab).ends_with("0 bays and 7 residents")
+  use(tab, "Lash bay", Cell(0, 2, 0))
+  expect goals(tab)[1] == "Residents 4 / 8" and summary(tab).ends_with("1 bay and 4 residents")
+}
+
 test "a refused move isn't a step to undo" {
   tab = open_meadow()
   use(tab, "Bedroom", Cell(0, 0, 0))

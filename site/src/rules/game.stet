@@ -1,6 +1,6 @@
 // One game: a site, the moves that have been made there, and how near it is to being finished.
 import ./cell { Cell }
-import ./residents
+import ./residents { head_count }
 import ./rulebook { is_fair, is_outcome }
 import ./sites { Site }
 import ./tower { Move, Refusal, Tower }
@@ -40,6 +40,10 @@ pub data Goal { aim: Aim, have: Int, need: Int }
 pub fn Goal.is_met(self) -> Bool { @have >= @need }
 
 pub fn Game.goals(self) -> List<Goal> {
+  // The page lists these, and it has one count of residents, which is the true one.
+  claim result.filter(goal => goal.aim == :residents)
+    == [Goal { aim: :residents, have: head_count(@tower.layout), need: @site.residents_wanted }]
+
   lanterns = @site.lanterns().size
   goals: List<Goal> = [
     Goal { aim: :bell, have: @highest_bell_floor(), need: @site.cloud_floor },
