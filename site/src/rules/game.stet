@@ -44,6 +44,13 @@ pub fn Game.goals(self) -> List<Goal> {
   claim result.filter(goal => goal.aim == :residents)
     == [Goal { aim: :residents, have: head_count(@tower.layout), need: @site.residents_wanted }]
 
+  // A goal is ticked just when it's been achieved, and none that's still to do is left off.
+  claim every goal in result { (goal.have >= goal.need) == is_achieved(self, goal.aim) }
+  claim every aim: Aim {
+    is_achieved(self, aim) or any goal in result { goal.aim == aim }
+  }
+
+  prove (@tower.spare_poles >= @tower.total_poles) == @tower.layout.bays.is_empty()
   lanterns = @site.lanterns().size
   goals: List<Goal> = [
     Goal { aim: :bell, have: @highest_bell_floor(), need: @site.cloud_floor },
@@ -59,9 +66,15 @@ pub fn Game.goals(self) -> List<Goal> {
   goals.filter(goal => goal.need > 0)
 }
 
-pub fn Game.is_finished(self) -> Bool { @goals().all(goal => goal.is_met()) }
+pub fn Game.is_finished(self) -> Bool {
+  claim result == every aim: Aim { is_achieved(self, aim) }
+
+  @goals().all(goal => goal.is_met())
+}
 
 pub fn Game.loose_lanterns(self) -> List<Cell> {
+  claim result.is_empty() == is_achieved(self, :lanterns)
+
   @site.lanterns().filter(cell => not @tower.layout.pieces.has(cell))
 }
 
@@ -72,6 +85,22 @@ pub fn Game.top_floor(self) -> Int {
 
 // This is 0 if there's no bell.
 fn Game.highest_bell_floor(self) -> Int {
+  claim (result >= @site.cloud_floor) == is_achieved(self, :bell)
+
   bells = @tower.layout.pieces.filter((_, piece) => piece == :bell_loft)
   bells.map((cell, _) => cell.floor()).max() else 0
+}
+
+// What a site asks for, as README.md gives it. This looks at the tower itself, and not at the
+// goals' figures.
+spec fn is_achieved(game: Game, aim: Aim) -> Bool {
+  (site, layout) = (game.site, game.tower.layout)
+  match aim {
+    :bell => any cell, piece in layout.pieces {
+      piece == :bell_loft and cell.z + 1 >= site.cloud_floor
+    }
+    :residents => head_count(layout) >= site.residents_wanted
+    :lanterns => every cell in site.lanterns() { layout.pieces.has(cell) }
+    :poles => layout.bays.is_empty()
+  }
 }
