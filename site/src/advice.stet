@@ -4,7 +4,7 @@ import ./rules/game { Aim, Game }
 import ./rules/layout { Bay, Layout, is_clear, is_firm, stripped }
 import ./rules/residents
 import ./rules/routes { can_walk }
-import ./rules/tools { Tool, has_target, refusal }
+import ./rules/tools { Tool, allows, has_target, refusal }
 import ./rules/tower { Tower }
 
 pub fn advise(game: Game) -> Text {
@@ -201,10 +201,6 @@ fn is_garden_in_the_way(layout: Layout, step: Step) -> Bool {
   }
 
   step is :lower_room(_) | :no_way_up or not rooms.any(room => layout.is_open(room.above()))
-}
-
-spec fn allows(tower: Tower, tool: Tool, cell: Cell) -> Bool {
-  refusal(tower, tool.move_at(cell)) is none
 }
 
 spec fn allows_on(tower: Tower, tool: Tool, floor: Int) -> Bool {

@@ -35,6 +35,10 @@ pub fn is_doorstep(layout: Layout, cell: Cell) -> Bool {
 }
 
 pub fn doorsteps(layout: Layout) -> List<Cell> {
+  claim every cell: Cell {
+    result.has(cell) == (is_clear(layout, cell) and is_firm(layout, cell))
+  }
+
   places = layout.pieces.keys() + layout.land.map((cell, _) => cell.above())
   places.filter(cell => is_doorstep(layout, cell))
 }
@@ -212,5 +216,14 @@ pub proof fn keeps_way(layout: Layout, later: Layout, from: Cell, to: Cell) {
 
   prove every route: Route {
     if leads(layout, route, from, to) { leads(later, route, from, to) }
+  }
+}
+
+pub proof fn has_last_step(layout: Layout, from: Cell, to: Cell) {
+  require can_walk(layout, from, to) and from != to
+  claim any before: Cell { is_step(layout, before, to) }
+
+  prove every route: Route {
+    if leads(layout, route, from, to) { is_step(layout, route.cells[route.cells.size - 2], to) }
   }
 }
