@@ -27,6 +27,23 @@ test "the targets are all the cells where a move is allowed, all through a game"
   }
 }
 
+// Each choice picks among the marked spots, highest first, so that the towers get off the ground.
+test "a misplaced bay can always be untied at once, and costs nothing" (
+  site: Site,
+  choices: List<(Tool, u8)>,
+) {
+  var game = Game(site)
+  for (tool, choice) in choices {
+    cells = targets(game.tower, tool).sorted_by(cell => -cell.z)
+    if not cells.is_empty() { game.play(tool.move_at(cells[Int(choice) % cells.size])) }
+  }
+
+  for cell in targets(game.tower, :lash) {
+    later = game.tower.after(:lash(cell)).after(:untie(cell))
+    expect later.layout == game.tower.layout and later.spare_poles == game.tower.spare_poles
+  }
+}
+
 test "at first there's nothing to do but lash a bay to the ground" {
   tower = Game(:pond).tower
   expect Tool.all.filter(tool => not targets(tower, tool).is_empty()) == [Tool.lash]

@@ -3,7 +3,7 @@
 import json { Json }
 import ./cell { Cell, are_side_by_side, is_on_top_of, is_within_reach }
 import ./layout {
-  Land, Layout, Piece, is_clear, is_firm, is_held, is_supported, poles_in, stays_held,
+  Land, Layout, Piece, is_clear, is_firm, is_held, is_on_rock, is_supported, poles_in, stays_held,
 }
 import ./routes { can_walk, explore, is_step, steps_from }
 import ./rulebook {
@@ -104,6 +104,21 @@ pub fn Tower.after(self, move: Move) -> Tower fails Refusal {
     every builder in result.crew { builder == @yard }
   }
 
+  // Any other move sends one builder, and the rest stay put unless they're in its cell. So the rule
+  // against stranding can't be met by sending everyone home.
+  claim if succeeds and move is :lash(cell) | :untie(cell) | :install(_, cell) {
+    any sent in 0..crew_size {
+      every i, builder in @crew { i == sent or builder == cell or result.crew[i] == builder }
+    }
+  }
+
+  // Whoever installs a piece is on a bay within reach of it.
+  claim if succeeds and move is :install(_, cell) {
+    any builder in result.crew {
+      result.layout.bays.has(builder) and is_within_reach(cell, builder)
+    }
+  }
+
   // Whatever the move, a new piece is within reach of a bay that builders could already climb to.
   claim if succeeds {
     every cell, _ in result.layout.pieces { @layout.pieces.has(cell) or is_served(self, cell) }
@@ -124,6 +139,24 @@ pub fn Tower.after(self, move: Move) -> Tower fails Refusal {
     :untie(cell) => @untie(cell)
     :install(piece, cell) => @install(piece, cell)
     :whistle => @whistle()
+  }
+}
+
+// Whatever the rules of climbing come to say, no builder is left in the air, on water or in a rock.
+pub proof fn nobody_falls(tower: Tower) {
+  spec layout = tower.layout
+  claim every builder in tower.crew {
+    builder == tower.yard
+      or (not layout.land.has(builder)
+        and (layout.bays.has(builder) or layout.pieces.has(builder) or is_on_rock(layout, builder)))
+  }
+
+  prove every builder in tower.crew {
+    if builder != tower.yard {
+      any before: Cell { is_step(layout, before, builder) }
+    }
+  } by {
+    routes.has_last_step(layout, tower.yard, builder)
   }
 }
 
