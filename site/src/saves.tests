@@ -17,6 +17,29 @@ test "a tower outlasts a reload, and so does its undo" {
   expect summary(tab) == "A tower of 0 pieces, with 1 bay and 0 residents"
 }
 
+test "a redo and a fresh start are saved, as a move is" {
+  tab = open_saved(:meadow, [:lash(Cell(1, 0, 0)), :lash(Cell(1, 0, 1))])
+  for button in ["Undo", "Undo", "Redo"] { tab.click(button) }
+  tab.reload()
+  tab.click("Heron Meadow")
+  expect rack(tab) == "8 of 12 poles spare"
+  for button in ["Start over", "Clear it"] { tab.click(button) }
+  tab.reload()
+  tab.click("Heron Meadow")
+  expect rack(tab) == "12 of 12 poles spare"
+}
+
+test "each site keeps its own tower, and the title offers the latest" {
+  tab = open_saved(:meadow, [:lash(Cell(1, 0, 0)), :lash(Cell(1, 0, 1))])
+  for button in ["Choose a site", "Gale Pass"] { tab.click(button) }
+  for key in ["up", "f"] { tab.press(key) }
+  tab.reload()
+  tab.click("Continue at Gale Pass")
+  expect rack(tab) == "12 of 16 poles spare"
+  for button in ["Choose a site", "Heron Meadow"] { tab.click(button) }
+  expect rack(tab) == "4 of 12 poles spare"
+}
+
 test "a save is followed only as far as its first illegal move" {
   illegal = each(Move.lash(Cell(0, 0, 5)), Move.lash(Cell(Int.max_value(), 0, Int.min_value())))
   tab = open_saved(:meadow, [:lash(Cell(1, 0, 0)), illegal, :lash(Cell(1, 0, 1))])

@@ -1,6 +1,7 @@
 import test_tabs { BrowserTab, css, open_blank_tab, wait }
-import ./helpers { goals, open_meadow, open_saved, point, rack, summary, use }
+import ./helpers { goals, open_meadow, open_saved, point, rack, stage, summary, use }
 import ./rules/cell { Cell }
+import ./rules/tower { Move }
 
 with test_tabs
 
@@ -40,6 +41,17 @@ test "the tools rest while the closing card is up, and building on doesn't spoil
   expect not tab.is_visible("A bell rings in the clouds") and rack(tab) == "8 of 12 poles spare"
 }
 
+test "a shorter finish beats the record" {
+  moves = master.moves_for(:meadow)
+  last = moves.size - 1
+  tab = open_saved(:meadow, moves[..last] + [Move.whistle])
+  for key in ["2", "up", "f"] { tab.press(key) }
+  expect tab.has_text(css(".closing p"), "in 23 moves")
+  for key in ["ctrl+z", "ctrl+z", "up", "f"] { tab.press(key) }
+  tab.click("Choose a site")
+  expect tab.texts(css(".standing"))[0] == "Best: 22 moves"
+}
+
 test "the title's tower can't be built on, and is never saved" {
   tab = open_blank_tab()
   tab.set_frame_rate(2)
@@ -67,6 +79,43 @@ test "watching the master leaves the player's own tower as it was" {
   tab.click("Choose a site")
   expect tab.is_visible("Continue at Heron Meadow")
     and tab.texts(css(".standing"))[0] == "Under way"
+}
+
+// A change to the tower that's on show would be saved over the player's own.
+test "no key, click or tap changes the master's tower or the save" {
+  set_time_limit(2m)
+  tab = open_saved(:meadow, [:lash(Cell(-1, 0, 0))])
+  tab.click("How to play")
+  tab.click("Watch the master build this site")
+  wait(4500ms)
+  before = (summary(tab), tab.stored(:local, "bamboo"))
+  for key in ["c", "up", "f", "ctrl+z", "ctrl+shift+z"] {
+    tab.press(key)
+    expect (summary(tab), tab.stored(:local, "bamboo")) == before
+  }
+
+  // This column of pixels crosses the master's bay, and open ground on both sides of it.
+  for y in 400..=600 by 40 {
+    tab.point_at(stage, 690.0, F64(y))
+    tab.right_click(stage)
+    tab.pointer_down()
+    tab.pointer_up()
+    tab.finger_down(stage, 690.0, F64(y))
+    tab.finger_up()
+    expect (summary(tab), tab.stored(:local, "bamboo")) == before
+  }
+}
+
+test "a move in another tab doesn't interrupt the master" {
+  set_time_limit(2m)
+  (watcher, builder) = (open_meadow(), open_meadow())
+  watcher.click("How to play")
+  watcher.click("Watch the master build this site")
+  wait(4500ms)
+  use(builder, "Lash bay", Cell(-1, 0, 0))
+  expect summary(watcher) == "A tower of 3 pieces, with 1 bay and 1 resident"
+  watcher.click("Back to my tower")
+  expect summary(watcher) == "A tower of 0 pieces, with 1 bay and 0 residents"
 }
 
 test "starting over asks first, and can be undone" {
