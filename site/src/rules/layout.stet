@@ -141,8 +141,4 @@ pub proof fn stays_held(layout: Layout, later: Layout, cell: Cell, piece: Piece)
   require is_held(layout, cell, piece) and identical(later.land, layout.land)
   require every at, built in layout.pieces { later.pieces.get(at) == built }
   claim is_held(later, cell, piece)
-
-  prove every at: Cell {
-    if sits(layout, at) { sits(later, at) }
-  }
 }

@@ -213,17 +213,9 @@ pub proof fn keeps_way(layout: Layout, later: Layout, from: Cell, to: Cell) {
       if is_step(layout, a, b) { is_step(later, a, b) }
     }
   }
-
-  prove every route: Route {
-    if leads(layout, route, from, to) { leads(later, route, from, to) }
-  }
 }
 
 pub proof fn has_last_step(layout: Layout, from: Cell, to: Cell) {
   require can_walk(layout, from, to) and from != to
   claim any before: Cell { is_step(layout, before, to) }
-
-  prove every route: Route {
-    if leads(layout, route, from, to) { is_step(layout, route.cells[route.cells.size - 2], to) }
-  }
 }

@@ -155,8 +155,6 @@ pub proof fn nobody_falls(tower: Tower) {
     if builder != tower.yard {
       any before: Cell { is_step(layout, before, builder) }
     }
-  } by {
-    routes.has_last_step(layout, tower.yard, builder)
   }
 }
 
