@@ -30,6 +30,9 @@ The brief leaves these details open, so they're this game's own.
   take a room away.
 - **Residents.** A bedroom houses one, plus one for a garden beside it, and one for a bell within two
   cells. If a bay goes back up outside a window, they go out until it's down again.
+- **Jobs.** Builders have to be able to get onto a new bay, and home from beside one that they untie. A
+  room can't shut a builder in, or cut off every bay that reaches it. Nothing is built in the yard, no
+  piece goes in a bay's cell, and no ledge goes on the ground.
 - A bay with nobody on it may be cut off. It turns gray, and is no use until there's a way to it.
 
 ## The advice
@@ -49,38 +52,72 @@ beyond that, so following it may not finish a site.
 
 ## What's proved
 
-These hold for every tower and every move, as claims in site/src/rules and site/src/advice.stet.
+These are claims in site/src/rules and site/src/advice.stet. They hold for every tower and every move.
 
-- A room or a ledge is placed only within reach of a bay that builders could already climb to.
-- Every bay is always supported, and none is inside a room or a rock.
-- Every builder always has a way between the yard and where they stand. A bay is untied only if everyone
-  who isn't on it still has one from where they stood.
-- The poles in the yard and the poles in bays always add up to the site's stock.
-- A bedroom has residents exactly when no bay is outside any of its windows.
-- A refused move changes nothing in the game, and no move removes a room or a ledge.
-- The search for where builders can go finds every cell that some route leads to, and no other. Each move
-  runs that search on the tower that it would leave, and is refused if it would strand someone.
+**Always**
+
+- The poles in the yard and the poles in bays add up to the site's stock, at 4 for a standing bay and 6
+  for a hung one.
+- Every bay is supported, and none is inside a room or a rock.
+- Every room and ledge is held up as the rules above say, and none is inside the land. No ledge is on a
+  floor where the site has a gale, and nothing is built in the yard.
+- Every builder has a way between the yard and where they stand. Outside the yard, none is in the air, on
+  water or inside the land. Each move searches the tower that it would leave, and is refused if it would
+  strand someone. That search finds every cell that some route leads to, and no other.
+
+**Moves**
+
+- A move is accepted exactly when it's fair. site/src/rules/rulebook.stet says what that means.
+- A room or a ledge is placed only within reach of a bay that builders could already climb to, and a
+  builder ends up on a bay within reach of it.
+- A bay is untied only if everyone who isn't on it still has a way home from where they stood.
+- An accepted move does what was asked in its own cell, and changes no other. The land and the gale stay,
+  every other bay stays and keeps its kind, no piece is lost, and the piece asked for is the only new one.
+  A new bay is hung only if it can't stand.
+- Apart from anyone in its cell, a job moves at most one builder. Calling the crew brings everyone down.
+- A refused move changes nothing in the game.
+- The spots that are found for a tool are just those where its move is fair.
+
+**Residents and goals**
+
+- A bedroom has residents exactly when no bay is outside any of its windows, and then as many as the rules
+  above say. The tower's count, which is the one in the goals, is those households and nobody else.
+- A goal counts as met exactly when the tower achieves it, and no unmet goal is left off the list.
+- A site is finished exactly when a bell loft is at or above the clouds, enough residents have moved in,
+  there's a piece in every lantern's cell, and no bay is left.
+
+**Advice**
+
 - When the advice's step toward the clouds is to put a room, a ledge or a bay on a floor, the rules allow
   one there now. When it's to move the bays up, builders could walk to a footing on that floor with no
   bays. Putting a step into words is only tested, and so is finding one at all.
 
-The claims and the code share the tables of which pieces have walls and how many poles a bay takes, the
-test of whether a cell is open, and the copy of a layout that has no bays. Those are only tested.
+**Where the proofs stop**
+
+- The claims have their own definitions of open cells, walls, poles, support, steps and households, and
+  call none of the code for those. They do take each site's figures from sites.stet as given: its stock,
+  its clouds, its gale, its lanterns and how many residents it wants.
+- They cover calls that return, and don't rule out a panic. Overflow and indexes are checked at run time.
+- They end at the values that the page is handed. No claim says what it draws, or what it saves.
 
 ## What's only tested
 
-- That fair moves are accepted, and that all five sites can be finished.
-- What holds a room up, the gale, the size of a household and the goals.
+- Each site's figures, that its map is read properly, and that all five can be finished.
+- The reason that's given for a refusal, and that a bay that's just been lashed can be untied again.
+- That no move panics, on drawn games and on damaged saves.
 - The rest of the advice, by examples and on drawn games: when it mentions a garden, that the bays can
   come down when it says so, when to untie after the bell, and that following it upward makes no circle.
-- That the marked spots are just the allowed ones, and which cell the pointer means.
-- The page: mouse, touch and keys, undo, saving, two tabs at once, damaged saves and a phone's layout.
+- Which of a tool's spots are in sight and so get marked, and which cell the pointer means.
+- That the page shows the proved counts and goals, and the figures beside the goals for lanterns and poles.
+- The page: mouse, touch and keys, undo, two tabs at once and a phone's layout.
+- Saving: each site's own tower and record, damaged saves, and that watching the master can't change a save.
 - The picture, at a few pixels: lit and shuttered windows, the pile of poles, whole and cut-off bays, a
   builder, the markers and the clouds. The rest of it has only been looked at, and nobody has listened to the sound.
 
 ## The code
 
-- site/src/rules has the rules, with no vars or views. Start at tower.stet.
+- site/src/rules has the rules, with no vars or views. Start at tower.stet. rulebook.stet is only for
+  the claims, so a change to the rules of a move goes in both.
 - site/src/scene draws a game and times its animation. It has no vars or views either.
 - The files in site/src hold the page's state (play, lens, screens and saves) and its views.
 
