@@ -179,3 +179,12 @@ test "the advice follows the tower through a garden on top, and an undo" {
   tab.click("Undo")
   expect tab.texts(css(".advice")) == ["Put a room on floor 2, within reach of a bay."]
 }
+
+test "a garden across the only path is refused for that, wherever the crew is" {
+  tab = open_saved(:pond, [:lash(Cell(1, 1, 0))])
+  reason = "That would cut off every bay that reaches it. Lash one on the yard's side."
+  use(tab, "Garden", Cell(1, 2, 0))
+  expect label(tab) == reason
+  tab.press("c")
+  expect label(tab) == reason
+}
