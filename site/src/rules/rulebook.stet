@@ -1,11 +1,12 @@
-// Which moves are fair and what they do, as README.md's rules give it. Only claims use this file,
-// and it calls none of the code that it judges. If it did, one slip would change both.
+// Which moves are fair, why the rest aren't, and what they do, as README.md's rules give it. Only
+// claims use this file, and it calls none of the code that it judges. If it did, one slip would
+// change both.
 import ./cell { Cell, is_on_top_of, is_within_reach }
 import ./layout {
   Bay, Layout, Piece, is_clear, is_firm, is_held, is_on_rock, is_supported, poles_in,
 }
 import ./routes { can_walk, is_step, keeps_way }
-import ./tower { Move, Tower }
+import ./tower { Move, Refusal, Tower }
 
 pub spec fn is_fair(tower: Tower, move: Move) -> Bool {
   opaque
@@ -26,43 +27,105 @@ pub spec fn may_lash(tower: Tower, cell: Cell) -> Bool {
     and can_walk_after(tower, :lash(cell), cell)
 }
 
-// A bay comes down if it carries no other, nobody else needs it to get home, and there's a way home
-// from its cell or from a step away.
 pub spec fn may_untie(tower: Tower, cell: Cell) -> Bool {
-  tower.layout.bays.has(cell)
-    and not carries_bay(tower.layout, cell)
-    and strands_nobody(tower, :untie(cell), cell)
-    and any place: Cell {
-      (place == cell or is_step(tower.layout, cell, place))
-        and can_walk_after(tower, :untie(cell), place)
-    }
+  may_untie_but_for_crew(tower, cell) and strands_nobody(tower, :untie(cell), cell)
+}
+
+// A bay comes down if it carries no other, and there's a way home from its cell or from a step
+// away.
+spec fn may_untie_but_for_crew(tower: Tower, cell: Cell) -> Bool {
+  tower.layout.bays.has(cell) and not carries_bay(tower.layout, cell) and has_way_home(tower, cell)
+}
+
+spec fn has_way_home(tower: Tower, bay: Cell) -> Bool {
+  any place: Cell {
+    (place == bay or is_step(tower.layout, bay, place))
+      and can_walk_after(tower, :untie(bay), place)
+  }
+}
+
+pub spec fn may_install(tower: Tower, piece: Piece, cell: Cell) -> Bool {
+  may_install_but_for_crew(tower, piece, cell)
+    and strands_nobody(tower, :install(piece, cell), cell)
 }
 
 // A piece needs a free cell, something to hold it, and a bay within reach that builders can climb
 // to both before and after. A ledge isn't built on the ground, or in a gale.
-pub spec fn may_install(tower: Tower, piece: Piece, cell: Cell) -> Bool {
+spec fn may_install_but_for_crew(tower: Tower, piece: Piece, cell: Cell) -> Bool {
   layout = tower.layout
   is_free(tower, cell)
     and not layout.pieces.has(cell)
     and is_held(layout, cell, piece)
     and not (piece == :ledge and (is_on_rock(layout, cell) or tower.gale_floors.has(cell.z + 1)))
-    and strands_nobody(tower, :install(piece, cell), cell)
-    and any bay, _ in layout.bays {
-      is_within_reach(cell, bay)
-        and can_walk(layout, tower.yard, bay)
-        and can_walk_after(tower, :install(piece, cell), bay)
+    and stays_served(tower, piece, cell)
+}
+
+pub spec fn is_served(tower: Tower, cell: Cell) -> Bool {
+  any bay, _ in tower.layout.bays {
+    is_within_reach(cell, bay) and can_walk(tower.layout, tower.yard, bay)
+  }
+}
+
+spec fn stays_served(tower: Tower, piece: Piece, cell: Cell) -> Bool {
+  any bay, _ in tower.layout.bays {
+    is_within_reach(cell, bay)
+      and can_walk(tower.layout, tower.yard, bay)
+      and can_walk_after(tower, :install(piece, cell), bay)
+  }
+}
+
+// Whether a reason for refusing a move is true. A builder is blamed only if the move is otherwise
+// fair, so that calling the crew down will help.
+pub spec fn is_true_reason(tower: Tower, move: Move, reason: Refusal) -> Bool {
+  opaque
+  layout = tower.layout
+  match move {
+    :lash(cell) => match reason {
+      :occupied => is_taken(layout, cell)
+      :in_yard => cell == tower.yard
+      :nothing_to_lash_to => not is_supported(layout, cell, bay_to_lash(layout, cell))
+      :short_of_poles(needed) => tower.spare_poles < needed == poles_in(bay_to_lash(layout, cell))
+      :no_way_up => is_off_grid(cell) or not can_walk_after(tower, move, cell)
+      else => false
     }
+    :untie(cell) => match reason {
+      :no_bay => not layout.bays.has(cell)
+      :carries_bay => carries_bay(layout, cell)
+      :no_way_up => not has_way_home(tower, cell)
+      :strands(builder) =>
+        may_untie_but_for_crew(tower, cell) and would_strand(tower, move, cell, builder)
+      else => false
+    }
+    :install(piece, cell) => match reason {
+      :occupied => is_taken(layout, cell) or layout.pieces.has(cell)
+      :in_yard => cell == tower.yard
+      :has_footing => piece == :ledge and is_on_rock(layout, cell)
+      :in_gale => piece == :ledge and tower.gale_floors.has(cell.z + 1)
+      :nothing_to_hold(named) => named == piece and not is_held(layout, cell, piece)
+      :out_of_reach => not is_served(tower, cell)
+      :no_way_up => is_off_grid(cell)
+      :strands(builder) =>
+        may_install_but_for_crew(tower, piece, cell) and would_strand(tower, move, cell, builder)
+      else => false
+    }
+    :whistle => reason == :crew_is_down and every builder in tower.crew { builder == tower.yard }
+  }
+}
+
+spec fn is_free(tower: Tower, cell: Cell) -> Bool {
+  not (is_off_grid(cell) or is_taken(tower.layout, cell) or cell == tower.yard)
 }
 
 // The grid ends a million cells from the middle.
-spec fn is_free(tower: Tower, cell: Cell) -> Bool {
-  max(max(cell.x.abs(), cell.y.abs()), cell.z.abs()) < 1_000_000
-    and is_clear(tower.layout, cell)
-    and not tower.layout.bays.has(cell)
-    and cell != tower.yard
+spec fn is_off_grid(cell: Cell) -> Bool {
+  max(max(cell.x.abs(), cell.y.abs()), cell.z.abs()) >= 1_000_000
 }
 
-pub spec fn carries_bay(layout: Layout, cell: Cell) -> Bool {
+spec fn is_taken(layout: Layout, cell: Cell) -> Bool {
+  not is_clear(layout, cell) or layout.bays.has(cell)
+}
+
+spec fn carries_bay(layout: Layout, cell: Cell) -> Bool {
   any upper, bay in layout.bays {
     bay == :standing and is_on_top_of(upper, cell) and not is_firm(layout, upper)
   }
@@ -71,6 +134,10 @@ pub spec fn carries_bay(layout: Layout, cell: Cell) -> Bool {
 // Whoever is in the job's own cell steps aside to work, so they aren't counted.
 spec fn strands_nobody(tower: Tower, move: Move, cell: Cell) -> Bool {
   every builder in tower.crew { builder == cell or can_walk_after(tower, move, builder) }
+}
+
+spec fn would_strand(tower: Tower, move: Move, cell: Cell, builder: Int) -> Bool {
+  tower.crew.get(builder) is some(at) and at != cell and not can_walk_after(tower, move, at)
 }
 
 // Whether there would be a way from the yard to this cell, once the move had been made.

@@ -7,7 +7,8 @@ import ./layout {
 }
 import ./routes { can_walk, explore, is_step, steps_from }
 import ./rulebook {
-  can_walk_after, carries_bay, is_fair, is_outcome, may_install, may_lash, may_untie, shows_ways,
+  can_walk_after, is_fair, is_outcome, is_served, is_true_reason, may_install, may_lash, may_untie,
+  shows_ways,
 }
 
 pub const crew_size = 3
@@ -92,6 +93,9 @@ pub fn Tower.after(self, move: Move) -> Tower fails Refusal {
   // Every fair move is accepted, and no other.
   claim succeeds == is_fair(self, move)
 
+  // The reason that's given for a refusal is true.
+  claim if fails reason { is_true_reason(self, move, reason) }
+
   // The total number of poles never changes.
   claim if succeeds { result.total_poles == @total_poles and result.yard == @yard }
 
@@ -158,14 +162,9 @@ pub proof fn nobody_falls(tower: Tower) {
   }
 }
 
-spec fn is_served(tower: Tower, cell: Cell) -> Bool {
-  any bay, _ in tower.layout.bays {
-    is_within_reach(cell, bay) and can_walk(tower.layout, tower.yard, bay)
-  }
-}
-
 fn Tower.lash(self, cell: Cell) -> Tower fails Refusal {
   claim succeeds == may_lash(self, cell)
+  claim if fails reason { is_true_reason(self, :lash(cell), reason) }
   claim if succeeds { result.layout.bays.has(cell) and result.crew.has(cell) }
 
   @check_is_free(cell)
@@ -184,10 +183,8 @@ fn Tower.lash(self, cell: Cell) -> Tower fails Refusal {
 
 fn Tower.untie(self, cell: Cell) -> Tower fails Refusal {
   claim succeeds == may_untie(self, cell)
+  claim if fails reason { is_true_reason(self, :untie(cell), reason) }
   claim if succeeds { not result.layout.bays.has(cell) }
-
-  // It's blamed on another bay only if that one really would fall.
-  claim if fails Refusal.carries_bay { carries_bay(@layout, cell) }
 
   bay = @layout.bays.get(cell) else fail Refusal.no_bay
   if @layout.bays.get(cell.above()) == :standing and not @layout.has_footing(cell.above()) {
@@ -205,6 +202,7 @@ fn Tower.places_to_untie_from(self, cell: Cell) -> List<Cell> { [cell] + steps_f
 
 fn Tower.install(self, piece: Piece, cell: Cell) -> Tower fails Refusal {
   claim succeeds == may_install(self, piece, cell)
+  claim if fails reason { is_true_reason(self, :install(piece, cell), reason) }
   claim if succeeds { result.layout.pieces.get(cell) == piece }
 
   @check_is_free(cell)
@@ -254,9 +252,20 @@ fn Tower.rebuilt(self, take layout: Layout, spare_poles: Size, cell: Cell, place
   proved require not layout.pieces.has(@yard) and not layout.bays.has(@yard)
 
   // It's refused only if there's nowhere to work from, or somebody would be left with no way down.
+  spec has_place = any place in places { can_walk(old layout, @yard, place) }
   claim succeeds
-    == ((any place in places { can_walk(old layout, @yard, place) })
+    == (has_place
       and every builder in @crew { builder == cell or can_walk(old layout, @yard, builder) })
+  claim if fails reason {
+    match reason {
+      :no_way_up => not has_place
+      :strands(builder) => has_place
+        and @crew.get(builder) is some(at)
+        and at != cell
+        and not can_walk(old layout, @yard, at)
+      else => false
+    }
+  }
 
   reached = explore(layout, @yard)
   if @crew.find_where(builder => builder != cell and not reached.has(builder)) is some(stranded) {
