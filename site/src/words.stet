@@ -63,6 +63,7 @@ pub fn explain(refusal: Refusal, tower: Tower) -> Text {
     :no_way_up => "The builders can't get there. They need a bay or a ledge next to it."
     :out_of_reach =>
       "Out of reach. It needs a bay close by on this floor, that builders can climb to."
+    :cuts_off_bays => "That would cut off every bay that reaches it. Lash one on the yard's side."
     :nothing_to_hold(:ledge) => "A ledge needs a wall to jut from."
     :nothing_to_hold(_) => "A room sits on ground or walls, or juts from a room that does."
     :has_footing => "A bay can already stand there."

@@ -103,6 +103,7 @@ pub spec fn is_true_reason(tower: Tower, move: Move, reason: Refusal) -> Bool {
       :in_gale => piece == :ledge and tower.gale_floors.has(cell.z + 1)
       :nothing_to_hold(named) => named == piece and not is_held(layout, cell, piece)
       :out_of_reach => not is_served(tower, cell)
+      :cuts_off_bays => is_served(tower, cell) and not stays_served(tower, piece, cell)
       :no_way_up => is_off_grid(cell)
       :strands(builder) =>
         may_install_but_for_crew(tower, piece, cell) and would_strand(tower, move, cell, builder)

@@ -26,6 +26,7 @@ pub type Refusal =
   | short_of_poles(needed: Int)
   | no_way_up
   | out_of_reach
+  | cuts_off_bays
   | nothing_to_hold(Piece)
   | has_footing
   | in_gale
@@ -216,7 +217,7 @@ fn Tower.install(self, piece: Piece, cell: Cell) -> Tower fails Refusal {
   var layout = copy @layout
   layout.pieces[cell] = piece
   proof shows_ways(self, :install(piece, cell), layout)
-  @rebuilt(layout, @spare_poles, cell, bays)
+  @rebuilt(layout, @spare_poles, cell, bays) catch :no_way_up { fail Refusal.cuts_off_bays }
 }
 
 // Calls everyone down to the yard.
@@ -268,11 +269,11 @@ fn Tower.rebuilt(self, take layout: Layout, spare_poles: Size, cell: Cell, place
   }
 
   reached = explore(layout, @yard)
+  place = places.first_where(place => reached.has(place)) else fail Refusal.no_way_up
   if @crew.find_where(builder => builder != cell and not reached.has(builder)) is some(stranded) {
     fail Refusal.strands(stranded)
   }
 
-  place = places.first_where(place => reached.has(place)) else fail Refusal.no_way_up
   var crew = @crew.map(builder => if builder == cell { place } else { builder })
   crew[@turn] = place
   prove every at, piece in layout.pieces { is_held(layout, at, piece) } by {

@@ -78,9 +78,14 @@ test "a builder's only way down can't be untied until the crew is called in" {
   expect tower.after_all([:whistle, :untie(Cell(1, 1, 1))]).spare_poles == 4
 }
 
-test "a garden can't shut a builder in" {
+test "a garden can't cut off every bay that reaches it, or shut a builder in" {
   corner = field(8).after_all([:lash(Cell(-2, -2, 0)), :install(:garden, Cell(-1, -2, 0))])
-  expect corner.after(:install(:garden, Cell(-2, -1, 0))) fails Refusal.strands(0)
+  garden = Move.install(:garden, Cell(-2, -1, 0))
+  expect corner.after(garden) fails Refusal.cuts_off_bays
+
+  two_bays = corner.after(:lash(Cell(-2, 0, 0)))
+  expect two_bays.after(garden) fails Refusal.strands(0)
+  expect two_bays.after_all([:whistle, garden]).layout.pieces.size == 2
 }
 
 test "with a ledge, two bays leapfrog up to a third floor" {
