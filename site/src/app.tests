@@ -188,3 +188,14 @@ test "a garden across the only path is refused for that, wherever the crew is" {
   tab.press("c")
   expect label(tab) == reason
 }
+
+test "a right click unties the bay that the label names, and not the one in front of it" {
+  tab = open_saved(:meadow, [:lash(Cell(0, 0, 0)), :lash(Cell(1, 1, 0)), :lash(Cell(1, 1, 1))])
+  tab.click("Untie")
+  point(tab, 0.0, 0.0, 0.5)
+  expect label(tab) == "Untie the bay on floor 1: 4 poles back"
+  tab.right_click(stage)
+  point(tab, 1.0, 1.0, 1.5)
+  expect label(tab) == "Untie the bay on floor 2: 4 poles back"
+  expect rack(tab) == "4 of 12 poles spare"
+}
