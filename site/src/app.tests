@@ -1,4 +1,4 @@
-import test_tabs { css, wait }
+import test_tabs { BrowserTab, css, wait }
 import ./helpers {
   goals, label, open_meadow, open_saved, pixel_of, point, rack, stage, summary, use,
 }
@@ -198,4 +198,49 @@ test "a right click unties the bay that the label names, and not the one in fron
   point(tab, 1.0, 1.0, 1.5)
   expect label(tab) == "Untie the bay on floor 2: 4 poles back"
   expect rack(tab) == "4 of 12 poles spare"
+}
+
+// A lone bay stands behind a stack of three, so they overlap in the middle column of pixels.
+fn open_overlapping_bays() -> BrowserTab {
+  open_saved(:pass, [
+    :lash(Cell(0, 0, 0)), :lash(Cell(1, 1, 0)), :lash(Cell(1, 1, 1)), :lash(Cell(1, 1, 2)),
+  ])
+}
+
+// Returns what a click saved, and takes it back.
+fn undone_save(tab: BrowserTab) -> Text? {
+  if rack(tab) == "0 of 16 poles spare" { return none }
+  saved = tab.stored(:local, "bamboo")
+  tab.press("ctrl+z")
+  saved
+}
+
+test "with Untie in hand, both buttons do the same, wherever the pointer is" {
+  set_time_limit(2m)
+  tab = open_overlapping_bays()
+  tab.click("Untie")
+  var saves = Set<Text?>()
+  for y in 320..=545 by 25 {
+    tab.point_at(stage, 640.0, F64(y))
+    tab.pointer_down()
+    tab.pointer_up()
+    by_left = undone_save(tab)
+    tab.right_click(stage)
+    expect undone_save(tab) == by_left
+    saves.add(by_left)
+  }
+
+  // The column crosses both bays that can come down, and some that can't.
+  expect saves.size == 3
+}
+
+test "with another tool, a right click on a bay unties it or says why not, wherever it is" {
+  set_time_limit(2m)
+  tab = open_overlapping_bays()
+  for y in 320..=545 by 25 {
+    tab.press("3")
+    tab.point_at(stage, 640.0, F64(y))
+    tab.right_click(stage)
+    expect undone_save(tab) is not none or label(tab) == "The bay above stands on this one."
+  }
 }
