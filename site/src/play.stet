@@ -65,11 +65,15 @@ pub fn click(pixel: Pixel) {
   if @cursor is some(cell) { use_tool(cell) }
 }
 
-// The right button unties, whatever tool is in hand. If that's refused, the tool changes, so that
-// the label says why.
+// The right button unties, whatever tool is in hand. Only Untie marks the bays, so with another tool
+// it means the nearest. If that's refused, the tool changes, so that the label says why.
 pub fn right_click(pixel: Pixel) {
-  cell = picking.pick(lens.camera, @game.tower.layout, :untie, [], pixel) else return
-  if not make_move(:untie(cell)) { @tool = :untie }
+  marked = if @tool == :untie { @targets } else { [] }
+  cell = picking.pick(lens.camera, @game.tower.layout, :untie, marked, pixel) else return
+  if not make_move(:untie(cell)) {
+    @tool = :untie
+    @pointing = :at_cell(cell)
+  }
 }
 
 // A finger can't hover, so a tap that's refused leaves the cursor there to say why.
