@@ -112,6 +112,19 @@ test "on a phone, the panels fit and keep apart" {
   expect not tab.overflows_horizontally(css(".goals, .toolbar"))
 }
 
+test "on a phone that's on its side, the tools don't cover the way back to the sites" {
+  tab = open_meadow()
+  tab.resize(667, 375)
+  expect not tab.bounding_box("Choose a site").overlaps(tab.bounding_box(css(".toolbar")))
+}
+
+test "on a small tablet, the last tool is on the screen" {
+  tab = open_meadow()
+  tab.resize(744, 1133)
+  button = tab.bounding_box("Call crew")
+  expect button.x + button.width <= 744.0
+}
+
 test "random clicks and keys break nothing" {
   set_time_limit(3m)
   tab = open_saved(:pond, master.moves_for(:pond)[..9])
