@@ -1,5 +1,5 @@
 // These read pixels back from the canvas, at points that are worked out by hand.
-import test_tabs { BrowserTab, css, open_blank_tab, wait }
+import test_tabs { BoundingBox, BrowserTab, css, open_blank_tab, wait }
 import ./helpers { label, open_meadow, open_saved, pixel_of, point, rack, stage, use }
 import ./rules/master
 import ./rules/tower { Move }
@@ -100,16 +100,52 @@ test "the clouds are drawn at the floor that the goal names" {
   expect places.count(x => color_of(tab, x, -x, 2.7).0 > 225) == 0
 }
 
-test "on a phone, the panels fit and keep apart" {
-  tab = open_saved(:pass, two_bedrooms)
-  tab.resize(360, 640)
-  panels = tab.bounding_boxes(css(".goals, .controls, .advice, .toolbar"))
-  for i, panel in panels {
-    expect panel.x >= 0.0 and panel.x + panel.width <= 360.0 and panel.y + panel.height <= 640.0
-    expect not panels[..i].any(other => other.overlaps(panel))
-  }
+// Common screens, and both sides of each size at which style.css changes the layout.
+const windows = [
+  (320, 454), (320, 521), (320, 561), (360, 640), (568, 320), (667, 375), (720, 560), (720, 561),
+  (721, 360), (721, 520), (721, 521), (744, 1133), (844, 390), (1024, 768), (1280, 800),
+]
 
-  expect not tab.overflows_horizontally(css(".goals, .toolbar"))
+fn is_inside(box: BoundingBox, width: Int, height: Int) -> Bool {
+  box.x >= 0.0
+    and box.y >= 0.0
+    and box.x + box.width <= F64(width)
+    and box.y + box.height <= F64(height)
+}
+
+// The windows in which a panel is cut off, spills over or covers another.
+fn crowded_windows(tab: BrowserTab) -> List<(Int, Int)> {
+  windows.filter(((width, height)) => {
+    tab.resize(width, height)
+    panels = tab.bounding_boxes(css(".panel, .advice"))
+    for i, panel in panels {
+      if not is_inside(panel, width, height) or panels[..i].any(other => other.overlaps(panel)) {
+        return true
+      }
+    }
+
+    tab.overflows_horizontally(css(".panel"))
+  })
+}
+
+test "in any window, the panels fit and keep apart" {
+  set_time_limit(2m)
+
+  // The pass has the most poles and goals, and this is one of the longest lines of advice.
+  tab = open_saved(:pass, two_bedrooms[..3] + [Move.install(:garden, Cell(0, 0, 1))])
+  expect tab.has_text(css(".advice"), "A garden carries nothing. Put a room")
+  expect crowded_windows(tab) == []
+  for button in ["How to play", "Watch the master build this site"] { tab.click(button) }
+  expect crowded_windows(tab) == []
+}
+
+test "in any window, the closing card fits" {
+  set_time_limit(2m)
+  moves = master.moves_for(:pass)
+  tab = open_saved(:pass, moves[..moves.size - 1])
+  for key in ["2", "up", "f"] { tab.press(key) }
+  wait(1s)
+  expect tab.is_visible("A bell rings in the clouds") and crowded_windows(tab) == []
 }
 
 test "on a phone that's on its side, the tools don't cover the way back to the sites" {
