@@ -30,6 +30,7 @@ main > footer {
   position: absolute;
   inset: auto 0.75rem 0.75rem;
   display: grid;
+  grid-template-columns: 100%;
   justify-items: center;
   gap: 0.5rem;
   pointer-events: none;
@@ -65,11 +66,13 @@ main > footer {
 .toolbar {
   display: flex;
   gap: 0.25rem;
+  max-width: 100%;
   padding: 0.4rem;
 }
 
 .tool {
   display: grid;
+  flex: 0 1 auto;
   justify-items: center;
   align-content: end;
   width: 4.9rem;
@@ -88,6 +91,7 @@ main > footer {
 
 .rack {
   display: grid;
+  flex: none;
   justify-items: center;
   align-content: end;
   gap: 0.35rem;
@@ -238,6 +242,12 @@ dialog.help h2 { font: 700 1.6rem var(--font-heading) }
   .pole { height: 1.2rem }
 
   .cursor-label, .cursor-label.on-left { left: 55% !important; top: 5.9rem !important; translate: -50% 0 }
+}
+
+/* On a phone that's low too, a column of buttons would run into the tools. */
+@media (max-width: 720px) and (max-height: 560px) {
+  .controls { flex-direction: row }
+  .cursor-label, .cursor-label.on-left { top: 8.3rem !important }
 }
 
 /* In a low window, the tools make do with less height. */
