@@ -161,6 +161,15 @@ test "on a small tablet, the last tool is on the screen" {
   expect button.x + button.width <= 744.0
 }
 
+test "on a tablet, a refusal at the island's edge can be read" {
+  tab = open_meadow()
+  tab.resize(768, 1024)
+  wait(500ms)
+  tab.point_at(stage, 126.0, 630.0)
+  expect label(tab).starts_with("A bay needs ground")
+  expect is_inside(tab.bounding_box(css(".cursor-label")), 768, 1024)
+}
+
 test "random clicks and keys break nothing" {
   set_time_limit(3m)
   tab = open_saved(:pond, master.moves_for(:pond)[..9])
