@@ -170,6 +170,31 @@ test "on a tablet, a refusal at the island's edge can be read" {
   expect is_inside(tab.bounding_box(css(".cursor-label")), 768, 1024)
 }
 
+test "in any window, the label is on the screen wherever the cursor is" {
+  set_time_limit(3m)
+  tab = open_meadow()
+  tab.set_frame_rate(1)
+
+  // The mouse rests where it's over the canvas in every window, since leaving would end the aim.
+  tab.point_at(stage, 1.0, 1.0)
+
+  // Close up, the island's edges are at the window's, or past them.
+  for key in ["i", "i", "i", "up"] { tab.press(key) }
+  var cut_off = List<(Str, Int, Int)>()
+  for key in ["left", "up", "right", "down"] {
+    for _ in 0..10 { tab.press(key) }
+    for (width, height) in windows {
+      tab.resize(width, height)
+      wait(1s)
+      if not is_inside(tab.bounding_box(css(".cursor-label")), width, height) {
+        cut_off.push((key, width, height))
+      }
+    }
+  }
+
+  expect cut_off == []
+}
+
 test "random clicks and keys break nothing" {
   set_time_limit(3m)
   tab = open_saved(:pond, master.moves_for(:pond)[..9])
