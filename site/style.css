@@ -43,15 +43,21 @@ main > footer {
   pointer-events: auto;
 }
 
-/* The label beside the cursor */
+/* The label beside the cursor. It's placed by translate, where 100% is its own size, so that it can
+   stop at the window's edges. */
 .cursor-label {
+  --left: var(--x);
   position: absolute;
+  inset: 0 auto auto 0;
+  z-index: 1;
   width: max-content;
   max-width: 17.5rem;
   margin: 0;
   padding: 0.3rem 0.6rem;
   border-radius: 8px;
-  translate: 0 -50%;
+  translate:
+    clamp(0.5rem, var(--left), 100vw - 100% - 0.5rem)
+    clamp(0.5rem, var(--y) - 50%, 100dvh - 100% - 0.5rem);
   background: #1f3d3ae8;
   color: white;
   font-size: 0.85rem;
@@ -59,7 +65,7 @@ main > footer {
   pointer-events: none;
 }
 
-.cursor-label.on-left { translate: -100% -50% }
+.cursor-label.on-left { --left: calc(var(--x) - 100%) }
 .cursor-label.refused { background: #9c2c18f0 }
 
 /* The tools */
@@ -241,13 +247,13 @@ dialog.help h2 { font: 700 1.6rem var(--font-heading) }
   .rack { display: flex; grid-column: 1 / -1; align-items: center; justify-content: center; gap: 0.7rem; margin: 0; padding: 0.15rem 0 0.35rem; border: 0 }
   .pole { height: 1.2rem }
 
-  .cursor-label, .cursor-label.on-left { left: 55% !important; top: 5.9rem !important; translate: -50% 0 }
+  .cursor-label { left: 55%; top: 5.9rem; translate: -50% 0 }
 }
 
 /* On a phone that's low too, a column of buttons would run into the tools. */
 @media (max-width: 720px) and (max-height: 560px) {
   .controls { flex-direction: row }
-  .cursor-label, .cursor-label.on-left { top: 8.3rem !important }
+  .cursor-label { top: 8.3rem }
 }
 
 /* In a low window, the tools make do with less height. */

@@ -120,8 +120,8 @@ pub view Stage() {
   </div>
 }
 
-// The label goes beside the cursor, on whichever side has more room. On a phone it has a fixed
-// place.
+// The label goes beside the cursor, on the side away from the tower, and style.css keeps it inside
+// the window. On a phone it has a fixed place.
 view CursorLabel(cell: Cell) {
   live at = lens.camera.project(Point.of(cell).up(0.5))
   live is_on_left = @at.x < lens.camera.width / 2.0 - 1.0
@@ -131,8 +131,8 @@ view CursorLabel(cell: Cell) {
     class="cursor-label"
     class.on-left={@is_on_left}
     class.refused={play.refusal is not none}
-    style.left="{@at.x + @gap}px"
-    style.top="{@at.y}px"
+    style.--x="{@at.x + @gap}px"
+    style.--y="{@at.y}px"
   >
     if play.refusal is some(refusal) {
       {words.explain(refusal, play.game.tower)}
