@@ -137,6 +137,14 @@ test "the bays are sent up to a crag once a room has a door onto it" {
   expect advise(game) == "Untie the old bays from the top down, and stand them on floor 2."
 }
 
+test "above the crags of Gale Pass, it doesn't say to look for rock" {
+  moves = master.moves_for(:pass)
+  third = moves.find(:lash(Cell(1, 0, 6))) else panic("the master's plan has changed")
+  game = game_after(:pass, moves[..third] + [Move.lash(Cell(1, -1, 4))])
+  expect advise(game)
+    == "You're out of poles. Untie a bay on floor 5, and stack it on another to get higher."
+}
+
 test "no ledge is asked for beside a room that has no stairs from the ground" {
   game = game_after(:moon, [
     :lash(Cell(-2, -2, 0)), :lash(Cell(-2, -2, 1)), :install(:bedroom, Cell(-2, -3, 1)),
