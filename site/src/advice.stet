@@ -1,7 +1,7 @@
 // One line on what to do next, which is how the page teaches the game.
 import ./rules/cell { Cell }
 import ./rules/game { Aim, Game }
-import ./rules/layout { Bay, Layout, is_clear, is_firm, stripped }
+import ./rules/layout { Bay, Layout, is_clear, is_firm, is_on_rock, stripped }
 import ./rules/residents
 import ./rules/routes { can_walk }
 import ./rules/tools { Tool, allows, has_target, refusal }
@@ -86,6 +86,9 @@ fn toward_clouds(tower: Tower, cloud_floor: Int) -> Step {
 
   // The bays are sent up only to a footing that builders can walk to without them.
   claim if result is :move_up(floor) { has_lasting_footing(tower, floor) }
+
+  // It says to look for rock only if there's some to climb to.
+  claim if result == :find_rock { has_rock_to_climb_to(tower.layout) }
 
   layout = tower.layout
   footing = highest_footing(tower)
@@ -213,5 +216,15 @@ spec fn has_lasting_footing(tower: Tower, floor: Int) -> Bool {
       and is_clear(tower.layout, cell)
       and is_firm(tower.layout, cell)
       and can_walk(stripped(tower.layout), tower.yard, cell)
+  }
+}
+
+// Bare rock that's higher than the lowest bay, and no higher than the top one.
+spec fn has_rock_to_climb_to(layout: Layout) -> Bool {
+  any cell: Cell {
+    is_clear(layout, cell)
+      and is_on_rock(layout, cell)
+      and (any bay, _ in layout.bays { bay.z < cell.z })
+      and (any bay, _ in layout.bays { bay.z >= cell.z })
   }
 }
