@@ -9,7 +9,7 @@ import ./rules/tower { Tower }
 
 pub fn advise(game: Game) -> Text {
   (tower, layout) = (game.tower, game.tower.layout)
-  if layout.bays.any((cell, _) => not tower.can_reach(cell)) {
+  if has_gray_bay(tower) {
     return "A gray bay is cut off, and its poles with it. Lash a way back to it, or undo."
   }
 
@@ -44,7 +44,7 @@ type Step =
   | lower_room(floor: Int)
   | stand_bay(floor: Int)
   | stack_bay(floor: Int)
-  | restack
+  | restack(floor: Int)
   | ledge(floor: Int)
   | find_rock
   | move_up(floor: Int)
@@ -61,7 +61,8 @@ fn describe(step: Step) -> Text {
     :stand_bay(floor) =>
       "Stand a bay on floor {floor}. The builders get there by the stairs inside."
     :stack_bay(floor) => "Stack another bay on top, to reach floor {floor}."
-    :restack => "You're out of poles. Untie a bay, and stack it on another to get higher."
+    :restack(floor) =>
+      "You're out of poles. Untie a bay on floor {floor}, and stack it on another to get higher."
     :ledge(floor) => "You're out of poles. Build a ledge on floor {floor}, to stand them on next."
     :find_rock => "You're out of poles, and no ledge would last here. Look for rock to stand on, and build a room beside it."
     :move_up(floor) => "Untie the old bays from the top down, and stand them on floor {floor}."
@@ -80,7 +81,7 @@ fn toward_clouds(tower: Tower, cloud_floor: Int) -> Step {
     :room(floor) | :lower_room(floor) => allows_on(tower, :bedroom, floor)
     :stand_bay(floor) | :stack_bay(floor) => allows_on(tower, :lash, floor)
     :ledge(floor) => allows_on(tower, :ledge, floor)
-    :restack => any cell: Cell { allows(tower, :untie, cell) }
+    :restack(floor) => allows_on(tower, :untie, floor)
     :move_up(_) | :no_way_up => true
   }
 
@@ -125,15 +126,6 @@ fn toward_clouds(tower: Tower, cloud_floor: Int) -> Step {
 }
 
 fn out_of_poles(tower: Tower, lowest_bay: Int, top_bay: Int) -> Step {
-  if lowest_bay == top_bay {
-    can_restack = has_target(tower, :untie, cell => {
-      later = tower.after(:untie(cell)) catch _ { return false }
-      can_stack(later, top_bay + 1)
-    })
-
-    return if can_restack { :restack } else { :no_way_up }
-  }
-
   var is_all_gale = true
   for floor in reverse lowest_bay + 1..=top_bay {
     if tower.gale_floors.has(floor) { continue }
@@ -143,7 +135,36 @@ fn out_of_poles(tower: Tower, lowest_bay: Int, top_bay: Int) -> Step {
     }
   }
 
-  if is_all_gale and has_target(tower, :bedroom, _ => true) { :find_rock } else { :no_way_up }
+  for floor in lowest_bay..=top_bay {
+    if has_target(
+      tower,
+      :untie,
+      cell => cell.floor() == floor and can_restack(tower, cell, top_bay + 1),
+    ) {
+      return :restack(floor)
+    }
+  }
+
+  has_rock = tower.layout.land.any((cell, land) => {
+    top = cell.above()
+    land == :rock and lowest_bay < top.floor() <= top_bay and tower.layout.is_open(top)
+  })
+
+  if is_all_gale and has_rock and has_target(tower, :bedroom, _ => true) {
+    :find_rock
+  } else {
+    :no_way_up
+  }
+}
+
+// Whether this bay can be untied, with no other cut off, and then stacked to reach that floor.
+fn can_restack(tower: Tower, bay: Cell, floor: Int) -> Bool {
+  later = tower.after(:untie(bay)) catch _ { return false }
+  not has_gray_bay(later) and can_stack(later, floor)
+}
+
+fn has_gray_bay(tower: Tower) -> Bool {
+  tower.layout.bays.any((cell, _) => not tower.can_reach(cell))
 }
 
 fn can_stack(tower: Tower, floor: Int) -> Bool {

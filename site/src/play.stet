@@ -65,8 +65,8 @@ pub fn click(pixel: Pixel) {
   if @cursor is some(cell) { use_tool(cell) }
 }
 
-// The right button unties, whatever tool is in hand. Only Untie marks the bays, so with another tool
-// it means the nearest. If that's refused, the tool changes, so that the label says why.
+// The right button unties, whatever tool is in hand. Only Untie marks the bays, so with another
+// tool it means the nearest. If that's refused, the tool changes, so that the label says why.
 pub fn right_click(pixel: Pixel) {
   marked = if @tool == :untie { @targets } else { [] }
   cell = picking.pick(lens.camera, @game.tower.layout, :untie, marked, pixel) else return
