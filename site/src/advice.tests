@@ -162,6 +162,22 @@ test "the bays aren't sent up if untying the top one would cut off the one below
   expect advise(game) == "I see no way up from here. Use Undo, and try another way."
 }
 
+// Two bays hang over the water, and the only way to the lower one is down from the upper.
+const hung_over_the_pond: List<Move> = [
+  :lash(Cell(0, 0, 0)), :install(:bedroom, Cell(1, 0, 0)), :install(:bedroom, Cell(1, 1, 0)),
+  :lash(Cell(0, 0, 1)), :install(:bedroom, Cell(1, 0, 1)), :install(:bedroom, Cell(1, 1, 1)),
+  :untie(Cell(0, 0, 1)), :untie(Cell(0, 0, 0)),
+  :lash(Cell(1, 2, 0)), :lash(Cell(1, 2, 1)), :install(:ledge, Cell(2, 1, 1)),
+  :untie(Cell(1, 2, 1)), :untie(Cell(1, 2, 0)),
+  :lash(Cell(2, 0, 1)), :lash(Cell(2, 0, 0)),
+]
+
+test "it doesn't say to untie from the top if that would cut off the bay below" {
+  game = game_after(:pond, hung_over_the_pond + [Move.whistle])
+  expect not game.tower.after(:untie(Cell(2, 0, 1))).can_reach(Cell(2, 0, 0))
+  expect advise(game) == "Untie the old bays, starting on floor 1, and stand them on floor 2."
+}
+
 fn after_the_first_bell() -> Game {
   var game = game_after(:meadow, up_the_meadow)
   game.play(:install(:bell_loft, Cell(0, 0, 4)))
