@@ -340,6 +340,47 @@ test "when the bays are sent up, one can stand there once they're down" (site: S
   }
 }
 
+// The master's tower at some stage, with a few more rooms and ledges, and every way of lashing a
+// bay to it and then another underneath.
+fn hanging_games(site: Site, edit rng: Rng) -> List<Game> {
+  plan = master.moves_for(site)
+  var game = Game(site), games = List<Game>()
+  for planned in plan[..rng.below(plan.size)] {
+    game.play(planned) catch _ { continue }
+    tool = if rng.chance(0.5) { Tool.bedroom } else { Tool.ledge }
+    if rng.choice(tools.targets(game.tower, tool)) is some(cell) { game.play(tool.move_at(cell)) }
+  }
+
+  bare = with_bays_down(game) else return []
+  for cell in tools.targets(bare.tower, :lash) {
+    var hung = copy bare
+    hung.play(:lash(cell))
+    hung.play(:lash(cell.below())) catch _ { continue }
+    games.push(hung)
+  }
+
+  games
+}
+
+test "wherever it says to start untying, a bay can come down and cut off no other" (
+  site: Site,
+  seed: u32,
+) {
+  var rng = random.new(seed)
+  for game in hanging_games(site, edit rng) {
+    words = advise(game)
+    start = if words.contains("from the top down") {
+      game.tower.layout.bays.map((cell, _) => cell.floor()).max()
+    } else {
+      floor_in(words.cut_text("starting on").1 else continue)
+    }
+
+    var called_down = copy game
+    if refusal(game.tower, :whistle) is none { called_down.play(:whistle) }
+    expect next_to_untie(called_down)?.floor() == start
+  }
+}
+
 // The move that the advice asks for on the way up, at any spot that it allows.
 fn obedient_move(game: Game, edit rng: Rng) -> Move? {
   words = advise(game)
