@@ -19,7 +19,7 @@ pub fn advise(game: Game) -> Text {
     :bell => {
       step = toward_clouds(tower, game.site.cloud_floor)
       warning = if is_garden_in_the_way(layout, step) { "A garden carries nothing. " } else { "" }
-      warning + describe(step)
+      warning + describe(tower, step)
     }
     :residents if residents.population(layout.without_bays()) < goal.need =>
       "You need more residents. Add bedrooms, with gardens beside them and bells nearby."
@@ -28,7 +28,7 @@ pub fn advise(game: Game) -> Text {
     :residents => {
       waiting = residents.waiting_bedrooms(layout).with_noun("bedroom", "bedrooms")
       when = if game.loose_lanterns().is_empty() { "" } else { ", once every lantern is caught" }
-      "Scaffolding is keeping {waiting} empty. Untie it from the top down{when}."
+      "Scaffolding is keeping {waiting} empty. Untie it{untying_order(tower)}{when}."
     }
     :lanterns => "Catch each lantern by building where it hangs. A room can jut one cell farther on each floor."
     :poles => "Now untie every bay, and bring the poles home."
@@ -50,7 +50,7 @@ type Step =
   | move_up(floor: Int)
   | no_way_up
 
-fn describe(step: Step) -> Text {
+fn describe(tower: Tower, step: Step) -> Text {
   match step {
     :first_bay =>
       "Everything is built from scaffolding. Choose a marked spot, and lash a bay there."
@@ -65,9 +65,16 @@ fn describe(step: Step) -> Text {
       "You're out of poles. Untie a bay on floor {floor}, and stack it on another to get higher."
     :ledge(floor) => "You're out of poles. Build a ledge on floor {floor}, to stand them on next."
     :find_rock => "You're out of poles, and no ledge would last here. Look for rock to stand on, and build a room beside it."
-    :move_up(floor) => "Untie the old bays from the top down, and stand them on floor {floor}."
+    :move_up(floor) => "Untie the old bays{untying_order(tower)}, and stand them on floor {floor}."
     :no_way_up => "I see no way up from here. Use Undo, and try another way."
   }
+}
+
+// The top bay can't go first if it's the only way to a lower one.
+fn untying_order(tower: Tower) -> Text {
+  first = first_to_untie(tower) else panic("untying is advised only if every bay can come down")
+  is_top = tower.layout.bays.all((cell, _) => cell.z <= first.z)
+  if is_top { " from the top down" } else { ", starting on floor {first.floor()}" }
 }
 
 fn toward_clouds(tower: Tower, cloud_floor: Int) -> Step {
@@ -182,11 +189,14 @@ fn can_start_rooms(tower: Tower, floor: Int) -> Bool {
 
 // Whether every bay can be untied in some order, if the crew is called down before each.
 fn can_take_down(tower: Tower) -> Bool {
-  if tower.layout.bays.is_empty() { return true }
+  tower.layout.bays.is_empty() or first_to_untie(tower) is not none
+}
 
+// The highest bay that such an order can start with.
+fn first_to_untie(tower: Tower) -> Cell? {
   // The whistle is refused only if the crew is down already.
   ready = tower.after(:whistle) catch _ { tower }
-  tower.layout.bays.any((cell, _) => {
+  tower.layout.bays.keys().sorted_by(cell => -cell.z).first_where(cell => {
     later = ready.after(:untie(cell)) catch _ { return false }
     can_take_down(later)
   })

@@ -333,8 +333,8 @@ test "when the bays are sent up, one can stand there once they're down" (site: S
   var rng = random.new(seed)
   for game in careless_game(site, edit rng) {
     words = advise(game)
-    if not words.contains("stand them on floor") { continue }
-    floor = floor_in(words) else panic("the floor is missing")
+    rest = words.cut_text("and stand them").1 else continue
+    floor = floor_in(rest) else panic("the floor is missing")
     bare = with_bays_down(game) else panic("the bays can't be untied")
     expect random_move(bare, :lash, [floor], edit rng) is not none
   }
