@@ -16,6 +16,21 @@ It's written in Stet, whose pages are experimental. It has only been tried in Ch
     stet test           # runs the tests, which need Node 22.15 or later, and Chromium
     stet release        # writes the site to site/dist
 
+## Open questions
+
+The brief doesn't settle these. Each says what the game does today.
+
+- **Should Undo and Redo last longer?** Watching the master, leaving the site or reloading forgets what
+  Redo would bring back, and a tower that Start over cleared. Undo goes back at most 1,000 moves.
+- **Should every move that cuts off a bay warn first?** Only untying does, and only to a mouse or the keys.
+- **Should the keys aim at unmarked cells?** They don't, so they can't ask why a move isn't allowed.
+- **Should hidden spots be shown?** A spot that's hidden however the tower is turned never gets a
+  marker. The keys reach it, and a click usually can, on the floor or the wall beside it.
+- **Should the advice plan further?** At The Wandering Rocks, following it without an eye on the rocks
+  usually ends in "no way up".
+- **Should each site be saved apart?** If any part of the save can't be read, all five sites start afresh
+  without a word. The old text is kept in the browser, under "bamboo.unread".
+
 ## The rules
 
 The brief leaves these details open, so they're this game's own.
@@ -46,6 +61,9 @@ beyond that, so following it may not finish a site.
 - Where a garden caps the tower, it says that a garden carries nothing.
 - It says to move the bays up to a floor only if they can all be untied, and the builders could then
   still walk to a footing there. It asks for a ledge only if one on that floor would be such a footing.
+- When the poles run out and no ledge would help, it says to restack a spare bay. Failing that, in a gale,
+  it says to look for rock, if there's some that's bare, above the lowest bay and no higher than the top one.
+- It says to untie from the top down, unless that would cut off a lower bay. Then it says where to start.
 - It says to untie for the residents' sake only if taking every bay down would meet that goal, and
   otherwise asks for more homes. If a lantern is still loose, it says to catch that first. If a bay is
   boxed in, so that they can't all come down, it says so.
@@ -75,7 +93,8 @@ These are claims in site/src/rules and site/src/advice.stet. They hold for every
   every other bay stays and keeps its kind, no piece is lost, and the piece asked for is the only new one.
   A new bay is hung only if it can't stand.
 - Apart from anyone in its cell, a job moves at most one builder. Calling the crew brings everyone down.
-- A refused move changes nothing in the game.
+- A refused move changes nothing in the game, and the reason that's found for it is true. A stranded
+  builder is the reason only if the move is otherwise fair.
 - The spots that are found for a tool are just those where its move is fair.
 
 **Residents and goals**
@@ -88,28 +107,31 @@ These are claims in site/src/rules and site/src/advice.stet. They hold for every
 
 **Advice**
 
-- When the advice's step toward the clouds is to put a room, a ledge or a bay on a floor, the rules allow
-  one there now. When it's to move the bays up, builders could walk to a footing on that floor with no
-  bays. Putting a step into words is only tested, and so is finding one at all.
+- When the advice's step toward the clouds is to put a room, a ledge or a bay on a floor, or to untie a
+  bay there, the rules allow that now. When it's to move the bays up, builders could walk to a
+  footing on that floor with no bays. When it's to look for rock, there's some at the height given above,
+  though it may be far off. Putting a step into words is only tested, and so is finding one at all.
 
 **Where the proofs stop**
 
 - The claims have their own definitions of open cells, walls, poles, support, steps and households, and
   call none of the code for those. They do take each site's figures from sites.stet as given: its stock,
-  its clouds, its gale, its lanterns and how many residents it wants.
+  its clouds, its gale, its lanterns and how many residents it wants. None says that its land is its map's.
 - They cover calls that return, and don't rule out a panic. Overflow and indexes are checked at run time.
 - They end at the values that the page is handed. No claim says what it draws, or what it saves.
 
 ## What's only tested
 
 - Each site's figures, that its map is read properly, and that all five can be finished.
-- The reason that's given for a refusal, and that a bay that's just been lashed can be untied again.
+- The words for the commoner refusals, and that a bay that's just been lashed can be untied again.
 - That no move panics, on drawn games and on damaged saves.
 - The rest of the advice, by examples and on drawn games: when it mentions a garden, that the bays can
-  come down when it says so, when to untie after the bell, and that following it upward makes no circle.
+  come down when it says so and which goes first, when to untie after the bell, and that following it
+  upward makes no circle.
 - Which of a tool's spots are in sight and so get marked, and which cell the pointer means.
 - That the page shows the proved counts and goals, and the figures beside the goals for lanterns and poles.
-- The page: mouse, touch and keys, undo, two tabs at once and a phone's layout.
+- The page: mouse, touch and keys, undo, and two tabs at once.
+- That the panels and the cursor's label fit, in fifteen windows from a small phone's to a laptop's.
 - Saving: each site's own tower and record, damaged saves, and that watching the master can't change a save.
 - The picture, at a few pixels: lit and shuttered windows, the pile of poles, whole and cut-off bays, a
   builder, the markers and the clouds. The rest of it has only been looked at, and nobody has listened to the sound.
