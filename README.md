@@ -16,21 +16,6 @@ It's written in Stet, whose pages are experimental. It has only been tried in Ch
     stet test           # runs the tests, which need Node 22.15 or later, and Chromium
     stet release        # writes the site to site/dist
 
-## Open questions
-
-The brief doesn't settle these. Each says what the game does today.
-
-- **Should Undo and Redo last longer?** Watching the master, leaving the site or reloading forgets what
-  Redo would bring back, and a tower that Start over cleared. Undo goes back at most 1,000 moves.
-- **Should every move that cuts off a bay warn first?** Only untying does, and only to a mouse or the keys.
-- **Should the keys aim at unmarked cells?** They don't, so they can't ask why a move isn't allowed.
-- **Should hidden spots be shown?** A spot that's hidden however the tower is turned never gets a
-  marker. The keys reach it, and a click usually can, on the floor or the wall beside it.
-- **Should the advice plan further?** At The Wandering Rocks, following it without an eye on the rocks
-  usually ends in "no way up".
-- **Should each site be saved apart?** If any part of the save can't be read, all five sites start afresh
-  without a word. The old text is kept in the browser, under "bamboo.unread".
-
 ## The rules
 
 The brief leaves these details open, so they're this game's own.
@@ -41,8 +26,7 @@ The brief leaves these details open, so they're this game's own.
   onto the ground and onto ledges. A builder who has no way back to the yard is stranded.
 - **Reach** is the eight cells round a bay, on its own floor.
 - **Rooms** sit on the ground or on walls, or jut out one cell from a room that does. A ledge juts from
-  any wall, except on a floor with a gale. Gardens and ledges carry no rooms. Only Undo and Start over
-  take a room away.
+  any wall, except on a floor with a gale. Gardens and ledges carry no rooms.
 - **Residents.** A bedroom houses one, plus one for a garden beside it, and one for a bell within two
   cells. If a bay goes back up outside a window, they go out until it's down again.
 - **Jobs.** Builders have to be able to get onto a new bay, and home from beside one that they untie. A
@@ -50,14 +34,48 @@ The brief leaves these details open, so they're this game's own.
   piece goes in a bay's cell, and no ledge goes on the ground.
 - A bay with nobody on it may be cut off. It turns gray, and is no use until there's a way to it.
 
+**Take down** removes one room or ledge, and frees its cell. It counts as a move, and takes no poles and
+gives none. A piece can be taken down exactly when all of these are so:
+
+- A bay reaches it that builders can climb to both before and after. A builder ends up on such a bay, and
+  so does anyone who stood on the piece.
+- Nobody lives in it, and it isn't a ledge with a bay in its cell.
+- Every other room and ledge is still held up. A room that sat on it may stay by jutting from a neighbor.
+- Every bay is still supported, and keeps its kind. A hung bay needs a wall, even with a bay beneath it.
+- Everyone who wasn't on the piece still has a way home from where they stood. As in the other jobs, that
+  includes the builder whose turn it is.
+
+Residents and goals follow the tower as it then stands, so a lantern whose piece is taken down is loose
+again. The record of fewest moves stays.
+
+**The label** for building or taking down names the piece and its floor. It adds "room for 2 more" or
+"room for 2 fewer", by how the count of residents would change if every bay were down. It warns if the
+move would cut off a bay, as it does for untying. A tap or a right click acts at once, with no warning,
+and a right click only ever unties.
+
+## Limits
+
+- Watching the master, leaving the site or reloading forgets what Redo would bring back, and a tower that
+  Start over cleared. Undo goes back at most 1,000 moves.
+- The keys aim only where a move is allowed, so they can't ask why one isn't.
+- A spot or a piece that's hidden however the tower is turned never gets a marker. The keys reach it, and
+  a click usually can, on the floor or the wall beside a spot, or on any part of a piece that shows.
+- The advice doesn't plan far. At The Wandering Rocks, following it without an eye on the rocks usually
+  ends in "no way up".
+- The sites are saved together. If any part of the save can't be read, all five start afresh without a
+  word. The old text is kept in the browser, under "bamboo.unread".
+
 ## The advice
 
 It looks at most two moves ahead, and at the tower as it would be with every bay untied. It doesn't plan
 beyond that, so following it may not finish a site.
 
-- It names a room, a ledge or a bay for a floor only if one can go there now. If no room can go above the
-  highest ones, it asks for a lower room that could carry another. If it finds no step, it says that it
-  sees no way up and points to Undo, though there may be a way that takes more moves.
+- It names a room, a ledge or a bay for a floor only if one can go there now.
+- When the bays are above the highest rooms and no room can go on the next floor, it says to take down a
+  garden there, if that's allowed now and would make way for one. With no rooms yet, that's floor 1.
+  Failing that, it asks for a lower room that could carry another.
+- If it finds no step, it says that it sees no way up and points to Undo, though there may be a way that
+  takes more moves.
 - Where a garden caps the tower, it says that a garden carries nothing.
 - It says to move the bays up to a floor only if they can all be untied, and the builders could then
   still walk to a footing there. It asks for a ledge only if one on that floor would be such a footing.
