@@ -1,4 +1,4 @@
-import test_tabs { open_tab, wait }
+import test_tabs { css, open_tab, wait }
 import ./helpers { open_meadow, open_saved, rack, summary, use }
 import ./rules/cell { Cell }
 
@@ -44,6 +44,22 @@ test "a save is followed only as far as its first illegal move" {
   illegal = each(Move.lash(Cell(0, 0, 5)), Move.lash(Cell(Int.max_value(), 0, Int.min_value())))
   tab = open_saved(:meadow, [:lash(Cell(1, 0, 0)), illegal, :lash(Cell(1, 0, 1))])
   expect rack(tab) == "8 of 12 poles spare"
+}
+
+// A save as the game wrote it before Take down, with each kind of move that there was then.
+const earlier_save = `{"records":[["meadow",{"moves":[`
+  + `{"lash":{"x":1,"y":0,"z":0}},{"install":["bedroom",{"x":0,"y":0,"z":0}]},`
+  + `{"install":["garden",{"x":0,"y":1,"z":0}]},{"lash":{"x":1,"y":0,"z":1}},`
+  + `{"untie":{"x":1,"y":0,"z":1}},"whistle"],"best":22}]],"latest":"meadow"}`
+
+test "a save from before Take down opens with the same tower and the same record" {
+  tab = open_meadow()
+  tab.store(:local, "bamboo", earlier_save)
+  tab.reload()
+  expect tab.texts(css(".standing"))[0] == "Best: 22 moves"
+  tab.click("Continue at Heron Meadow")
+  expect summary(tab) == "A tower of 2 pieces, with 1 bay and 0 residents"
+  expect rack(tab) == "8 of 12 poles spare" and tab.is_disabled("Call crew")
 }
 
 test "a save that can't be read gives a fresh game" {

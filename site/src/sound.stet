@@ -29,6 +29,10 @@ pub fn play_move(move: Move, delay: F64) {
       tone(pitch(cell.z), 0.2, delay, 0.7)
       tone(pitch(cell.z + 3), 0.08, delay + 0.06, 0.7)
     }
+    :take_down(cell) => {
+      tone(pitch(cell.z + 3), 0.08, delay, 0.3)
+      tone(pitch(cell.z), 0.2, delay + 0.12, 0.5)
+    }
     :whistle => for i, note in [1320.0, 1760.0] { tone(note, 0.06, 0.12 * F64(i), 0.3) }
   }
 }

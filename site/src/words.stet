@@ -1,6 +1,7 @@
 // What the page says about sites, tools, moves and goals.
 import ./rules/cell { Cell }
 import ./rules/game { Aim, Goal }
+import ./rules/layout { Piece }
 import ./rules/sites { Site }
 import ./rules/tools { Tool }
 import ./rules/tower { Refusal, Tower }
@@ -31,6 +32,17 @@ pub table tool_hint(tool: Tool) -> Str {
   :garden    => "Each bedroom beside it draws one more resident. It can't carry anything"
   :bell_loft => "Each bedroom within two cells draws one more resident"
   :ledge     => "A footing for bays, with a door to the stairs"
+}
+
+table piece_name(piece: Piece) -> Str {
+  :bedroom   => "bedroom"
+  :garden    => "garden"
+  :bell_loft => "bell loft"
+  :ledge     => "ledge"
+}
+
+fn piece_at(tower: Tower, cell: Cell) -> Text {
+  "the {piece_name(tower.layout.pieces[cell])} on floor {cell.floor()}"
 }
 
 // Says what a move that's allowed would do.
@@ -70,6 +82,11 @@ pub fn explain(refusal: Refusal, tower: Tower) -> Text {
     :in_gale => "No ledge would survive the gale on this floor."
     :no_bay => "There's no bay there."
     :carries_bay => "The bay above stands on this one."
+    :no_piece => "There's nothing there to take down."
+    :lived_in => "Someone lives there. Lash a bay outside a window to empty it."
+    :has_bay_on_it => "A bay is on this ledge. Untie it first."
+    :holds_piece(cell) => "It holds up {piece_at(tower, cell)}."
+    :holds_bay(_) => "A bay hangs from it. Untie that first."
     :strands(builder) => "That would strand {builder_names[builder]}. Call the crew down first."
     :crew_is_down => "The crew is already in the yard."
   }

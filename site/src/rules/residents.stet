@@ -63,7 +63,7 @@ pub spec fn head_count(layout: Layout) -> Int {
     .sum(cell => if is_lived_in(layout, cell) { places_in(layout, cell) } else { 0 })
 }
 
-spec fn is_lived_in(layout: Layout, cell: Cell) -> Bool {
+pub spec fn is_lived_in(layout: Layout, cell: Cell) -> Bool {
   layout.pieces.get(cell) == :bedroom
     and every bay, _ in layout.bays { not are_side_by_side(cell, bay) }
 }

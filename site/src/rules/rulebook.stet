@@ -5,6 +5,7 @@ import ./cell { Cell, is_on_top_of, is_within_reach }
 import ./layout {
   Bay, Layout, Piece, is_clear, is_firm, is_held, is_on_rock, is_supported, poles_in,
 }
+import ./residents { is_lived_in }
 import ./routes { can_walk, is_step, keeps_way }
 import ./tower { Move, Refusal, Tower }
 
@@ -14,6 +15,7 @@ pub spec fn is_fair(tower: Tower, move: Move) -> Bool {
     :lash(cell) => may_lash(tower, cell)
     :untie(cell) => may_untie(tower, cell)
     :install(piece, cell) => may_install(tower, piece, cell)
+    :take_down(cell) => may_take_down(tower, cell)
     :whistle => any builder in tower.crew { builder != tower.yard }
   }
 }
@@ -57,7 +59,31 @@ spec fn may_install_but_for_crew(tower: Tower, piece: Piece, cell: Cell) -> Bool
     and not layout.pieces.has(cell)
     and is_held(layout, cell, piece)
     and not (piece == :ledge and (is_on_rock(layout, cell) or tower.gale_floors.has(cell.z + 1)))
-    and stays_served(tower, piece, cell)
+    and stays_served(tower, :install(piece, cell), cell)
+}
+
+pub spec fn may_take_down(tower: Tower, cell: Cell) -> Bool {
+  may_take_down_but_for_crew(tower, cell) and strands_nobody(tower, :take_down(cell), cell)
+}
+
+// A piece comes down if nobody lives in it, no bay is on it, all the rest stays up without it, and
+// there's a bay within reach that builders can climb to both before and after.
+spec fn may_take_down_but_for_crew(tower: Tower, cell: Cell) -> Bool {
+  (layout, rest) = (tower.layout, without_piece(tower.layout, cell))
+  layout.pieces.has(cell)
+    and not is_lived_in(layout, cell)
+    and not is_ledge_with_bay(layout, cell)
+    and (every other, piece in rest.pieces { is_held(rest, other, piece) })
+    and (every other, bay in rest.bays { is_supported(rest, other, bay) })
+    and stays_served(tower, :take_down(cell), cell)
+}
+
+spec fn without_piece(layout: Layout, cell: Cell) -> Layout {
+  Layout { ..layout, pieces: layout.pieces.filter((other, _) => other != cell) }
+}
+
+spec fn is_ledge_with_bay(layout: Layout, cell: Cell) -> Bool {
+  layout.pieces.get(cell) == :ledge and layout.bays.has(cell)
 }
 
 pub spec fn is_served(tower: Tower, cell: Cell) -> Bool {
@@ -66,11 +92,11 @@ pub spec fn is_served(tower: Tower, cell: Cell) -> Bool {
   }
 }
 
-spec fn stays_served(tower: Tower, piece: Piece, cell: Cell) -> Bool {
+spec fn stays_served(tower: Tower, move: Move, cell: Cell) -> Bool {
   any bay, _ in tower.layout.bays {
     is_within_reach(cell, bay)
       and can_walk(tower.layout, tower.yard, bay)
-      and can_walk_after(tower, :install(piece, cell), bay)
+      and can_walk_after(tower, move, bay)
   }
 }
 
@@ -103,10 +129,25 @@ pub spec fn is_true_reason(tower: Tower, move: Move, reason: Refusal) -> Bool {
       :in_gale => piece == :ledge and tower.gale_floors.has(cell.z + 1)
       :nothing_to_hold(named) => named == piece and not is_held(layout, cell, piece)
       :out_of_reach => not is_served(tower, cell)
-      :cuts_off_bays => is_served(tower, cell) and not stays_served(tower, piece, cell)
+      :cuts_off_bays => is_served(tower, cell) and not stays_served(tower, move, cell)
       :no_way_up => is_off_grid(cell)
       :strands(builder) =>
         may_install_but_for_crew(tower, piece, cell) and would_strand(tower, move, cell, builder)
+      else => false
+    }
+    :take_down(cell) => match reason {
+      :no_piece => not layout.pieces.has(cell)
+      :lived_in => is_lived_in(layout, cell)
+      :has_bay_on_it => is_ledge_with_bay(layout, cell)
+      :holds_piece(other) => other != cell
+        and layout.pieces.get(other) is some(piece)
+        and not is_held(without_piece(layout, cell), other, piece)
+      :holds_bay(other) => layout.bays.get(other) == :hung
+        and not is_supported(without_piece(layout, cell), other, :hung)
+      :out_of_reach => not is_served(tower, cell)
+      :cuts_off_bays => is_served(tower, cell) and not stays_served(tower, move, cell)
+      :strands(builder) =>
+        may_take_down_but_for_crew(tower, cell) and would_strand(tower, move, cell, builder)
       else => false
     }
     :whistle => reason == :crew_is_down and every builder in tower.crew { builder == tower.yard }
@@ -158,6 +199,7 @@ pub spec fn is_outcome(layout: Layout, move: Move, later: Layout) -> Bool {
 }
 
 spec fn piece_after(layout: Layout, move: Move, cell: Cell) -> Piece? {
+  if move == :take_down(cell) { return none }
   if move is :install(piece, at) and at == cell { piece } else { layout.pieces.get(cell) }
 }
 

@@ -1,14 +1,15 @@
-// A tower under construction, and the four moves that change it. The brief's rules are claims on
+// A tower under construction, and the five moves that change it. The brief's rules are claims on
 // the type, and only this file can make one, so no handler or saved game can break them.
 import json { Json }
 import ./cell { Cell, are_side_by_side, is_on_top_of, is_within_reach }
 import ./layout {
   Land, Layout, Piece, is_clear, is_firm, is_held, is_on_rock, is_supported, poles_in, stays_held,
 }
+import ./residents { household }
 import ./routes { can_walk, explore, is_step, steps_from }
 import ./rulebook {
-  can_walk_after, is_fair, is_outcome, is_served, is_true_reason, may_install, may_lash, may_untie,
-  shows_ways,
+  can_walk_after, is_fair, is_outcome, is_served, is_true_reason, may_install, may_lash,
+  may_take_down, may_untie, shows_ways,
 }
 
 pub const crew_size = 3
@@ -16,7 +17,7 @@ pub const crew_size = 3
 // What a game starts from. The yard is where the crew gathers and the spare poles lie.
 pub data Plot { land: Map<Cell, Land>, yard: Cell, poles: Size, gale_floors: List<Int> = [] }
 
-pub type Move = lash(Cell) | untie(Cell) | install(Piece, Cell) | whistle
+pub type Move = lash(Cell) | untie(Cell) | install(Piece, Cell) | take_down(Cell) | whistle
 pub Move is Json
 
 pub type Refusal =
@@ -32,6 +33,11 @@ pub type Refusal =
   | in_gale
   | no_bay
   | carries_bay
+  | no_piece
+  | lived_in
+  | has_bay_on_it
+  | holds_piece(Cell)
+  | holds_bay(Cell)
   | strands(builder: Int)
   | crew_is_down
 
@@ -111,7 +117,7 @@ pub fn Tower.after(self, move: Move) -> Tower fails Refusal {
 
   // Any other move sends one builder, and the rest stay put unless they're in its cell. So the rule
   // against stranding can't be met by sending everyone home.
-  claim if succeeds and move is :lash(cell) | :untie(cell) | :install(_, cell) {
+  claim if succeeds and move is :lash(cell) | :untie(cell) | :install(_, cell) | :take_down(cell) {
     any sent in 0..crew_size {
       every i, builder in @crew { i == sent or builder == cell or result.crew[i] == builder }
     }
@@ -129,13 +135,15 @@ pub fn Tower.after(self, move: Move) -> Tower fails Refusal {
     every cell, _ in result.layout.pieces { @layout.pieces.has(cell) or is_served(self, cell) }
   }
 
-  // Nothing that's been built is ever lost.
+  // Nothing that's been built is ever lost, unless it's the piece that was to be taken down.
   claim if succeeds {
-    every cell, piece in @layout.pieces { result.layout.pieces.get(cell) == piece }
+    every cell, piece in @layout.pieces {
+      result.layout.pieces.get(cell) == piece or move == :take_down(cell)
+    }
   }
 
   // Nobody is spirited off a bay that's been cut off. They have a way down from where they stood.
-  claim if succeeds and move is :untie(cell) {
+  claim if succeeds and move is :untie(cell) | :take_down(cell) {
     every builder in @crew { builder == cell or can_walk(result.layout, @yard, builder) }
   }
 
@@ -143,6 +151,7 @@ pub fn Tower.after(self, move: Move) -> Tower fails Refusal {
     :lash(cell) => @lash(cell)
     :untie(cell) => @untie(cell)
     :install(piece, cell) => @install(piece, cell)
+    :take_down(cell) => @take_down(cell)
     :whistle => @whistle()
   }
 }
@@ -211,13 +220,44 @@ fn Tower.install(self, piece: Piece, cell: Cell) -> Tower fails Refusal {
   if piece == :ledge and @layout.has_footing(cell) { fail Refusal.has_footing }
   if piece == :ledge and @gale_floors.has(cell.floor()) { fail Refusal.in_gale }
   if not @layout.would_hold(cell, piece) { fail Refusal.nothing_to_hold(piece) }
-  bays = cell.ring().filter(near => @layout.bays.has(near) and @can_reach(near))
-  if bays.is_empty() { fail Refusal.out_of_reach }
+  bays = @bays_to_work_from(cell)
 
   var layout = copy @layout
   layout.pieces[cell] = piece
   proof shows_ways(self, :install(piece, cell), layout)
   @rebuilt(layout, @spare_poles, cell, bays) catch :no_way_up { fail Refusal.cuts_off_bays }
+}
+
+fn Tower.take_down(self, cell: Cell) -> Tower fails Refusal {
+  claim succeeds == may_take_down(self, cell)
+  claim if fails reason { is_true_reason(self, :take_down(cell), reason) }
+  claim if succeeds { not result.layout.pieces.has(cell) }
+
+  if not @layout.pieces.has(cell) { fail Refusal.no_piece }
+  if household(@layout, cell) > 0 { fail Refusal.lived_in }
+  if @layout.bays.has(cell) { fail Refusal.has_bay_on_it }
+
+  // What a piece holds up isn't always next to it, so everything is looked at again.
+  var layout = copy @layout
+  layout.pieces.swap_remove(cell)
+  for other, piece in layout.pieces {
+    if not layout.would_hold(other, piece) { fail Refusal.holds_piece(other) }
+  }
+
+  for other, bay in layout.bays {
+    if bay == :hung and not layout.is_by_wall(other) { fail Refusal.holds_bay(other) }
+  }
+
+  bays = @bays_to_work_from(cell)
+  proof shows_ways(self, :take_down(cell), layout)
+  @rebuilt(layout, @spare_poles, cell, bays) catch :no_way_up { fail Refusal.cuts_off_bays }
+}
+
+// The bays that reach this cell, and that builders can climb to now.
+fn Tower.bays_to_work_from(self, cell: Cell) -> List<Cell> fails Refusal {
+  bays = cell.ring().filter(near => @layout.bays.has(near) and @can_reach(near))
+  if bays.is_empty() { fail Refusal.out_of_reach }
+  bays
 }
 
 // Calls everyone down to the yard.
@@ -243,9 +283,8 @@ fn Tower.rebuilt(self, take layout: Layout, spare_poles: Size, cell: Cell, place
   }
 
   proved require identical(layout.land, @layout.land)
-  proved require every at, piece in @layout.pieces { layout.pieces.get(at) == piece }
   proved require every at, piece in layout.pieces {
-    is_held(@layout, at, piece)
+    is_held(layout, at, piece)
       and not layout.land.has(at)
       and (piece != :ledge or not @gale_floors.has(at.z + 1))
   }
@@ -276,9 +315,5 @@ fn Tower.rebuilt(self, take layout: Layout, spare_poles: Size, cell: Cell, place
 
   var crew = @crew.map(builder => if builder == cell { place } else { builder })
   crew[@turn] = place
-  prove every at, piece in layout.pieces { is_held(layout, at, piece) } by {
-    stays_held(@layout, layout, at, piece)
-  }
-
   Tower { ..copy self, layout, spare_poles, crew, turn: (@turn + 1) % crew_size, reached }
 }

@@ -1,3 +1,5 @@
+import ./sites { Site }
+
 // Five by five rocks round the origin, with the yard in a corner.
 fn field(poles: Size, take gale_floors: List<Int> = []) -> Tower {
   var land = Map<Cell, Land>()
@@ -118,6 +120,123 @@ test "pointless moves are refused" {
   expect tower.after(:install(:garden, Cell(2, 0, 1))) fails Refusal.nothing_to_hold(:garden)
   expect tower.after(:untie(Cell(0, 0, 0))) fails Refusal.no_bay
   expect field(8).after(:whistle) fails Refusal.crew_is_down
+}
+
+fn built_at(site: Site, moves: [Move]) -> Tower { Tower(site.plot()).after_all(moves) }
+
+test "a garden comes down for no poles, and leaves its cell free for a room" {
+  top = Cell(0, 0, 1)
+  tower = built_at(:meadow, [
+    :lash(Cell(1, 0, 0)), :lash(Cell(1, 0, 1)),
+    :install(:bedroom, Cell(0, 0, 0)), :install(:garden, top),
+  ])
+  expect tower.after(:take_down(Cell(0, 0, 0))) fails Refusal.holds_piece(top)
+  expect tower.after(:take_down(Cell(1, 0, 1))) fails Refusal.no_piece
+
+  cleared = tower.after(:take_down(top))
+  expect cleared.layout.pieces.keys() == [Cell(0, 0, 0)] and cleared.spare_poles == 4
+  expect cleared.after(:install(:bedroom, top)).layout.pieces.get(top) == :bedroom
+}
+
+test "a bedroom can't be taken down until a bay outside a window has emptied it" {
+  home = Cell(0, 0, 0)
+  tower = built_at(:meadow, [
+    :lash(Cell(1, 1, 0)),
+    :install(:bedroom, home),
+    :install(:garden, Cell(0, 1, 0)),
+  ])
+  expect tower.after(:take_down(home)) fails Refusal.lived_in
+
+  no_garden = tower.after(:take_down(Cell(0, 1, 0)))
+  expect household(tower.layout, home) == 2 and household(no_garden.layout, home) == 1
+  expect no_garden.after(:take_down(home)) fails Refusal.lived_in
+  expect no_garden.after_all([:lash(Cell(1, 0, 0)), :take_down(home)]).layout.pieces.is_empty()
+}
+
+test "what a piece holds up isn't always next to it, and a room above may stay by jutting" {
+  (lower, garden) = (Cell(0, 0, 0), Cell(0, 1, 1))
+  tower = built_at(:meadow, [
+    :lash(Cell(1, 0, 0)), :lash(Cell(1, 0, 1)),
+    :install(:bell_loft, Cell(0, -1, 0)), :install(:bedroom, lower),
+    :install(:bell_loft, Cell(0, -1, 1)), :install(:bedroom, lower.above()),
+    :install(:garden, garden),
+  ])
+  expect tower.after(:take_down(lower)) fails Refusal.holds_piece(garden)
+
+  jutting = tower.after_all([:take_down(garden), :take_down(lower)])
+  expect jutting.layout.pieces.get(lower.above()) == :bedroom
+  expect jutting.after(:take_down(Cell(0, -1, 0))) fails Refusal.holds_piece(_)
+}
+
+test "a room can't be taken down while a bay hangs from it" {
+  (room, hung) = (Cell(-1, 1, 0), Cell(-2, 1, 0))
+  tower = built_at(:meadow, [:lash(Cell(0, 1, 0)), :install(:bedroom, room), :lash(hung)])
+  expect tower.spare_poles == 2
+  expect tower.after(:take_down(room)) fails Refusal.holds_bay(hung)
+  expect tower.after_all([:untie(hung), :take_down(room)]).spare_poles == 8
+}
+
+test "a hung bay needs a wall even with a bay beneath it, but any wall will do" {
+  (room, hung) = (Cell(0, 0, 1), Cell(0, 1, 1))
+  tower = scaffolded(2, 26)
+    .after_all([:lash(Cell(1, 1, 0)), :lash(Cell(1, 1, 1)), :lash(hung), :lash(hung.below())])
+  expect tower.after(:take_down(room)) fails Refusal.holds_bay(hung)
+
+  rehung = tower.after_all([
+    :install(:bedroom, Cell(-1, 1, 0)),
+    :install(:bedroom, Cell(-1, 1, 1)),
+    :take_down(room),
+  ])
+  expect rehung.layout.bays.get(hung) == :hung
+}
+
+// The only way to the bay on the first ledge is over the second, and through the rooms.
+fn one_door() -> Tower {
+  built_at(:pass, [
+    :lash(Cell(-1, -1, 0)), :lash(Cell(-1, -1, 1)),
+    :install(:bell_loft, Cell(-2, -2, 1)), :install(:bedroom, Cell(-1, -2, 1)),
+    :install(:ledge, Cell(0, -2, 1)), :install(:ledge, Cell(-2, -1, 1)),
+    :lash(Cell(0, -2, 1)),
+  ])
+}
+
+test "a ledge stays while a bay is on it, or it's a builder's only way home" {
+  (far, door) = (Cell(0, -2, 1), Cell(-2, -1, 1))
+  expect one_door().after(:take_down(far)) fails Refusal.has_bay_on_it
+  expect one_door().after(:take_down(door)) fails Refusal.strands(0)
+
+  cut_off = one_door().after_all([:whistle, :take_down(door)])
+  expect not cut_off.can_reach(far) and cut_off.after(:install(:ledge, door)).can_reach(far)
+}
+
+test "whoever stood on a ledge ends up on the bay that it's taken down from" {
+  (ledge, bay) = (Cell(0, 1, 1), Cell(1, 0, 1))
+  tower = scaffolded(2, 12).after_all([:install(:ledge, ledge), :lash(ledge), :untie(ledge)])
+  expect tower.crew == [ledge, bay, ledge]
+  expect tower.after(:take_down(ledge)).crew == [bay, bay, bay]
+}
+
+test "a piece needs a bay within reach, that builders can climb to before and after" {
+  ledge = Cell(0, 1, 1)
+  tower = scaffolded(2, 14)
+    .after_all([:install(:ledge, ledge), :untie(Cell(1, 0, 1)), :untie(Cell(1, 0, 0))])
+  expect tower.after(:take_down(ledge)) fails Refusal.out_of_reach
+
+  // The ledge is the only way onto the second bay, so calling the crew down wouldn't help.
+  beyond = tower.after_all([
+    :lash(ledge),
+    :install(:bedroom, Cell(-1, 0, 1)),
+    :lash(Cell(-1, 1, 1)),
+    :untie(ledge),
+  ])
+  expect beyond.after(:take_down(ledge)) fails Refusal.cuts_off_bays
+
+  // Taking a garden down would open the way to this bay, but nobody can get there to do it.
+  walled_in = field(8).after_all([
+    :lash(Cell(-2, -2, 0)), :install(:garden, Cell(-1, -2, 0)), :lash(Cell(-2, 0, 0)),
+    :whistle, :install(:garden, Cell(-2, -1, 0)),
+  ])
+  expect walled_in.after(:take_down(Cell(-1, -2, 0))) fails Refusal.out_of_reach
 }
 
 test "any move at all is either made or refused" (moves: List<Move>) {

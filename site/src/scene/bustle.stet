@@ -15,7 +15,7 @@ pub const parasol_drift = 1.5
 // After this long, nothing about a job is still moving.
 const settling_time = 4.0
 
-pub type Work = raise(Bay) | strike(Bay) | fit(Piece)
+pub type Work = raise(Bay) | strike(Bay) | fit(Piece) | dismantle(Piece)
 
 pub data Job { work: Work, cell: Cell, start: F64, done: F64 }
 
@@ -67,6 +67,7 @@ fn work_of(move: Move, before: Layout, after: Layout) -> (Cell, Work)? {
     :lash(cell) => (cell, :raise(after.bays[cell]))
     :untie(cell) => (cell, :strike(before.bays[cell]))
     :install(piece, cell) => (cell, :fit(piece))
+    :take_down(cell) => (cell, :dismantle(before.pieces[cell]))
     :whistle => none
   }
 }
@@ -95,6 +96,7 @@ pub fn Bustle.shown(self, layout: Layout, now: F64) -> Layout {
       :raise(_) => shown.bays.swap_remove(job.cell)
       :strike(bay) => shown.bays[job.cell] = bay
       :fit(_) => shown.pieces.swap_remove(job.cell)
+      :dismantle(piece) => shown.pieces[job.cell] = piece
     }
   }
 

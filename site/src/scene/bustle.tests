@@ -48,6 +48,29 @@ test "nobody shows at a window until the bay has gone and they've drifted in" {
   expect seen == [0, 0, 0, 1]
 }
 
+test "a piece stays in the picture until the builder gets there, and so do its residents" {
+  var game = Game(:meadow), bustle = Bustle()
+  (home, garden) = (Cell(0, 0, 0), Cell(0, 1, 0))
+  for move in [
+    Move.lash(Cell(1, 1, 0)),
+    :install(:bedroom, home),
+    :install(:garden, garden),
+    :whistle,
+  ] {
+    game.play(move)
+  }
+
+  done = play(edit game, edit bustle, :take_down(garden), 10.0)
+  expect bustle.stride_of(game.tower, 0, 10.0).from == game.tower.yard
+  expect bustle.stride_of(game.tower, 0, done).from == Cell(1, 1, 0)
+  seen = [10.0, done - 0.01, done].map(now => {
+    shown = bustle.shown(game.tower.layout, now)
+    (shown.pieces.has(garden), bustle.at_home(shown, home, now))
+  })
+
+  expect seen == [(true, 2), (true, 2), (false, 1)]
+}
+
 test "however fast the moves come, no bay is drawn before the one under it" {
   var game = Game(:meadow), bustle = Bustle()
   for z in 0..3 {
