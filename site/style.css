@@ -225,6 +225,11 @@ dialog.help h2 { font: 700 1.6rem var(--font-heading) }
 .lessons dt { color: var(--jade); font: 700 1.15rem var(--font-heading) }
 .lessons dd { margin: 0.2rem 0 0 }
 
+/* Where the buttons have to shrink, so do their names. */
+@media (max-width: 820px) {
+  .tool { font-size: 0.72rem }
+}
+
 /* On a phone, the panels become bars along the top and the bottom. */
 @media (max-width: 720px) {
   .title { inset: 50% 0.5rem 0.5rem; translate: none; gap: 0.7rem; width: auto; padding: 1rem 1.1rem }
@@ -240,7 +245,7 @@ dialog.help h2 { font: 700 1.6rem var(--font-heading) }
 
   main > footer { inset: auto 0.5rem 0.5rem }
   .advice { font-size: 0.85rem }
-  .toolbar { display: grid; grid-template-columns: repeat(7, 1fr); gap: 0; width: 100%; padding: 0.3rem }
+  .toolbar { display: grid; grid-template-columns: repeat(8, 1fr); gap: 0; width: 100%; padding: 0.3rem }
   .tool { width: auto; font-size: 0.62rem }
   .tool canvas, .tool svg { height: 2.5rem }
   .tool canvas { width: 2.5rem }
@@ -248,6 +253,13 @@ dialog.help h2 { font: 700 1.6rem var(--font-heading) }
   .pole { height: 1.2rem }
 
   .cursor-label { left: 55%; top: 5.9rem; translate: -50% 0 }
+}
+
+/* On a narrow phone, a tool's name takes two lines, and its picture gives up the height. */
+@media (max-width: 380px) {
+  .tool { align-content: start; padding-inline: 1px; line-height: 1.15; text-align: center; white-space: normal }
+  .tool canvas, .tool svg { height: 1.9rem }
+  .tool canvas { width: 1.9rem }
 }
 
 /* On a phone that's low too, a column of buttons would run into the tools. */

@@ -1,6 +1,7 @@
 import test_tabs { BrowserTab, css, wait }
 import ./helpers {
-  goals, label, open_meadow, open_saved, pixel_of, point, rack, stage, summary, use,
+  aim, capped_column, goals, label, open_meadow, open_saved, pixel_of, point, rack, stage, summary,
+  use,
 }
 import ./rules/cell { Cell }
 import ./rules/master
@@ -243,4 +244,65 @@ test "with another tool, a right click on a bay unties it or says why not, where
     tab.right_click(stage)
     expect undone_save(tab) is not none or label(tab) == "The bay above stands on this one."
   }
+}
+
+test "Take down removes a garden for no poles, and refuses the bedroom under it" {
+  tab = open_saved(:meadow, capped_column)
+  use(tab, "Take down", Cell(0, 0, 0))
+  expect label(tab) == "It holds up the garden on floor 2."
+  expect summary(tab) == "A tower of 2 pieces, with 2 bays and 0 residents"
+  aim(tab, "Take down", Cell(0, 0, 1))
+  expect label(tab) == "Take down the garden on floor 2"
+  use(tab, "Take down", Cell(0, 0, 1))
+  expect summary(tab) == "A tower of 1 piece, with 2 bays and 0 residents"
+  expect rack(tab) == "4 of 12 poles spare"
+}
+
+test "the keys and a finger take a piece down too, and a right click never does" {
+  tab = open_saved(:meadow, capped_column)
+  for key in ["7", "up"] { tab.press(key) }
+  expect label(tab) == "Take down the garden on floor 2"
+  tab.press("f")
+  expect summary(tab).starts_with("A tower of 1 piece,")
+  tab.press("ctrl+z")
+
+  point(tab, -0.3, 0.3, 1.2)
+  tab.right_click(stage)
+  expect summary(tab) == "A tower of 2 pieces, with 2 bays and 0 residents"
+
+  for (z, pieces, words) in [(0.5, 2, "It holds up the garden on floor 2."), (1.2, 1, "")] {
+    (x, y) = pixel_of(0.0, 0.0, z)
+    tab.finger_down(stage, x, y)
+    tab.finger_up()
+    expect summary(tab).starts_with("A tower of {pieces} piece") and label(tab) == words
+  }
+}
+
+test "a bedroom comes down only once it's empty, and the count follows its garden" {
+  (home, garden) = (Cell(0, 0, 0), Cell(0, 1, 0))
+  tab = open_saved(:meadow, [
+    :lash(Cell(1, 1, 0)),
+    :install(:bedroom, home),
+    :install(:garden, garden),
+  ])
+  use(tab, "Take down", home)
+  expect label(tab) == "Someone lives there. Lash a bay outside a window to empty it."
+  expect goals(tab)[1] == "Residents 2 / 8"
+  use(tab, "Take down", garden)
+  expect goals(tab)[1] == "Residents 1 / 8"
+  use(tab, "Lash bay", Cell(1, 0, 0))
+  expect goals(tab)[1] == "Residents 0 / 8"
+  use(tab, "Take down", home)
+  expect summary(tab) == "A tower of 0 pieces, with 2 bays and 0 residents"
+}
+
+test "a room that a bay hangs from comes down once that's untied" {
+  (room, hung) = (Cell(-1, 1, 0), Cell(-2, 1, 0))
+  tab = open_saved(:meadow, [:lash(Cell(0, 1, 0)), :install(:bedroom, room), :lash(hung)])
+  use(tab, "Take down", room)
+  expect label(tab) == "A bay hangs from it. Untie that first."
+    and rack(tab) == "2 of 12 poles spare"
+  use(tab, "Untie", hung)
+  use(tab, "Take down", room)
+  expect summary(tab).starts_with("A tower of 0 pieces") and rack(tab) == "8 of 12 poles spare"
 }

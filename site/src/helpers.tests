@@ -7,6 +7,12 @@ import ./rules/tower { Move }
 
 pub const stage = css("main > canvas")
 
+// At Heron Meadow, a garden is on top of the only room.
+pub const capped_column: List<Move> = [
+  :lash(Cell(1, 0, 0)), :lash(Cell(1, 0, 1)),
+  :install(:bedroom, Cell(0, 0, 0)), :install(:garden, Cell(0, 0, 1)),
+]
+
 pub fn open_meadow() -> BrowserTab { open_saved(:meadow, []) }
 
 // Where a point is drawn at the start of a game in the usual window. This is worked out apart from
@@ -20,10 +26,14 @@ pub fn point(tab: BrowserTab, x: F64, y: F64, z: F64) {
   tab.point_at(stage, across, down)
 }
 
-// Chooses a tool, and clicks where its marker for this cell would be.
-pub fn use(tab: BrowserTab, tool: Str, cell: Cell) {
+// Chooses a tool, and points at this cell: at the middle of a bay to untie, or else at its floor.
+pub fn aim(tab: BrowserTab, tool: Str, cell: Cell) {
   tab.click(tool)
   point(tab, F64(cell.x), F64(cell.y), F64(cell.z) + if tool == "Untie" { 0.5 } else { 0.0 })
+}
+
+pub fn use(tab: BrowserTab, tool: Str, cell: Cell) {
+  aim(tab, tool, cell)
   tab.pointer_down()
   tab.pointer_up()
 }

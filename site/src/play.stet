@@ -86,7 +86,7 @@ pub fn tap(pixel: Pixel) {
 // The first press of an arrow key starts at the highest target.
 pub fn step(arrow: Pixel) {
   next = if @cursor is some(from) {
-    picking.step(lens.camera, @tool, @targets, from, arrow)
+    picking.step(lens.camera, @targets, from, arrow)
   } else {
     highest_target()
   }

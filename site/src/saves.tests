@@ -1,5 +1,5 @@
 import test_tabs { css, open_tab, wait }
-import ./helpers { open_meadow, open_saved, rack, summary, use }
+import ./helpers { capped_column, open_meadow, open_saved, rack, summary, use }
 import ./rules/cell { Cell }
 
 with test_tabs
@@ -15,6 +15,20 @@ test "a tower outlasts a reload, and so does its undo" {
   expect summary(tab) == "A tower of 1 piece, with 1 bay and 0 residents"
   tab.click("Undo")
   expect summary(tab) == "A tower of 0 pieces, with 1 bay and 0 residents"
+}
+
+test "taking a piece down is one move, which is undone, redone and saved" {
+  tab = open_saved(:meadow, capped_column)
+  use(tab, "Take down", Cell(0, 0, 1))
+  tab.click("Undo")
+  expect summary(tab) == "A tower of 2 pieces, with 2 bays and 0 residents"
+  tab.click("Redo")
+  expect summary(tab) == "A tower of 1 piece, with 2 bays and 0 residents"
+  tab.reload()
+  tab.click("Heron Meadow")
+  expect summary(tab) == "A tower of 1 piece, with 2 bays and 0 residents"
+  tab.click("Undo")
+  expect summary(tab) == "A tower of 2 pieces, with 2 bays and 0 residents"
 }
 
 test "a redo and a fresh start are saved, as a move is" {

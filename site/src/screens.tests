@@ -41,6 +41,17 @@ test "the tools rest while the closing card is up, and building on doesn't spoil
   expect not tab.is_visible("A bell rings in the clouds") and rack(tab) == "8 of 12 poles spare"
 }
 
+test "taking the bell down undoes that goal, and the record stays" {
+  tab = finish_meadow()
+  tab.click("Keep building")
+  for key in ["1", "up", "f", "f", "f", "7", "up"] { tab.press(key) }
+  expect tab.texts(css(".goals .met span")).has("Bell in the clouds")
+  tab.press("f")
+  expect not tab.texts(css(".goals .met span")).has("Bell in the clouds")
+  tab.click("Choose a site")
+  expect tab.texts(css(".standing"))[0] == "Best: 22 moves"
+}
+
 test "a shorter finish beats the record" {
   moves = master.moves_for(:meadow)
   last = moves.size - 1

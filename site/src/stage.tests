@@ -1,6 +1,8 @@
 // These read pixels back from the canvas, at points that are worked out by hand.
 import test_tabs { BoundingBox, BrowserTab, css, open_blank_tab, wait }
-import ./helpers { label, open_meadow, open_saved, pixel_of, point, rack, stage, use }
+import ./helpers {
+  aim, capped_column, goals, label, open_meadow, open_saved, pixel_of, point, rack, stage, use,
+}
 import ./rules/master
 import ./rules/tower { Move }
 
@@ -93,6 +95,71 @@ test "the markers are where the chosen tool can be used" {
   expect color_of(tab, 1.0, 0.0, 0.0) != marker and color_of(tab, 0.0, 0.0, 0.0) == marker
 }
 
+test "Take down marks only what can come down, and outlines the piece that's pointed at" {
+  white = (255, 255, 255)
+  red = (232, 52, 28)
+  tab = open_saved(:meadow, capped_column)
+  expect color_of(tab, 0.0, 0.0, 1.2) != white
+  tab.press("7")
+  wait(500ms)
+  expect color_of(tab, 0.0, 0.0, 1.2) == white and color_of(tab, 0.0, 0.0, 0.5) != white
+  expect color_of(tab, 0.1, 0.5, 1.0) != white
+
+  for (z, ink) in [(1, white), (0, red)] {
+    aim(tab, "Take down", Cell(0, 0, z))
+    wait(500ms)
+    expect color_of(tab, 0.1, 0.5, F64(z)) == ink
+  }
+}
+
+test "taking down the only door won't strand a builder, and grays a bay until it's put back" {
+  set_time_limit(2m)
+  (far, door) = (Cell(0, -2, 1), Cell(-2, -1, 1))
+  tab = open_saved(:pass, [
+    :lash(Cell(-1, -1, 0)), :lash(Cell(-1, -1, 1)),
+    :install(:bell_loft, Cell(-2, -2, 1)), :install(:bedroom, Cell(-1, -2, 1)),
+    :install(:ledge, far), :install(:ledge, door), :lash(far),
+  ])
+  use(tab, "Take down", far)
+  expect label(tab) == "A bay is on this ledge. Untie it first."
+  use(tab, "Take down", door)
+  expect label(tab) == "That would strand Mei. Call the crew down first."
+
+  tab.press("c")
+  use(tab, "Take down", door)
+  wait(2s)
+  expect color_of(tab, 0.39, -2.39, 1.75) == (153, 152, 160)
+  use(tab, "Ledge", door)
+  wait(2s)
+  expect color_of(tab, 0.39, -2.39, 1.75) == (216, 204, 88)
+}
+
+test "a lantern is loose again once its ledge is taken down, which takes a bay within reach" {
+  set_time_limit(2m)
+  ledge = Cell(2, -1, 2)
+  tab = open_saved(:pond, [
+    :lash(Cell(1, 0, 0)), :lash(Cell(1, 0, 1)), :lash(Cell(1, 0, 2)),
+    :install(:bedroom, Cell(0, -1, 0)), :install(:bedroom, Cell(0, -1, 1)),
+    :install(:bedroom, Cell(1, -1, 1)), :install(:bedroom, Cell(1, -1, 2)),
+    :install(:ledge, ledge),
+  ])
+
+  // A loose lantern hangs in the middle of its cell, and a caught one at the front corner.
+  expect goals(tab)[2] == "Lanterns caught 1 / 3"
+    and not is_lantern(color_of(tab, 2.12, -1.12, 2.45))
+  use(tab, "Take down", ledge)
+  tab.hover("Take down")
+  wait(2s)
+  expect goals(tab)[2] == "Lanterns caught 0 / 3" and is_lantern(color_of(tab, 2.12, -1.12, 2.45))
+
+  use(tab, "Ledge", ledge)
+  use(tab, "Untie", Cell(1, 0, 2))
+  use(tab, "Take down", ledge)
+  expect label(tab).starts_with("Out of reach.") and goals(tab)[2] == "Lanterns caught 1 / 3"
+}
+
+fn is_lantern(color: (Int, Int, Int)) -> Bool { color.0 > 230 and color.1 < 140 and color.2 < 90 }
+
 test "the clouds are drawn at the floor that the goal names" {
   tab = open_meadow()
   places = [-4.0, -3.0, -2.0, 2.0, 3.0, 4.0]
@@ -103,6 +170,7 @@ test "the clouds are drawn at the floor that the goal names" {
 // Common screens, and both sides of each size at which style.css changes the layout.
 const windows = [
   (320, 454), (320, 521), (320, 561), (360, 640), (568, 320), (667, 375), (720, 560), (720, 561),
+  (380, 640), (381, 640), (820, 521), (821, 521),
   (721, 360), (721, 520), (721, 521), (744, 1133), (844, 390), (1024, 768), (1280, 800),
 ]
 

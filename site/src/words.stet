@@ -23,6 +23,7 @@ pub table tool_name(tool: Tool) -> Str {
   :garden    => "Garden"
   :bell_loft => "Bell loft"
   :ledge     => "Ledge"
+  :take_down => "Take down"
 }
 
 pub table tool_hint(tool: Tool) -> Str {
@@ -32,6 +33,7 @@ pub table tool_hint(tool: Tool) -> Str {
   :garden    => "Each bedroom beside it draws one more resident. It can't carry anything"
   :bell_loft => "Each bedroom within two cells draws one more resident"
   :ledge     => "A footing for bays, with a door to the stairs"
+  :take_down => "Removes a room or a ledge that nobody lives in and nothing needs"
 }
 
 table piece_name(piece: Piece) -> Str {
@@ -57,6 +59,7 @@ pub fn offer(tower: Tower, tool: Tool, cell: Cell) -> Text {
     return "Untie the bay on floor {cell.floor()}: {bay.poles} poles back{warning}"
   }
 
+  if tool == :take_down { return "Take down {piece_at(tower, cell)}" }
   "{tool_name(tool)} on floor {cell.floor()}"
 }
 

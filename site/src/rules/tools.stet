@@ -12,12 +12,14 @@ pub table Tool | piece: Piece? {
   garden       | :garden
   bell_loft    | :bell_loft
   ledge        | :ledge
+  take_down    | none
 }
 
 pub fn Tool.move_at(self, cell: Cell) -> Move {
   claim result == move_for(self, cell)
 
   if @piece is some(piece) { return :install(piece, cell) }
+  if self == :take_down { return :take_down(cell) }
   if self == :lash { :lash(cell) } else { :untie(cell) }
 }
 
@@ -97,6 +99,7 @@ spec fn move_for(tool: Tool, cell: Cell) -> Move {
     :garden => :install(:garden, cell)
     :bell_loft => :install(:bell_loft, cell)
     :ledge => :install(:ledge, cell)
+    :take_down => :take_down(cell)
   }
 }
 

@@ -44,6 +44,16 @@ test "a misplaced bay can always be untied at once, and costs nothing" (
   }
 }
 
+test "whatever has just been taken down can be put straight back" (site: Site, stage: u8) {
+  plan = master.moves_for(site)
+  var game = Game(site)
+  for move in plan[..Int(stage) % plan.size] { game.play(move) }
+  for cell in targets(game.tower, :take_down) {
+    later = game.tower.after(:take_down(cell)).after(:install(game.tower.layout.pieces[cell], cell))
+    expect later.layout == game.tower.layout and later.spare_poles == game.tower.spare_poles
+  }
+}
+
 test "at first there's nothing to do but lash a bay to the ground" {
   tower = Game(:pond).tower
   expect Tool.all.filter(tool => not targets(tower, tool).is_empty()) == [Tool.lash]

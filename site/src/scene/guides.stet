@@ -22,7 +22,9 @@ pub fn draw(lit: Brush, tower: Tower, guides: Guides) {
   // Guides are as bright by night as by day.
   brush = Brush { ..lit, weather: color.Weather { ..lit.weather, light: white } }
   for cell in guides.markers {
-    if cell != guides.cursor { draw_marker(brush, picking.marker(guides.tool, cell)) }
+    if cell != guides.cursor {
+      draw_marker(brush, picking.marker(tower.layout, guides.tool, cell))
+    }
   }
 
   cursor = guides.cursor else return
@@ -30,6 +32,7 @@ pub fn draw(lit: Brush, tower: Tower, guides: Guides) {
   match guides.refusal {
     some(:strands(builder)) => draw_alarm(brush, tower.crew[builder])
     some(:carries_bay) => draw_alarm(brush, cursor.above())
+    some(:holds_piece(cell)) | some(:holds_bay(cell)) => draw_alarm(brush, cell)
     else => {}
   }
 }

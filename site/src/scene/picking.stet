@@ -1,12 +1,20 @@
 // Works out which cell the player means by pointing at a pixel.
 import ../rules/cell { Cell }
-import ../rules/layout { Layout }
+import ../rules/layout { Layout, Piece }
 import ../rules/tools { Tool }
 import ./camera { Camera, Pixel, Point, Side }
 
-// Something that a line of sight can hit. Its heights are from its cell's floor. Pointing at its
-// top means the cell `on_top`, and pointing at a side means the next cell, if it has walls.
-data Solid { cell: Cell, bottom: F64 = 0.0, top: F64 = 1.0, on_top: Cell, has_sides: Bool = true }
+// Something that a line of sight can hit. Its heights are from its cell's floor, and it's `half`
+// from its middle to each side. Pointing at its top means the cell `on_top`, and pointing at a side
+// means the next cell, if it has walls.
+data Solid {
+  cell: Cell,
+  bottom: F64 = 0.0,
+  top: F64 = 1.0,
+  half: F64 = 0.5,
+  on_top: Cell,
+  has_sides: Bool = true,
+}
 
 data Hit { nearness: F64, meant: Cell }
 
@@ -19,33 +27,45 @@ pub fn pick(camera: Camera, layout: Layout, tool: Tool, targets: [Cell], pixel: 
   snap = camera.scale * if surface is none { 0.6 } else { 0.28 }
   distance_to = Map.of(
     visible(camera, layout, tool, targets),
-    cell => (cell, camera.project(marker(tool, cell)).distance_to(pixel)),
+    cell => (cell, camera.project(marker(layout, tool, cell)).distance_to(pixel)),
   )
   nearest = distance_to.keys().min_by(cell => distance_to[cell])
-  if nearest is some(cell) and distance_to[cell] <= snap { cell } else { surface?.meant }
+  if nearest is some(cell) and distance_to[cell] <= snap { return cell }
+  meant = (try surface).meant
+  if tool == :take_down and not layout.pieces.has(meant) { none } else { meant }
 }
 
 // Where a target's marker is drawn.
-pub fn marker(tool: Tool, cell: Cell) -> Point {
-  Point.of(cell).up(if tool == :untie { 0.5 } else { 0.0 })
+pub fn marker(layout: Layout, tool: Tool, cell: Cell) -> Point {
+  Point.of(cell).up(marker_height(tool, layout.pieces.get(cell)))
+}
+
+table marker_height(tool: Tool, piece: Piece?) -> F64 {
+  :untie     | _                                  => 0.5
+  :take_down | some(:bedroom) or some(:bell_loft) => 0.5
+  :take_down | some(:garden)                      => 0.2
+  _          | _                                  => 0.0
 }
 
 // The targets whose markers have nothing in front of them. Bays can be untied through anything.
 pub fn visible(camera: Camera, layout: Layout, tool: Tool, targets: [Cell]) -> List<Cell> {
   if tool == :untie { return targets }
   in_the_way = solids(layout, tool).filter(solid => solid.cell.z >= 0)
+
+  // A piece's marker is inside it, and is hidden only by what's nearer than its own front corner.
+  slack = if tool == :take_down { 0.75 } else { 0.05 }
   targets.filter(cell => {
-    point = marker(tool, cell)
+    point = marker(layout, tool, cell)
     hit = first_hit(ray_through(camera, camera.project(point)), in_the_way) else return true
-    hit.nearness < camera.nearness(point.x, point.y) + 0.05
+    hit.nearness < camera.nearness(point.x, point.y) + slack
   })
 }
 
 // The target that an arrow key leads to. Those that are straight ahead count as nearer.
-pub fn step(camera: Camera, tool: Tool, targets: [Cell], from: Cell, arrow: Pixel) -> Cell? {
-  start = camera.project(marker(tool, from))
+pub fn step(camera: Camera, targets: [Cell], from: Cell, arrow: Pixel) -> Cell? {
+  start = camera.project(Point.of(from))
   costs = targets.filter_map(cell => {
-    end = camera.project(marker(tool, cell))
+    end = camera.project(Point.of(cell))
     (dx, dy) = (end.x - start.x, end.y - start.y)
     (ahead, aside) = (dx * arrow.x + dy * arrow.y, (dx * arrow.y - dy * arrow.x).abs())
     if ahead > 1.0 { some((cell, ahead + 2.0 * aside)) } else { none }
@@ -54,7 +74,7 @@ pub fn step(camera: Camera, tool: Tool, targets: [Cell], from: Cell, arrow: Pixe
   (try costs.min_by(((_, cost)) => cost)).0
 }
 
-// Bays are see-through to the tools that install something.
+// Bays are see-through to the tools that install a piece or take one down.
 fn solids(layout: Layout, tool: Tool) -> List<Solid> {
   if tool == :untie {
     return layout.bays.map((cell, _) => Solid { cell, on_top: cell, has_sides: false })
@@ -79,7 +99,25 @@ fn solids(layout: Layout, tool: Tool) -> List<Solid> {
     }
   }
 
+  if tool == :take_down {
+    for cell, piece in layout.pieces { all.extend(trimmings(layout, cell, piece)) }
+    return all.map(solid => Solid { ..solid, on_top: solid.cell, has_sides: false })
+  }
+
   all
+}
+
+// Roughly what else is drawn of a piece: its brackets, a garden's tree and a bell loft's spire.
+fn trimmings(layout: Layout, cell: Cell, piece: Piece) -> List<Solid> {
+  part = Solid { cell, half: 0.25, on_top: cell }
+  var parts = List<Solid>()
+  if not layout.is_seated(cell) { parts.push(Solid { ..part, bottom: -0.45, top: 0.0 }) }
+  if piece == :garden { parts.push(Solid { ..part, top: 0.85 }) }
+
+  above = cell.above()
+  is_topmost = not (layout.pieces.has(above) or layout.land.has(above) or layout.bays.has(above))
+  if piece == :bell_loft and is_topmost { parts.push(Solid { ..part, top: 1.7 }) }
+  parts
 }
 
 fn over_stack(layout: Layout, bay: Cell) -> Cell {
@@ -99,8 +137,8 @@ fn first_hit(ray: Ray, all: [Solid]) -> Hit? {
 
 fn hit_on(ray: Ray, solid: Solid) -> Hit? {
   foot = Point.of(solid.cell)
-  (far_x, near_x) = span(ray.start.x, ray.step.x, foot.x - 0.5, foot.x + 0.5)
-  (far_y, near_y) = span(ray.start.y, ray.step.y, foot.y - 0.5, foot.y + 0.5)
+  (far_x, near_x) = span(ray.start.x, ray.step.x, foot.x - solid.half, foot.x + solid.half)
+  (far_y, near_y) = span(ray.start.y, ray.step.y, foot.y - solid.half, foot.y + solid.half)
   (far_z, near_z) = span(ray.start.z, ray.step.z, foot.z + solid.bottom, foot.z + solid.top)
   nearness = min(min(near_x, near_y), near_z)
   if not (max(max(far_x, far_y), far_z) <= nearness) { return none }

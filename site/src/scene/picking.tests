@@ -48,11 +48,48 @@ test "a marker in the open is picked, and one behind the tower isn't" {
   expect visible(turned(2.0), sample(), :garden, [hidden]) == [hidden]
 }
 
+test "to Take down, any part of a piece means that piece, through bays, and the land means nothing" {
+  expect pointing_at(Point(0.5, 0.0, 0.5), :take_down) == Cell(0, 0, 0)
+  expect pointing_at(Point(0.0, 0.5, 1.7), :take_down) == Cell(0, 0, 1)
+  expect pointing_at(Point(0.0, 0.0, 2.3), :take_down) == Cell(0, 0, 1)
+  expect pointing_at(Point(0.0, 1.2, 1.0), :take_down) == Cell(0, 1, 1)
+  expect pointing_at(Point(0.0, 0.9, 0.5), :take_down) == Cell(0, 1, 1)
+  expect pointing_at(Point(2.3, 0.8, 0.0), :take_down) is none
+}
+
+test "a garden's tree and a bell loft's spire are theirs, and not the wall's behind them" {
+  (camera, front) = (turned(0.0), Cell(1, 1, 0))
+  (piece, height) = each((Piece.garden, 0.9), (Piece.bell_loft, 1.7))
+  var layout = sample()
+  layout.pieces[front] = piece
+  expect pick(camera, layout, :take_down, [], camera.project(Point.of(front).up(height))) == front
+}
+
+test "a piece that's hidden isn't marked, or taken for the one in front of it" {
+  (camera, hidden) = (turned(0.0), Cell(-1, -1, 0))
+  var layout = sample()
+  layout.pieces[hidden] = each(Piece.bedroom, Piece.garden)
+  expect visible(camera, layout, :take_down, [hidden]) == []
+  expect pick(
+    camera,
+    layout,
+    :take_down,
+    [hidden],
+    camera.project(marker(layout, :take_down, hidden)),
+  ) == Cell(0, 0, 1)
+  expect visible(turned(2.0), layout, :take_down, [hidden]) == [hidden]
+}
+
+test "a room in a row is marked from every side" {
+  var layout = Game(:meadow).tower.layout
+  for x in -1..=1 { layout.pieces[Cell(x, 0, 0)] = :bedroom }
+  row = layout.pieces.keys()
+  expect visible(turned(each(0.0, 1.0, 2.0, 3.0)), layout, :take_down, row) == row
+}
+
 test "an arrow leads to the nearest target that way, if there is one" {
   targets = [Cell(0, 0, 0), Cell(0, 0, 3), Cell(0, 0, 1), Cell(1, -1, 0)]
-  expect step(turned(0.0), :lash, targets, Cell(0, 0, 0), Pixel { x: 0.0, y: -1.0 })
-    == Cell(0, 0, 1)
-  expect step(turned(0.0), :lash, targets, Cell(0, 0, 0), Pixel { x: 1.0, y: 0.0 })
-    == Cell(1, -1, 0)
-  expect step(turned(0.0), :lash, targets, Cell(0, 0, 0), Pixel { x: -1.0, y: 0.0 }) is none
+  expect step(turned(0.0), targets, Cell(0, 0, 0), Pixel { x: 0.0, y: -1.0 }) == Cell(0, 0, 1)
+  expect step(turned(0.0), targets, Cell(0, 0, 0), Pixel { x: 1.0, y: 0.0 }) == Cell(1, -1, 0)
+  expect step(turned(0.0), targets, Cell(0, 0, 0), Pixel { x: -1.0, y: 0.0 }) is none
 }

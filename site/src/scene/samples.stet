@@ -6,8 +6,8 @@ import ../rules/tools { Tool }
 import ./bamboo { Half }
 import ./brush { Brush }
 import ./camera { Camera, Pixel, Point }
-import ./color
-import ./roofs
+import ./color { rgb }
+import ./roofs { timber }
 import ./rooms
 
 const place = Cell(0, 0, 0)
@@ -37,9 +37,25 @@ pub fn draw(canvas: HTMLCanvasElement, tool: Tool) {
     for half in Half.all {
       bamboo.draw_bay(brush, layout, place, :standing, half, bamboo.fresh_cane)
     }
-  } else {
+  } else if tool == :untie {
     draw_loose_poles(brush)
+  } else {
+    draw_mallet(brush)
   }
+}
+
+// A mallet over the blocks that it has knocked loose.
+fn draw_mallet(brush: Brush) {
+  for (x, y, half) in [(-0.45, 0.1, 0.17), (0.35, -0.05, 0.12), (0.1, 0.4, 0.15)] {
+    brush.block(Point(x, y, -0.05), half, half * 1.5, rgb(0xe3dccd))
+  }
+
+  brush.upright(Point(0.0, 0.0, 0.8), 1.0, () => {
+    brush.pen.rotate(0.9)
+    brush.rectangle(-0.05, -0.8, 0.1, 1.15, rgb(0xdcb877))
+    brush.rectangle(-0.36, -0.07, 0.72, 0.36, timber)
+    for x in [-0.28, 0.22] { brush.rectangle(x, -0.07, 0.06, 0.36, bamboo.twine) }
+  })
 }
 
 fn draw_loose_poles(brush: Brush) {
