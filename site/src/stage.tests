@@ -112,6 +112,23 @@ test "Take down marks only what can come down, and outlines the piece that's poi
   }
 }
 
+test "a room stays whole until the builder gets there, and then comes apart" {
+  tab = open_saved(:meadow, two_bedrooms + [Move.whistle])
+  tab.set_frame_rate(20)
+  wait(500ms)
+  over_roof = color_of(tab, 0.0, 0.0, 2.56)
+  use(tab, "Take down", Cell(0, 0, 1))
+  tab.hover("Take down")
+
+  // The walk takes 0.55 seconds, and then the top of the roof springs upward.
+  wait(400ms)
+  expect color_of(tab, -0.05, 0.5, 1.58) == shutters and color_of(tab, 0.0, 0.0, 2.56) == over_roof
+  wait(350ms)
+  expect color_of(tab, 0.0, 0.0, 2.56) != over_roof
+  wait(1s)
+  expect color_of(tab, -0.05, 0.5, 1.58) != shutters and color_of(tab, 0.0, 0.0, 2.56) == over_roof
+}
+
 test "taking down the only door won't strand a builder, and grays a bay until it's put back" {
   set_time_limit(2m)
   (far, door) = (Cell(0, -2, 1), Cell(-2, -1, 1))

@@ -10,6 +10,7 @@ const seconds_a_step = 0.11
 const shortest_job = 0.35
 const longest_job = 0.9
 const flight_home = 0.6
+const falling_apart = 0.8
 pub const parasol_drift = 1.5
 
 // After this long, nothing about a job is still moving.
@@ -128,6 +129,17 @@ pub fn Bustle.flights(self, now: F64) -> List<Flight> {
     })
     :strike(bay) if job.done <= now < job.done + flight_home =>
       some(Flight { poles: bay.poles, cell: job.cell, share: 1.0 - (now - job.done) / flight_home })
+    else => none
+  })
+}
+
+// A piece that's been taken down, `share` of the way to being gone.
+pub data Wreck { piece: Piece, cell: Cell, share: F64 }
+
+pub fn Bustle.wrecks(self, now: F64) -> List<Wreck> {
+  @jobs.filter_map(job => match job.work {
+    :dismantle(piece) if job.done <= now < job.done + falling_apart =>
+      some(Wreck { piece, cell: job.cell, share: (now - job.done) / falling_apart })
     else => none
   })
 }

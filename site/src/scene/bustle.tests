@@ -69,6 +69,10 @@ test "a piece stays in the picture until the builder gets there, and so do its r
   })
 
   expect seen == [(true, 2), (true, 2), (false, 1)]
+
+  // It starts to come apart at the moment that it stops being drawn whole.
+  expect bustle.wrecks(done - 0.01) == [] and bustle.wrecks(done + 1.0) == []
+  expect bustle.wrecks(done) == [Wreck { piece: :garden, cell: garden, share: 0.0 }]
 }
 
 test "however fast the moves come, no bay is drawn before the one under it" {

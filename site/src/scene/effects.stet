@@ -1,17 +1,21 @@
-// Things that come and go: poles in flight, sawdust, new residents and the closing celebration.
+// Things that come and go: poles in flight, sawdust, wrecks, new residents and the closing
+// celebration.
 import browser
 import math { pi, tau }
 import ../rules/cell { Cell }
+import ../rules/layout { Layout }
 import ./air
 import ./bamboo
 import ./brush { Brush, Square }
-import ./bustle { Arrival, Flight, Job }
+import ./bustle { Arrival, Flight, Job, Wreck }
 import ./camera { Point }
 import ./color { white }
 import ./noise { noise, noise_at }
 import ./people
+import ./rooms
 
 const dust_time = 0.6
+const shard_count = 7
 
 // The poles tumble along an arc, one a little behind another.
 pub fn draw_flight(brush: Brush, yard: Cell, flight: Flight) {
@@ -43,6 +47,28 @@ pub fn draw_job(brush: Brush, job: Job, now: F64) {
     point = Point.of(job.cell)
       .moved(radius * angle.cos(), radius * angle.sin(), 0.1 + 0.25 * share * noise(puff))
     brush.upright(point, 1.0, () => brush.disc(0.0, 0.0, 0.13 * (1.0 - share), white.faded(0.85)))
+  }
+}
+
+// The piece's picture is cut into shards round its middle, and they spring apart, fall and fade.
+pub fn draw_wreck(brush: Brush, layout: Layout, wreck: Wreck) {
+  (pen, scale, share) = (brush.pen, brush.camera.scale, wreck.share)
+  middle =
+    brush.camera.project(Point.of(wreck.cell).up(if wreck.piece.has_walls { 0.5 } else { 0.0 }))
+  slice = tau / F64(shard_count)
+  for shard in 0..shard_count {
+    angle = (F64(shard) + 0.3) * slice
+    (out, fall) = (0.6 * share.sqrt() * scale, 0.9 * share * share * scale)
+    brush.with_opacity(2.0 * (1.0 - share), () => {
+      pen.translate(middle.x + out * angle.cos(), middle.y + out * angle.sin() + fall)
+      pen.rotate((noise_at(wreck.cell, shard) - 0.5) * 1.6 * share)
+      pen.begin_path()
+      pen.move_to(0.0, 0.0)
+      pen.arc(0.0, 0.0, 2.5 * scale, angle - slice / 2.0, angle + slice / 2.0)
+      pen.clip()
+      pen.translate(-middle.x, -middle.y)
+      rooms.draw(brush, layout, wreck.cell, wreck.piece, rooms.Life {})
+    })
   }
 }
 

@@ -7,7 +7,7 @@ import ../rules/tools { Tool }
 import ./air
 import ./bamboo { Half }
 import ./brush { Brush }
-import ./bustle { Bustle, Stride }
+import ./bustle { Bustle, Stride, Wreck }
 import ./camera { Camera, Point }
 import ./effects
 import ./guides { Guides }
@@ -23,6 +23,7 @@ data Scene { game: read Game, bustle: read Bustle, layout: Layout, now: F64, is_
 type Figure =
   | land(Cell, Land)
   | piece(Cell, Piece)
+  | wreck(Wreck)
   | bay(Cell, Bay, Half)
   | yard
   | builder(Int, Stride)
@@ -97,6 +98,10 @@ fn moving_sprites(brush: Brush, scene: Scene) -> List<Sprite> {
     }
   }
 
+  for wreck in scene.bustle.wrecks(scene.now) {
+    all.push(in_cell(camera, wreck.cell, :wreck(wreck)))
+  }
+
   for cloud in 0..air.cloud_count {
     point = air.cloud_position(cloud, scene.game.site.cloud_floor, brush.time)
     all.push(at_point(camera, point, :cloud(cloud, point)))
@@ -118,6 +123,7 @@ fn draw_figure(brush: Brush, scene: Scene, figure: Figure) {
   match figure {
     :land(cell, part) => land.draw(brush, layout, cell, part)
     :piece(cell, piece) => draw_piece(brush, scene, cell, piece)
+    :wreck(wreck) => effects.draw_wreck(brush, layout, wreck)
     :bay(cell, bay, half) => draw_bay(brush, scene, cell, bay, half)
     :yard => bamboo.draw_yard(brush, tower.yard, scene.bustle.pile(tower, scene.now))
     :builder(builder, stride) => people.draw_builder(brush, builder, stride)
