@@ -21,7 +21,7 @@ pub fn advise(game: Game) -> Text {
       warning = if is_garden_in_the_way(layout, step) { "A garden carries nothing. " } else { "" }
       warning + describe(tower, step)
     }
-    :residents if residents.population(layout.without_bays()) < goal.need =>
+    :residents if residents.capacity(layout) < goal.need =>
       "You need more residents. Add bedrooms, with gardens beside them and bells nearby."
     :residents | :poles if not can_take_down(tower) =>
       "A bay is boxed in, and untying would cut it off. Lash another way to it, or undo."

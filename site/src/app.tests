@@ -256,6 +256,8 @@ test "Take down removes a garden for no poles, and refuses the bedroom under it"
   use(tab, "Take down", Cell(0, 0, 1))
   expect summary(tab) == "A tower of 1 piece, with 2 bays and 0 residents"
   expect rack(tab) == "4 of 12 poles spare"
+  aim(tab, "Bedroom", Cell(0, 0, 1))
+  expect label(tab) == "Bedroom on floor 2: room for 1 more"
 }
 
 test "the keys and a finger take a piece down too, and a right click never does" {
@@ -288,10 +290,14 @@ test "a bedroom comes down only once it's empty, and the count follows its garde
   use(tab, "Take down", home)
   expect label(tab) == "Someone lives there. Lash a bay outside a window to empty it."
   expect goals(tab)[1] == "Residents 2 / 8"
+  aim(tab, "Take down", garden)
+  expect label(tab) == "Take down the garden on floor 1: room for 1 fewer"
   use(tab, "Take down", garden)
   expect goals(tab)[1] == "Residents 1 / 8"
   use(tab, "Lash bay", Cell(1, 0, 0))
   expect goals(tab)[1] == "Residents 0 / 8"
+  aim(tab, "Take down", home)
+  expect label(tab) == "Take down the bedroom on floor 1: room for 1 fewer"
   use(tab, "Take down", home)
   expect summary(tab) == "A tower of 0 pieces, with 2 bays and 0 residents"
 }

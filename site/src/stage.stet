@@ -127,6 +127,9 @@ view CursorLabel(cell: Cell) {
   live is_on_left = @at.x < lens.camera.width / 2.0 - 1.0
   live gap = lens.camera.scale * if @is_on_left { -0.95 } else { 0.95 }
 
+  // This counts the residents, so it isn't worked out again as the camera moves.
+  live text = words.label(play.game.tower, play.tool, cell)
+
   <p
     class="cursor-label"
     class.on-left={@is_on_left}
@@ -134,10 +137,6 @@ view CursorLabel(cell: Cell) {
     style.--x="{@at.x + @gap}px"
     style.--y="{@at.y}px"
   >
-    if play.refusal is some(refusal) {
-      {words.explain(refusal, play.game.tower)}
-    } else {
-      {words.offer(play.game.tower, play.tool, cell)}
-    }
+    {@text}
   </p>
 }

@@ -143,6 +143,7 @@ test "taking down the only door won't strand a builder, and grays a bay until it
   expect label(tab) == "That would strand Mei. Call the crew down first."
 
   tab.press("c")
+  expect label(tab) == "Take down the ledge on floor 2, but it cuts off a bay"
   use(tab, "Take down", door)
   wait(2s)
   expect color_of(tab, 0.39, -2.39, 1.75) == (153, 152, 160)

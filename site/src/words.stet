@@ -2,6 +2,7 @@
 import ./rules/cell { Cell }
 import ./rules/game { Aim, Goal }
 import ./rules/layout { Piece }
+import ./rules/residents { capacity }
 import ./rules/sites { Site }
 import ./rules/tools { Tool }
 import ./rules/tower { Refusal, Tower }
@@ -47,28 +48,37 @@ fn piece_at(tower: Tower, cell: Cell) -> Text {
   "the {piece_name(tower.layout.pieces[cell])} on floor {cell.floor()}"
 }
 
-// Says what a move that's allowed would do.
-pub fn offer(tower: Tower, tool: Tool, cell: Cell) -> Text {
+// Says what a move would do, or why it isn't allowed.
+pub fn label(tower: Tower, tool: Tool, cell: Cell) -> Text {
+  later = tower.after(tool.move_at(cell)) catch refusal { return explain(refusal, tower) }
   if tool == :lash and tower.layout.bay_for(cell) is some(bay) {
     verb = if bay == :hung { "Hang" } else { "Stand" }
     return "{verb} a bay on floor {cell.floor()}: {bay.poles} poles"
   }
 
+  cuts_off_bay =
+    later.layout.bays.any((bay, _) => tower.can_reach(bay) and not later.can_reach(bay))
   if tool == :untie and tower.layout.bays.get(cell) is some(bay) {
-    warning = if cuts_off_bay(tower, cell) { ", but it cuts off another bay" } else { "" }
+    warning = if cuts_off_bay { ", but it cuts off another bay" } else { "" }
     return "Untie the bay on floor {cell.floor()}: {bay.poles} poles back{warning}"
   }
 
-  if tool == :take_down { return "Take down {piece_at(tower, cell)}" }
-  "{tool_name(tool)} on floor {cell.floor()}"
+  job = if tool == :take_down {
+    "Take down {piece_at(tower, cell)}"
+  } else {
+    "{tool_name(tool)} on floor {cell.floor()}"
+  }
+
+  warning = if cuts_off_bay { ", but it cuts off a bay" } else { "" }
+  job + worth(capacity(later.layout) - capacity(tower.layout)) + warning
 }
 
-fn cuts_off_bay(tower: Tower, untied: Cell) -> Bool {
-  later = tower.after(:untie(untied)) catch _ { return false }
-  later.layout.bays.any((cell, _) => tower.can_reach(cell) and not later.can_reach(cell))
+fn worth(residents: Int) -> Text {
+  if residents == 0 { return "" }
+  ": room for {residents.abs()} {if residents > 0 { "more" } else { "fewer" }}"
 }
 
-pub fn explain(refusal: Refusal, tower: Tower) -> Text {
+fn explain(refusal: Refusal, tower: Tower) -> Text {
   match refusal {
     :occupied => "Something is already there."
     :in_yard => "The yard has to stay clear for the poles."

@@ -1,7 +1,7 @@
 // Who lives in the tower. That's worked out from the layout and never stored, so a household goes
 // out again for as long as a bay is put back outside its windows.
 import ./cell { Cell, are_side_by_side }
-import ./layout { Layout }
+import ./layout { Layout, stripped }
 
 // How many cells away a bell can be heard, in any direction.
 pub const earshot = 2
@@ -29,6 +29,13 @@ pub fn population(layout: Layout) -> Int {
   claim homes <= result <= 3 * homes
 
   layout.pieces.keys().sum(cell => household(layout, cell))
+}
+
+// How many residents there would be with every bay down.
+pub fn capacity(layout: Layout) -> Int {
+  claim result == head_count(stripped(layout))
+
+  population(layout.without_bays())
 }
 
 // The bedrooms that stand empty until a bay comes down.
