@@ -23,7 +23,7 @@ pub fn advise(game: Game) -> Text {
     }
     :residents if residents.capacity(layout) < goal.need =>
       "You need more residents. Add bedrooms, with gardens beside them and bells nearby."
-    :residents | :poles if not can_take_down(tower) =>
+    :residents | :poles if not can_untie_all(tower) =>
       "A bay is boxed in, and untying would cut it off. Lash another way to it, or undo."
     :residents => {
       waiting = residents.waiting_bedrooms(layout).with_noun("bedroom", "bedrooms")
@@ -41,6 +41,7 @@ type Step =
   | first_bedroom
   | bell_loft
   | room(floor: Int)
+  | take_down_garden(floor: Int)
   | lower_room(floor: Int)
   | stand_bay(floor: Int)
   | stack_bay(floor: Int)
@@ -57,6 +58,7 @@ fn describe(tower: Tower, step: Step) -> Text {
     :first_bedroom => "Choose Bedroom, and put one next to the bay."
     :bell_loft => "You've reached the clouds! Put a bell loft up here."
     :room(floor) => "Put a room on floor {floor}, within reach of a bay."
+    :take_down_garden(floor) => "Take down the garden on floor {floor}, and put a room there."
     :lower_room(floor) => "Put a room on floor {floor}, where another can go on top of it."
     :stand_bay(floor) =>
       "Stand a bay on floor {floor}. The builders get there by the stairs inside."
@@ -86,6 +88,9 @@ fn toward_clouds(tower: Tower, cloud_floor: Int) -> Step {
       cell.z + 1 >= cloud_floor and allows(tower, :bell_loft, cell)
     }
     :room(floor) | :lower_room(floor) => allows_on(tower, :bedroom, floor)
+    :take_down_garden(floor) => any cell, piece in tower.layout.pieces {
+      cell.z + 1 == floor and piece == :garden and allows(tower, :take_down, cell)
+    }
     :stand_bay(floor) | :stack_bay(floor) => allows_on(tower, :lash, floor)
     :ledge(floor) => allows_on(tower, :ledge, floor)
     :restack(floor) => allows_on(tower, :untie, floor)
@@ -108,7 +113,8 @@ fn toward_clouds(tower: Tower, cloud_floor: Int) -> Step {
 
   walls = highest_walls(layout)
   if walls == 0 {
-    return if has_target(tower, :bedroom, _ => true) { :first_bedroom } else { :no_way_up }
+    if has_target(tower, :bedroom, _ => true) { return :first_bedroom }
+    return if can_clear_garden(tower, 1) { :take_down_garden(1) } else { :no_way_up }
   }
 
   if top_bay >= cloud_floor and walls + 1 >= cloud_floor {
@@ -117,13 +123,14 @@ fn toward_clouds(tower: Tower, cloud_floor: Int) -> Step {
 
   if walls < top_bay {
     if has_target(tower, :bedroom, cell => cell.floor() == walls + 1) { return :room(walls + 1) }
+    if can_clear_garden(tower, walls + 1) { return :take_down_garden(walls + 1) }
     for floor in reverse lowest_bay..=walls {
       if can_start_rooms(tower, floor) { return :lower_room(floor) }
     }
   }
 
   if footing > lowest_bay {
-    return if can_take_down(tower) { :move_up(footing) } else { :no_way_up }
+    return if can_untie_all(tower) { :move_up(footing) } else { :no_way_up }
   }
 
   // The bays are above the rooms already, so a higher one would be no help.
@@ -178,6 +185,15 @@ fn can_stack(tower: Tower, floor: Int) -> Bool {
   has_target(tower, :lash, cell => cell.floor() == floor and tower.layout.bays.has(cell.below()))
 }
 
+// Whether a garden on this floor can be taken down, and a room then put in its place.
+fn can_clear_garden(tower: Tower, floor: Int) -> Bool {
+  has_target(tower, :take_down, cell => {
+    if cell.floor() != floor or tower.layout.pieces.get(cell) != :garden { return false }
+    later = tower.after(:take_down(cell)) catch _ { return false }
+    refusal(later, :install(:bedroom, cell)) is none
+  })
+}
+
 // Whether a room can go on this floor, and then another on top of it.
 fn can_start_rooms(tower: Tower, floor: Int) -> Bool {
   has_target(tower, :bedroom, cell => {
@@ -188,7 +204,7 @@ fn can_start_rooms(tower: Tower, floor: Int) -> Bool {
 }
 
 // Whether every bay can be untied in some order, if the crew is called down before each.
-fn can_take_down(tower: Tower) -> Bool {
+fn can_untie_all(tower: Tower) -> Bool {
   tower.layout.bays.is_empty() or first_to_untie(tower) is not none
 }
 
@@ -198,7 +214,7 @@ fn first_to_untie(tower: Tower) -> Cell? {
   ready = tower.after(:whistle) catch _ { tower }
   tower.layout.bays.keys().sorted_by(cell => -cell.z).first_where(cell => {
     later = ready.after(:untie(cell)) catch _ { return false }
-    can_take_down(later)
+    can_untie_all(later)
   })
 }
 
@@ -234,7 +250,8 @@ fn is_garden_in_the_way(layout: Layout, step: Step) -> Bool {
     return false
   }
 
-  step is :lower_room(_) | :no_way_up or not rooms.any(room => layout.is_open(room.above()))
+  step is :take_down_garden(_) | :lower_room(_) | :no_way_up
+    or not rooms.any(room => layout.is_open(room.above()))
 }
 
 spec fn allows_on(tower: Tower, tool: Tool, floor: Int) -> Bool {

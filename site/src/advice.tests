@@ -1,4 +1,5 @@
 import random { Rng }
+import ./helpers { garden_out_of_reach }
 import ./rules/cell { Cell }
 import ./rules/master
 import ./rules/sites { Site }
@@ -65,9 +66,22 @@ test "no room is asked for on top of a garden" {
   var game = game_after(:meadow, up_the_meadow[..3])
   game.play(:install(:garden, Cell(0, 0, 1)))
   expect advise(game)
-    == "A garden carries nothing. Put a room on floor 1, where another can go on top of it."
-  game.play(:install(:bedroom, Cell(0, 1, 0)))
+    == "A garden carries nothing. Take down the garden on floor 2, and put a room there."
+  game.play(each(Move.take_down(Cell(0, 0, 1)), Move.install(:bedroom, Cell(0, 1, 0))))
   expect advise(game) == "Put a room on floor 2, within reach of a bay."
+}
+
+test "a lower room is asked for if no bay reaches the garden" {
+  expect advise(game_after(:meadow, garden_out_of_reach))
+    == "A garden carries nothing. Put a room on floor 1, where another can go on top of it."
+}
+
+test "with no rooms yet, it says to take down one of the gardens that fill the bay's reach" {
+  game = game_after(:pond, [
+    :lash(Cell(1, 2, 0)), :install(:garden, Cell(1, 1, 0)), :install(:garden, Cell(0, 1, 0)),
+    :install(:garden, Cell(2, 3, 0)),
+  ])
+  expect advise(game) == "Take down the garden on floor 1, and put a room there."
 }
 
 test "no bell loft is asked for on top of a garden" {
@@ -77,7 +91,7 @@ test "no bell loft is asked for on top of a garden" {
   expect advise(game) == "You've reached the clouds! Put a bell loft up here."
   game.play(:install(:garden, Cell(0, 0, 4)))
   expect advise(game)
-    == "A garden carries nothing. Put a room on floor 4, where another can go on top of it."
+    == "A garden carries nothing. Take down the garden on floor 5, and put a room there."
   game.play(:install(:bedroom, Cell(1, 0, 3)))
   expect advise(game) == "You've reached the clouds! Put a bell loft up here."
 }
@@ -102,12 +116,24 @@ test "no ledge is asked for on a floor that has no place for one" {
   expect advise(game).contains("ledge on floor 2")
 }
 
-test "when gardens leave nowhere to build, it points to Undo" {
+test "when gardens leave nowhere to build, it says to take down the one on top" {
   var game = game_after(:meadow, up_the_meadow)
   for cell in [Cell(0, 0, 4), Cell(1, 0, 3), Cell(-1, 0, 3), Cell(1, 0, 2), Cell(-1, 0, 2)] {
     game.play(:install(:garden, cell))
   }
 
+  expect advise(game)
+    == "A garden carries nothing. Take down the garden on floor 5, and put a room there."
+}
+
+test "when gardens leave nowhere to build, and the one on top is out of reach, it points to Undo" {
+  var game = game_after(:meadow, garden_out_of_reach)
+  for cell in tools.targets(game.tower, :garden) {
+    if cell != Cell(2, 1, 0) { game.play(:install(:garden, cell)) }
+  }
+
+  game.play(:lash(Cell(2, 1, 0)))
+  for cell in tools.targets(game.tower, :garden) { game.play(:install(:garden, cell)) }
   expect advise(game)
     == "A garden carries nothing. I see no way up from here. Use Undo, and try another way."
 }
@@ -248,6 +274,7 @@ fn request(game: Game, words: Str) -> (Tool, List<Int>)? {
   top = game.top_floor() + 4
   floors = if floor_in(words) is some(floor) { [floor] } else { List.filled_by(top, z => z + 1) }
   if words.contains("Untie the old bays") { return none }
+  if words.contains("Take down") { return (Tool.take_down, floors) }
   if words.contains("Untie a bay") { return (Tool.untie, floors) }
   if words.contains("bell loft") {
     return (Tool.bell_loft, floors.filter(floor => floor >= game.site.cloud_floor))
@@ -308,6 +335,36 @@ test "whatever the advice asks for can be done now, where it says" (site: Site, 
   }
 
   expect impossible == []
+}
+
+// This tries every garden and every cell on the next floor, as README.md gives the rule.
+fn floor_to_clear(game: Game, edit rng: Rng) -> Int? {
+  layout = game.tower.layout
+  rooms = layout.pieces.filter((_, piece) => piece is :bedroom | :bell_loft)
+  next = (rooms.map((cell, _) => cell.floor()).max() else 0) + 1
+  if not layout.bays.any((cell, _) => cell.floor() >= next) { return none }
+  if random_move(game, :bedroom, [next], edit rng) is not none { return none }
+  for cell, piece in layout.pieces {
+    if piece != :garden or cell.floor() != next { continue }
+    var later = copy game
+    later.play(:take_down(cell)) catch _ { continue }
+    if random_move(later, :bedroom, [next], edit rng) is not none { return next }
+  }
+
+  none
+}
+
+test "on the way up, it says to take down a garden just when that makes way for a room" (
+  site: Site,
+  seed: u32,
+) {
+  var rng = random.new(seed)
+  for game in careless_game(site, edit rng) {
+    words = advise(game)
+    is_climbing = not game.goals()[0].is_met() and not words.contains("A gray bay")
+    named = if words.contains("Take down the garden") { floor_in(words) } else { none }
+    expect named == if is_climbing { floor_to_clear(game, edit rng) } else { none }
+  }
 }
 
 // The highest bay that can come down without cutting off another.

@@ -176,7 +176,7 @@ test "the advice follows the tower through a garden on top, and an undo" {
   ])
   use(tab, "Garden", Cell(0, 0, 1))
   expect tab.texts(css(".advice"))
-    == ["A garden carries nothing. Put a room on floor 1, where another can go on top of it."]
+    == ["A garden carries nothing. Take down the garden on floor 2, and put a room there."]
   tab.click("Undo")
   expect tab.texts(css(".advice")) == ["Put a room on floor 2, within reach of a bay."]
 }

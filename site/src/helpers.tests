@@ -13,6 +13,10 @@ pub const capped_column: List<Move> = [
   :install(:bedroom, Cell(0, 0, 0)), :install(:garden, Cell(0, 0, 1)),
 ]
 
+// The same, with the bays moved a cell farther off.
+pub const garden_out_of_reach: List<Move> = capped_column
+  + [Move.untie(Cell(1, 0, 1)), :untie(Cell(1, 0, 0)), :lash(Cell(2, 0, 0)), :lash(Cell(2, 0, 1))]
+
 pub fn open_meadow() -> BrowserTab { open_saved(:meadow, []) }
 
 // Where a point is drawn at the start of a game in the usual window. This is worked out apart from

@@ -1,7 +1,8 @@
 // These read pixels back from the canvas, at points that are worked out by hand.
 import test_tabs { BoundingBox, BrowserTab, css, open_blank_tab, wait }
 import ./helpers {
-  aim, capped_column, goals, label, open_meadow, open_saved, pixel_of, point, rack, stage, use,
+  aim, capped_column, garden_out_of_reach, goals, label, open_meadow, open_saved, pixel_of, point,
+  rack, stage, use,
 }
 import ./rules/master
 import ./rules/tower { Move }
@@ -217,9 +218,12 @@ fn crowded_windows(tab: BrowserTab) -> List<(Int, Int)> {
 test "in any window, the panels fit and keep apart" {
   set_time_limit(2m)
 
-  // The pass has the most poles and goals, and this is one of the longest lines of advice.
-  tab = open_saved(:pass, two_bedrooms[..3] + [Move.install(:garden, Cell(0, 0, 1))])
+  // The pass has the most poles and goals, and these are two of the longest lines of advice.
+  tab = open_saved(:pass, garden_out_of_reach)
   expect tab.has_text(css(".advice"), "A garden carries nothing. Put a room")
+  expect crowded_windows(tab) == []
+  for _ in 0..4 { tab.press("ctrl+z") }
+  expect tab.has_text(css(".advice"), "A garden carries nothing. Take down")
   expect crowded_windows(tab) == []
   for button in ["How to play", "Watch the master build this site"] { tab.click(button) }
   expect crowded_windows(tab) == []
