@@ -312,3 +312,11 @@ test "a room that a bay hangs from comes down once that's untied" {
   use(tab, "Take down", room)
   expect summary(tab).starts_with("A tower of 0 pieces") and rack(tab) == "8 of 12 poles spare"
 }
+
+test "How to play explains Take down, and lists its key" {
+  tab = open_meadow()
+  tab.click("How to play")
+  expect tab.texts(css(".lessons dt")).has("Take down")
+  tab.click("Keyboard")
+  expect tab.texts(css(".help details")).join("").contains("Take down 7")
+}
