@@ -142,3 +142,14 @@ pub proof fn stays_held(layout: Layout, later: Layout, cell: Cell, piece: Piece)
   require every at, built in layout.pieces { later.pieces.get(at) == built }
   claim is_held(later, cell, piece)
 }
+
+// What holds a piece up is still there once the piece has gone.
+pub proof fn never_holds_itself(layout: Layout, later: Layout, cell: Cell, piece: Piece) {
+  require is_held(layout, cell, piece) and identical(later.land, layout.land)
+  require every at, built in layout.pieces { at == cell or later.pieces.get(at) == built }
+  claim is_held(later, cell, piece)
+
+  prove every at: Cell {
+    if at.z == cell.z and sits(layout, at) { sits(later, at) }
+  }
+}

@@ -3,7 +3,8 @@
 // change both.
 import ./cell { Cell, is_on_top_of, is_within_reach }
 import ./layout {
-  Bay, Layout, Piece, is_clear, is_firm, is_held, is_on_rock, is_supported, poles_in,
+  Bay, Layout, Piece, is_clear, is_firm, is_held, is_on_rock, is_supported, never_holds_itself,
+  poles_in, stays_held,
 }
 import ./residents { is_lived_in }
 import ./routes { can_walk, is_step, keeps_way }
@@ -69,17 +70,15 @@ pub spec fn may_take_down(tower: Tower, cell: Cell) -> Bool {
 // A piece comes down if nobody lives in it, no bay is on it, all the rest stays up without it, and
 // there's a bay within reach that builders can climb to both before and after.
 spec fn may_take_down_but_for_crew(tower: Tower, cell: Cell) -> Bool {
-  (layout, rest) = (tower.layout, without_piece(tower.layout, cell))
+  (layout, move) = (tower.layout, Move.take_down(cell))
   layout.pieces.has(cell)
     and not is_lived_in(layout, cell)
     and not is_ledge_with_bay(layout, cell)
-    and (every other, piece in rest.pieces { is_held(rest, other, piece) })
-    and (every other, bay in rest.bays { is_supported(rest, other, bay) })
-    and stays_served(tower, :take_down(cell), cell)
-}
-
-spec fn without_piece(layout: Layout, cell: Cell) -> Layout {
-  Layout { ..layout, pieces: layout.pieces.filter((other, _) => other != cell) }
+    and (every other, piece in layout.pieces {
+      other == cell or is_held_after(tower, move, other, piece)
+    })
+    and (every other, bay in layout.bays { is_supported_after(tower, move, other, bay) })
+    and stays_served(tower, move, cell)
 }
 
 spec fn is_ledge_with_bay(layout: Layout, cell: Cell) -> Bool {
@@ -141,9 +140,9 @@ pub spec fn is_true_reason(tower: Tower, move: Move, reason: Refusal) -> Bool {
       :has_bay_on_it => is_ledge_with_bay(layout, cell)
       :holds_piece(other) => other != cell
         and layout.pieces.get(other) is some(piece)
-        and not is_held(without_piece(layout, cell), other, piece)
-      :holds_bay(other) => layout.bays.get(other) == :hung
-        and not is_supported(without_piece(layout, cell), other, :hung)
+        and not is_held_after(tower, move, other, piece)
+      :holds_bay(other) =>
+        layout.bays.get(other) == :hung and not is_supported_after(tower, move, other, :hung)
       :out_of_reach => not is_served(tower, cell)
       :cuts_off_bays => is_served(tower, cell) and not stays_served(tower, move, cell)
       :strands(builder) =>
@@ -159,7 +158,7 @@ spec fn is_free(tower: Tower, cell: Cell) -> Bool {
 }
 
 // The grid ends a million cells from the middle.
-spec fn is_off_grid(cell: Cell) -> Bool {
+pub spec fn is_off_grid(cell: Cell) -> Bool {
   max(max(cell.x.abs(), cell.y.abs()), cell.z.abs()) >= 1_000_000
 }
 
@@ -187,6 +186,20 @@ pub spec fn can_walk_after(tower: Tower, move: Move, cell: Cell) -> Bool {
   opaque
   any later: Layout {
     is_outcome(tower.layout, move, later) and can_walk(later, tower.yard, cell)
+  }
+}
+
+spec fn is_held_after(tower: Tower, move: Move, cell: Cell, piece: Piece) -> Bool {
+  opaque
+  any later: Layout {
+    is_outcome(tower.layout, move, later) and is_held(later, cell, piece)
+  }
+}
+
+spec fn is_supported_after(tower: Tower, move: Move, cell: Cell, bay: Bay) -> Bool {
+  opaque
+  any later: Layout {
+    is_outcome(tower.layout, move, later) and is_supported(later, cell, bay)
   }
 }
 
@@ -229,4 +242,40 @@ pub proof fn shows_ways(tower: Tower, move: Move, later: Layout) {
   } by {
     keeps_way(other, later, tower.yard, cell)
   }
+}
+
+// Any one of them shows what would stay up, too.
+pub proof fn shows_support(tower: Tower, move: Move, later: Layout) {
+  require is_outcome(tower.layout, move, later)
+  claim every cell, piece in later.pieces {
+    is_held_after(tower, move, cell, piece) == is_held(later, cell, piece)
+  }
+
+  claim every cell, bay in later.bays {
+    is_supported_after(tower, move, cell, bay) == is_supported(later, cell, bay)
+  }
+
+  prove every cell, piece in later.pieces {
+    every other: Layout {
+      if is_outcome(tower.layout, move, other) and is_held(other, cell, piece) {
+        is_held(later, cell, piece)
+      }
+    }
+  } by {
+    stays_held(other, later, cell, piece)
+  }
+}
+
+// Putting a piece back gives the first layout again, with all of its ways.
+pub proof fn can_put_back(tower: Tower, piece: Piece, cell: Cell, later: Tower) {
+  require tower.layout.pieces.get(cell) == piece and may_take_down(tower, cell)
+  require is_outcome(tower.layout, :take_down(cell), later.layout)
+  require later.yard == tower.yard and later.gale_floors == tower.gale_floors
+  require every builder in later.crew { can_walk(tower.layout, tower.yard, builder) }
+  claim is_fair(later, :install(piece, cell))
+
+  shows_ways(tower, :take_down(cell), later.layout)
+  shows_ways(later, :install(piece, cell), tower.layout)
+  never_holds_itself(tower.layout, later.layout, cell, piece)
+  prove stays_served(later, :install(piece, cell), cell)
 }

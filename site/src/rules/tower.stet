@@ -5,11 +5,11 @@ import ./cell { Cell, are_side_by_side, is_on_top_of, is_within_reach }
 import ./layout {
   Land, Layout, Piece, is_clear, is_firm, is_held, is_on_rock, is_supported, poles_in, stays_held,
 }
-import ./residents { household }
+import ./residents { household, is_lived_in }
 import ./routes { can_walk, explore, is_step, steps_from }
 import ./rulebook {
-  can_walk_after, is_fair, is_outcome, is_served, is_true_reason, may_install, may_lash,
-  may_take_down, may_untie, shows_ways,
+  can_put_back, can_walk_after, is_fair, is_off_grid, is_outcome, is_served, is_true_reason,
+  may_install, may_lash, may_take_down, may_untie, shows_support, shows_ways,
 }
 
 pub const crew_size = 3
@@ -64,6 +64,10 @@ pub type Tower {
   }
   // No ledge is in a gale.
   claim every cell, piece in @layout.pieces { piece != :ledge or not @gale_floors.has(cell.z + 1) }
+  // No ledge is on the ground, and no piece is off the grid.
+  claim every cell, piece in @layout.pieces {
+    not (piece == :ledge and is_on_rock(@layout, cell)) and not is_off_grid(cell)
+  }
   // Nothing is ever built in the yard.
   claim not @layout.pieces.has(@yard) and not @layout.bays.has(@yard)
   claim @crew.size == crew_size and @turn < crew_size
@@ -130,6 +134,29 @@ pub fn Tower.after(self, move: Move) -> Tower fails Refusal {
     }
   }
 
+  // Whoever takes one down is on a bay within reach that they could already climb to, and so is
+  // anyone who stood on the piece. The rest stay put.
+  claim if succeeds and move is :take_down(cell) {
+    any bay in result.crew {
+      result.layout.bays.has(bay)
+        and is_within_reach(cell, bay)
+        and can_walk(@layout, @yard, bay)
+        and every i, builder in @crew {
+          result.crew[i] == bay or (builder != cell and result.crew[i] == builder)
+        }
+    }
+  }
+
+  // Whatever the move, nobody loses their home.
+  claim if succeeds {
+    every cell, _ in @layout.pieces {
+      if is_lived_in(@layout, cell) { result.layout.pieces.get(cell) == :bedroom }
+    }
+  }
+
+  // Taking a piece down takes no poles and gives none.
+  claim if succeeds and move is :take_down(_) { result.spare_poles == @spare_poles }
+
   // Whatever the move, a new piece is within reach of a bay that builders could already climb to.
   claim if succeeds {
     every cell, _ in result.layout.pieces { @layout.pieces.has(cell) or is_served(self, cell) }
@@ -170,6 +197,14 @@ pub proof fn nobody_falls(tower: Tower) {
       any before: Cell { is_step(layout, before, builder) }
     }
   }
+}
+
+// A piece that has just been taken down can be put straight back.
+pub proof fn goes_straight_back(tower: Tower, piece: Piece, cell: Cell) {
+  require tower.layout.pieces.get(cell) == piece
+  claim if tower.after(:take_down(cell)) returns later { is_fair(later, :install(piece, cell)) }
+
+  if tower.after(:take_down(cell)) returns later { can_put_back(tower, piece, cell, later) }
 }
 
 fn Tower.lash(self, cell: Cell) -> Tower fails Refusal {
@@ -225,6 +260,10 @@ fn Tower.install(self, piece: Piece, cell: Cell) -> Tower fails Refusal {
   var layout = copy @layout
   layout.pieces[cell] = piece
   proof shows_ways(self, :install(piece, cell), layout)
+  prove every at, built in layout.pieces { is_held(layout, at, built) } by {
+    stays_held(@layout, layout, at, built)
+  }
+
   @rebuilt(layout, @spare_poles, cell, bays) catch :no_way_up { fail Refusal.cuts_off_bays }
 }
 
@@ -240,6 +279,7 @@ fn Tower.take_down(self, cell: Cell) -> Tower fails Refusal {
   // What a piece holds up isn't always next to it, so everything is looked at again.
   var layout = copy @layout
   layout.pieces.swap_remove(cell)
+  proof shows_support(self, :take_down(cell), layout)
   for other, piece in layout.pieces {
     if not layout.would_hold(other, piece) { fail Refusal.holds_piece(other) }
   }
@@ -286,7 +326,8 @@ fn Tower.rebuilt(self, take layout: Layout, spare_poles: Size, cell: Cell, place
   proved require every at, piece in layout.pieces {
     is_held(layout, at, piece)
       and not layout.land.has(at)
-      and (piece != :ledge or not @gale_floors.has(at.z + 1))
+      and not is_off_grid(at)
+      and (piece != :ledge or not (@gale_floors.has(at.z + 1) or is_on_rock(layout, at)))
   }
 
   proved require not layout.pieces.has(@yard) and not layout.bays.has(@yard)
