@@ -136,20 +136,9 @@ pub spec fn touches_wall(layout: Layout, cell: Cell) -> Bool {
   any side, _ in layout.pieces { is_walled(layout, side) and are_side_by_side(cell, side) }
 }
 
-// Building more never takes away what holds a piece up.
+// A piece is held up for as long as the others stay, whatever else is built.
 pub proof fn stays_held(layout: Layout, later: Layout, cell: Cell, piece: Piece) {
-  require is_held(layout, cell, piece) and identical(later.land, layout.land)
-  require every at, built in layout.pieces { later.pieces.get(at) == built }
-  claim is_held(later, cell, piece)
-}
-
-// What holds a piece up is still there once the piece has gone.
-pub proof fn never_holds_itself(layout: Layout, later: Layout, cell: Cell, piece: Piece) {
   require is_held(layout, cell, piece) and identical(later.land, layout.land)
   require every at, built in layout.pieces { at == cell or later.pieces.get(at) == built }
   claim is_held(later, cell, piece)
-
-  prove every at: Cell {
-    if at.z == cell.z and sits(layout, at) { sits(later, at) }
-  }
 }

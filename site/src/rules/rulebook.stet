@@ -3,8 +3,7 @@
 // change both.
 import ./cell { Cell, is_on_top_of, is_within_reach }
 import ./layout {
-  Bay, Layout, Piece, is_clear, is_firm, is_held, is_on_rock, is_supported, never_holds_itself,
-  poles_in, stays_held,
+  Bay, Layout, Piece, is_clear, is_firm, is_held, is_on_rock, is_supported, poles_in, stays_held,
 }
 import ./residents { is_lived_in }
 import ./routes { can_walk, is_step, keeps_way }
@@ -276,6 +275,6 @@ pub proof fn can_put_back(tower: Tower, piece: Piece, cell: Cell, later: Tower) 
 
   shows_ways(tower, :take_down(cell), later.layout)
   shows_ways(later, :install(piece, cell), tower.layout)
-  never_holds_itself(tower.layout, later.layout, cell, piece)
+  stays_held(tower.layout, later.layout, cell, piece)
   prove stays_served(later, :install(piece, cell), cell)
 }
