@@ -96,7 +96,7 @@ These are claims in site/src/rules and site/src/advice.stet. They hold for every
   for a hung one.
 - Every bay is supported, and none is inside a room or a rock.
 - Every room and ledge is held up as the rules above say, and none is inside the land. No ledge is on a
-  floor where the site has a gale, and nothing is built in the yard.
+  floor where the site has a gale, or on the ground, and nothing is built in the yard.
 - Every builder has a way between the yard and where they stand. Outside the yard, none is in the air, on
   water or inside the land. Each move searches the tower that it would leave, and is refused if it would
   strand someone. That search finds every cell that some route leads to, and no other.
@@ -106,10 +106,14 @@ These are claims in site/src/rules and site/src/advice.stet. They hold for every
 - A move is accepted exactly when it's fair. site/src/rules/rulebook.stet says what that means.
 - A room or a ledge is placed only within reach of a bay that builders could already climb to, and a
   builder ends up on a bay within reach of it.
-- A bay is untied only if everyone who isn't on it still has a way home from where they stood.
+- A bay is untied, or a piece taken down, only if everyone who isn't on it still has a way home from
+  where they stood.
+- No bedroom is removed while someone lives in it.
+- Taking a piece down leaves the yard's poles as they were. A builder, and anyone who stood on the piece,
+  ends up on a bay within reach that they could already climb to. The piece can be put straight back.
 - An accepted move does what was asked in its own cell, and changes no other. The land and the gale stay,
-  every other bay stays and keeps its kind, no piece is lost, and the piece asked for is the only new one.
-  A new bay is hung only if it can't stand.
+  every other bay stays and keeps its kind, no piece is lost but one that was to be taken down, and the
+  piece asked for is the only new one. A new bay is hung only if it can't stand.
 - Apart from anyone in its cell, a job moves at most one builder. Calling the crew brings everyone down.
 - A refused move changes nothing in the game, and the reason that's found for it is true. A stranded
   builder is the reason only if the move is otherwise fair.
@@ -119,6 +123,7 @@ These are claims in site/src/rules and site/src/advice.stet. They hold for every
 
 - A bedroom has residents exactly when no bay is outside any of its windows, and then as many as the rules
   above say. The tower's count, which is the one in the goals, is those households and nobody else.
+- The count that the label's "room for" comes from is that same count, with every bay down.
 - A goal counts as met exactly when the tower achieves it, and no unmet goal is left off the list.
 - A site is finished exactly when a bell loft is at or above the clouds, enough residents have moved in,
   there's a piece in every lantern's cell, and no bay is left.
@@ -126,9 +131,9 @@ These are claims in site/src/rules and site/src/advice.stet. They hold for every
 **Advice**
 
 - When the advice's step toward the clouds is to put a room, a ledge or a bay on a floor, or to untie a
-  bay there, the rules allow that now. When it's to move the bays up, builders could walk to a
-  footing on that floor with no bays. When it's to look for rock, there's some at the height given above,
-  though it may be far off. Putting a step into words is only tested, and so is finding one at all.
+  bay or take down a garden there, the rules allow that now. When it's to move the bays up, builders could
+  walk to a footing on that floor with no bays. When it's to look for rock, there's some at the height given
+  above, though it may be far off. Putting a step into words is only tested, and so is finding one at all.
 
 **Where the proofs stop**
 
@@ -142,17 +147,20 @@ These are claims in site/src/rules and site/src/advice.stet. They hold for every
 
 - Each site's figures, that its map is read properly, and that all five can be finished.
 - The words for the commoner refusals, and that a bay that's just been lashed can be untied again.
+- The label: the difference that it gives as "room for", and its warning of a bay that would be cut off.
 - That no move panics, on drawn games and on damaged saves.
-- The rest of the advice, by examples and on drawn games: when it mentions a garden, that the bays can
-  come down when it says so and which goes first, when to untie after the bell, and that following it
-  upward makes no circle.
-- Which of a tool's spots are in sight and so get marked, and which cell the pointer means.
+- The rest of the advice, by examples and on drawn games: when it mentions a garden, when it says to take
+  one down and that a room can then go there, that the bays can come down when it says so and which goes
+  first, when to untie after the bell, and that following it upward makes no circle.
+- Which of a tool's spots or pieces are in sight and so get marked, and which cell the pointer means.
 - That the page shows the proved counts and goals, and the figures beside the goals for lanterns and poles.
 - The page: mouse, touch and keys, undo, and two tabs at once.
-- That the panels and the cursor's label fit, in fifteen windows from a small phone's to a laptop's.
-- Saving: each site's own tower and record, damaged saves, and that watching the master can't change a save.
+- That the panels and the cursor's label fit, in nineteen windows from a small phone's to a laptop's.
+- Saving: each site's own tower and record, damaged saves, a save from before Take down, and that
+  watching the master can't change a save.
 - The picture, at a few pixels: lit and shuttered windows, the pile of poles, whole and cut-off bays, a
-  builder, the markers and the clouds. The rest of it has only been looked at, and nobody has listened to the sound.
+  builder, the markers and the outline, a room that comes apart, a loose lantern and the clouds. The rest
+  of it has only been looked at, and nobody has listened to the sound.
 
 ## The code
 
