@@ -48,6 +48,18 @@ gives none. A piece can be taken down exactly when all of these are so:
 Residents and goals follow the tower as it then stands, so a lantern whose piece is taken down is loose
 again. The record of fewest moves stays.
 
+**Untie all**, on the key U, unties every bay at once, and returns all of the poles to the yard. There's
+nothing to aim at, and the tool in hand stays. It changes no room or ledge, and it can finish a site.
+
+- It takes standing bays and hung ones, and also those that are gray or boxed in, which Untie can't get to.
+- Builders who are on a bay go down to the yard. The others stay where they are, and nobody's turn is used.
+- It's refused if one who stays would have no way home, since no pole may be removed if that strands a
+  worker. Calling the crew down clears that. With no bays up, the button is disabled.
+- When it can't be used, nothing changes. The button's tip says why, and so does a label that shows for
+  five seconds after a click, a tap or the key.
+- It counts as one move for each bay, on the closing card and in the record. It's one step to Undo and
+  Redo, and still one step to Undo after a reload.
+
 **The label** for building or taking down names the piece and its floor. It adds "room for 2 more" or
 "room for 2 fewer", by how the count of residents would change if every bay were down. It warns if the
 move would cut off a bay, as it does for untying. A tap or a right click acts at once, with no warning,
@@ -56,12 +68,12 @@ and a right click only ever unties.
 ## Limits
 
 - Watching the master, leaving the site or reloading forgets what Redo would bring back, and a tower that
-  Start over cleared. Undo goes back at most 1,000 moves.
+  Start over cleared. Undo goes back at most 1,000 steps.
 - The keys aim only where a move is allowed, so they can't ask why one isn't.
 - A spot or a piece that's hidden however the tower is turned never gets a marker. The keys reach it, and
   a click usually can, on the floor or the wall beside a spot, or on any part of a piece that shows.
 - The advice doesn't plan far. At The Wandering Rocks, following it without an eye on the rocks usually
-  ends in "no way up".
+  ends in "no way up". It doesn't know of Untie all, so it asks for a way to a gray or boxed-in bay.
 - The sites are saved together. If any part of the save can't be read, all five start afresh without a
   word. The old text is kept in the browser, under "bamboo.unread".
 
