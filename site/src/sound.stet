@@ -24,6 +24,7 @@ pub fn play_move(move: Move, delay: F64) {
   match move {
     :lash(cell) => knock([cell.z, cell.z + 1, cell.z + 2], delay)
     :untie(cell) => knock([cell.z + 3, cell.z + 2, cell.z + 1, cell.z], delay)
+    :untie_all => knock([7, 6, 5, 4, 3, 2, 1, 0], delay)
     :install(:bell_loft, cell) => ring(cell.z, delay)
     :install(_, cell) => {
       tone(pitch(cell.z), 0.2, delay, 0.7)

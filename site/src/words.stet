@@ -102,6 +102,7 @@ fn explain(refusal: Refusal, tower: Tower) -> Text {
     :holds_bay(_) => "A bay hangs from it. Untie that first."
     :strands(builder) => "That would strand {builder_names[builder]}. Call the crew down first."
     :crew_is_down => "The crew is already in the yard."
+    :bays_are_down => "There are no bays to untie."
   }
 }
 

@@ -17,6 +17,7 @@ pub spec fn is_fair(tower: Tower, move: Move) -> Bool {
     :install(piece, cell) => may_install(tower, piece, cell)
     :take_down(cell) => may_take_down(tower, cell)
     :whistle => any builder in tower.crew { builder != tower.yard }
+    :untie_all => may_untie_all(tower)
   }
 }
 
@@ -43,6 +44,13 @@ spec fn has_way_home(tower: Tower, bay: Cell) -> Bool {
   any place: Cell {
     (place == bay or is_step(tower.layout, bay, place))
       and can_walk_after(tower, :untie(bay), place)
+  }
+}
+
+// The bays all come down if there are any, and everyone who isn't on one can get home without them.
+pub spec fn may_untie_all(tower: Tower) -> Bool {
+  not tower.layout.bays.is_empty() and every builder in tower.crew {
+    tower.layout.bays.has(builder) or can_walk_after(tower, :untie_all, builder)
   }
 }
 
@@ -149,6 +157,14 @@ pub spec fn is_true_reason(tower: Tower, move: Move, reason: Refusal) -> Bool {
       else => false
     }
     :whistle => reason == :crew_is_down and every builder in tower.crew { builder == tower.yard }
+    :untie_all => match reason {
+      :bays_are_down => layout.bays.is_empty()
+      :strands(builder) => not layout.bays.is_empty()
+        and tower.crew.get(builder) is some(at)
+        and not layout.bays.has(at)
+        and not can_walk_after(tower, move, at)
+      else => false
+    }
   }
 }
 
@@ -217,7 +233,7 @@ spec fn piece_after(layout: Layout, move: Move, cell: Cell) -> Piece? {
 
 spec fn bay_after(layout: Layout, move: Move, cell: Cell) -> Bay? {
   if move == :lash(cell) { return bay_to_lash(layout, cell) }
-  if move == :untie(cell) { none } else { layout.bays.get(cell) }
+  if move == :untie(cell) or move == :untie_all { none } else { layout.bays.get(cell) }
 }
 
 // A bay is hung only where it can't stand.

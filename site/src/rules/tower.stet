@@ -1,4 +1,4 @@
-// A tower under construction, and the five moves that change it. The brief's rules are claims on
+// A tower under construction, and the six moves that change it. The brief's rules are claims on
 // the type, and only this file can make one, so no handler or saved game can break them.
 import json { Json }
 import ./cell { Cell, are_side_by_side, is_on_top_of, is_within_reach }
@@ -17,7 +17,14 @@ pub const crew_size = 3
 // What a game starts from. The yard is where the crew gathers and the spare poles lie.
 pub data Plot { land: Map<Cell, Land>, yard: Cell, poles: Size, gale_floors: List<Int> = [] }
 
-pub type Move = lash(Cell) | untie(Cell) | install(Piece, Cell) | take_down(Cell) | whistle
+pub type Move =
+  | lash(Cell)
+  | untie(Cell)
+  | install(Piece, Cell)
+  | take_down(Cell)
+  | whistle
+  | untie_all
+
 pub Move is Json
 
 pub type Refusal =
@@ -40,6 +47,7 @@ pub type Refusal =
   | holds_bay(Cell)
   | strands(builder: Int)
   | crew_is_down
+  | bays_are_down
 
 pub type Tower {
   pub readonly layout: Layout,
@@ -180,6 +188,7 @@ pub fn Tower.after(self, move: Move) -> Tower fails Refusal {
     :install(piece, cell) => @install(piece, cell)
     :take_down(cell) => @take_down(cell)
     :whistle => @whistle()
+    :untie_all => @untie_all()
   }
 }
 
@@ -305,6 +314,20 @@ fn Tower.whistle(self) -> Tower fails Refusal {
   if @crew.all(builder => builder == @yard) { fail Refusal.crew_is_down }
   proof routes.can_stay(@layout, @yard)
   Tower { ..copy self, crew: List.filled(crew_size, @yard) }
+}
+
+// Every bay comes down, even one that's cut off, and whoever was on one goes back with the poles.
+fn Tower.untie_all(self) -> Tower fails Refusal {
+  if @layout.bays.is_empty() { fail Refusal.bays_are_down }
+
+  layout = @layout.without_bays()
+  reached = explore(layout, @yard)
+  crew = @crew.map(builder => if @layout.bays.has(builder) { @yard } else { builder })
+  if crew.find_where(builder => not reached.has(builder)) is some(stranded) {
+    fail Refusal.strands(stranded)
+  }
+
+  Tower { ..copy self, layout, spare_poles: @total_poles, crew, reached }
 }
 
 fn Tower.check_is_free(self, cell: Cell) fails Refusal {

@@ -239,6 +239,49 @@ test "a piece needs a bay within reach, that builders can climb to before and af
   expect walled_in.after(:take_down(Cell(-1, -2, 0))) fails Refusal.out_of_reach
 }
 
+test "untying all brings home a stack, its poles and its builders, and leaves the rooms" {
+  tower = scaffolded(3, 12)
+  bare = tower.after(:untie_all)
+  expect bare.layout.bays.is_empty() and bare.spare_poles == 12
+  expect bare.layout.pieces == tower.layout.pieces
+  expect bare.crew == [tower.yard, tower.yard, tower.yard]
+  expect bare.after(:untie_all) fails Refusal.bays_are_down
+}
+
+test "untying all leaves a builder who's on the grass where she is" {
+  grass = Cell(1, 0, 0)
+  tower = built_at(:meadow, [
+    :lash(grass),
+    :lash(Cell(-1, 0, 0)),
+    :lash(Cell(0, -1, 0)),
+    :untie(grass),
+    :untie_all,
+  ])
+  expect tower.spare_poles == 12 and tower.crew == [grass, Cell(2, 2, 0), Cell(2, 2, 0)]
+}
+
+test "untying all leaves builders on a ledge if there are stairs to go home by" {
+  ledge = Cell(0, 1, 1)
+  tower = scaffolded(2, 12).after_all([:install(:ledge, ledge), :lash(ledge), :untie(ledge)])
+  expect tower.after(:untie_all).crew == [ledge, tower.yard, ledge]
+}
+
+test "untying all won't strand a builder on a ledge that only the bays lead to" {
+  far = Cell(0, -2, 1)
+  expect one_door().crew[0] == far and one_door().after(:untie_all).crew[0] == one_door().yard
+
+  on_ledge = one_door().after(:untie(far))
+  expect on_ledge.after(:untie_all) fails Refusal.strands(0)
+  expect on_ledge.after_all([:whistle, :untie_all]).spare_poles == 16
+}
+
+test "untying all takes a bay that's cut off too" {
+  cut_off = one_door().after_all([:whistle, :take_down(Cell(-2, -1, 1))])
+  expect cut_off.after(:untie(Cell(0, -2, 1))) fails Refusal.no_way_up
+  bare = cut_off.after(:untie_all)
+  expect bare.layout.bays.is_empty() and bare.spare_poles == 16
+}
+
 test "any move at all is either made or refused" (moves: List<Move>) {
   var tower = scaffolded(2, 14)
   for move in moves {

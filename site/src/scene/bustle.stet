@@ -69,7 +69,7 @@ fn work_of(move: Move, before: Layout, after: Layout) -> (Cell, Work)? {
     :untie(cell) => (cell, :strike(before.bays[cell]))
     :install(piece, cell) => (cell, :fit(piece))
     :take_down(cell) => (cell, :dismantle(before.pieces[cell]))
-    :whistle => none
+    :whistle | :untie_all => none
   }
 }
 
