@@ -50,8 +50,8 @@ view ClosingCard() {
   <section class="closing panel" role="status">
     <h2>"A bell rings in the clouds"</h2>
     <p>
-      "You finished in {@game.moves.size} moves, and lashed {@bays} bays from the same {@game.site.poles} poles."
-      if saves.best_at(@game.site) is some(best) and best < @game.moves.size {
+      "You finished in {@game.move_count} moves, and lashed {@bays} bays from the same {@game.site.poles} poles."
+      if saves.best_at(@game.site) is some(best) and best < @game.move_count {
         " Your best is {best}."
       }
     </p>

@@ -20,11 +20,11 @@ pub fn moves_at(site: Site) -> List<Move> { @progress.value.records.get(site)?.m
 pub fn best_at(site: Site) -> Int? { (try @progress.value.records.get(site)).best }
 
 pub fn save(game: Game) {
-  (site, moves, is_finished) = (game.site, game.moves, game.is_finished())
+  (site, moves, count, is_finished) = (game.site, game.moves, game.move_count, game.is_finished())
   @progress.change(it => {
     it.latest = site
     edit record = it.records.get_or_insert(site, Record {})
     record.moves = copy moves
-    if is_finished { record.best = min(moves.size, record.best else moves.size) }
+    if is_finished { record.best = min(count, record.best else count) }
   })
 }

@@ -5,17 +5,23 @@ import ./rulebook { is_fair, is_outcome }
 import ./sites { Site }
 import ./tower { Move, Refusal, Tower }
 
-pub type Game { pub readonly site: Site, pub readonly tower: Tower, pub readonly moves: List<Move> }
+// Each of `moves` is a step to save or undo. `move_count` is what the player is scored on.
+pub type Game {
+  pub readonly site: Site,
+  pub readonly tower: Tower,
+  pub readonly moves: List<Move>,
+  pub readonly move_count: Int,
+}
   // A site's poles are all that a game there ever has.
   claim @tower.total_poles == @site.poles
   // The gale is always the site's own.
   claim @tower.gale_floors == @site.gale_floors()
 
 pub fn Game.new(site: Site) -> Game {
-  claim result.site == site and result.moves.is_empty()
+  claim result.site == site and result.moves.is_empty() and result.move_count == 0
   claim result.tower.layout.pieces.is_empty() and result.tower.layout.bays.is_empty()
 
-  Game { site, tower: Tower(site.plot()), moves: [] }
+  Game { site, tower: Tower(site.plot()), moves: [], move_count: 0 }
 }
 
 pub fn Game.play(edit self, move: Move) fails Refusal {
@@ -29,8 +35,20 @@ pub fn Game.play(edit self, move: Move) fails Refusal {
     is_outcome(old @tower.layout, move, @tower.layout) and @site == old @site
   }
 
+  // Untie all counts once for each bay, and any other move counts once.
+  claim if succeeds and move == :untie_all {
+    @move_count == old @move_count + old @tower.layout.bays.size
+  }
+
+  claim if succeeds and move != :untie_all { @move_count == old @move_count + 1 }
+
+  // No move is free, so none can be used to cheat a record.
+  claim if succeeds { @move_count > old @move_count }
+
+  count = if move == :untie_all { @tower.layout.bays.size } else { 1 }
   @tower = @tower.after(move)
   @moves.push(move)
+  @move_count += count
 }
 
 pub type Aim = bell | residents | lanterns | poles

@@ -22,3 +22,10 @@ test "every site's yard is open ground" {
     expect tower.layout.is_open(tower.yard) and tower.layout.has_footing(tower.yard)
   }
 }
+
+test "untying all is one step, which counts as a move for each bay" {
+  var game = Game(:meadow)
+  for z in 0..3 { game.play(:lash(Cell(1, 0, z))) }
+  game.play(:untie_all)
+  expect game.moves.size == 4 and game.move_count == 6
+}

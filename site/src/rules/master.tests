@@ -20,3 +20,13 @@ test "the master builds everything in each drawing" {
     expect (site, unbuilt.keys()) == (site, [])
   }
 }
+
+test "ending the master's game with Untie all finishes it in just as many moves" {
+  site = each(Site.meadow, Site.pond, Site.pass, Site.rocks, Site.moon)
+  moves = moves_for(site)
+  last_job = moves.find_last_where(move => move is not :untie(_)) else panic("nothing is built")
+  var game = Game(site)
+  for move in moves[..last_job + 1] { game.play(move) }
+  game.play(:untie_all)
+  expect game.is_finished() and game.move_count == moves.size
+}
