@@ -39,12 +39,18 @@ pub fn Bustle.note(edit self, before: Tower, move: Move, after: Tower, now: F64)
   @arrivals.retain(arrival => arrival.progress(now) < 1.0)
   start = @earliest_start(move, now)
   layout = if move is :lash(_) { after.layout } else { before.layout }
-  walked = @send_crew(before, after, layout, start)
-  (cell, work) = work_of(move, before.layout, after.layout) else return start
+  var walked = @send_crew(before, after, layout, start)
+  works = work_of(move, before.layout, after.layout)
+  if works.is_empty() { return start }
+
+  // Someone may still be climbing down from an earlier move, and needs the bays until then.
+  if move == :untie_all {
+    for _, walk in @walks { walked = max(walked, walk.end) }
+  }
 
   // Jobs finish in the order that they were asked for, so nothing appears before its support.
   done = max(max(walked, start + shortest_job), @jobs.last()?.done else now)
-  @jobs.push(Job { work, cell, start, done })
+  for (cell, work) in works { @jobs.push(Job { work, cell, start, done }) }
   for home, _ in after.layout.pieces {
     (had, has) = (residents.household(before.layout, home), residents.household(after.layout, home))
     if has > had {
@@ -63,13 +69,14 @@ fn Bustle.earliest_start(self, move: Move, now: F64) -> F64 {
   max(in_turn, untying.done + flight_home)
 }
 
-fn work_of(move: Move, before: Layout, after: Layout) -> (Cell, Work)? {
+fn work_of(move: Move, before: Layout, after: Layout) -> List<(Cell, Work)> {
   match move {
-    :lash(cell) => (cell, :raise(after.bays[cell]))
-    :untie(cell) => (cell, :strike(before.bays[cell]))
-    :install(piece, cell) => (cell, :fit(piece))
-    :take_down(cell) => (cell, :dismantle(before.pieces[cell]))
-    :whistle | :untie_all => none
+    :lash(cell) => [(cell, :raise(after.bays[cell]))]
+    :untie(cell) => [(cell, :strike(before.bays[cell]))]
+    :install(piece, cell) => [(cell, :fit(piece))]
+    :take_down(cell) => [(cell, :dismantle(before.pieces[cell]))]
+    :whistle => []
+    :untie_all => before.bays.map((cell, bay) => (cell, Work.strike(bay)))
   }
 }
 

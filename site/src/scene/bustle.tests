@@ -75,6 +75,40 @@ test "a piece stays in the picture until the builder gets there, and so do its r
   expect bustle.wrecks(done) == [Wreck { piece: :garden, cell: garden, share: 0.0 }]
 }
 
+test "all the bays come down once the builders are off them, and then the residents drift in" {
+  var game = Game(:meadow), bustle = Bustle()
+  home = Cell(-1, 1, 0)
+  for move in [Move.lash(Cell(0, 1, 0)), :install(:bedroom, home), :lash(Cell(-2, 1, 0))] {
+    game.play(move)
+  }
+
+  done = play(edit game, edit bustle, :untie_all, 10.0)
+  expect bustle.stride_of(game.tower, 2, 10.0).from == Cell(-2, 1, 0)
+  expect bustle.stride_of(game.tower, 2, done).from == game.tower.yard
+
+  // Each moment has the bays that are up, the poles in the yard, and the people at the window.
+  seen = [10.0, done - 0.01, done, done + 1.0, done + 1.6].map(now => {
+    shown = bustle.shown(game.tower.layout, now)
+    (shown.bays.size, bustle.pile(game.tower, now), bustle.at_home(shown, home, now))
+  })
+
+  expect seen == [(2, 2, 0), (2, 2, 0), (0, 2, 0), (0, 12, 0), (0, 12, 1)]
+  expect bustle.flights(done).map(flight => flight.poles) == [4, 6] and bustle.arrivals.size == 1
+}
+
+test "the bays wait for a crew that's just been called down, and a new bay waits for their poles" {
+  var game = Game(:meadow), bustle = Bustle()
+  for z in 0..3 { game.play(:lash(Cell(-1, -2, z))) }
+  _ = play(edit game, edit bustle, :whistle, 0.0)
+  done = play(edit game, edit bustle, :untie_all, 0.0)
+  for builder in 0..3 {
+    expect bustle.stride_of(game.tower, builder, done).from == game.tower.yard
+  }
+
+  _ = play(edit game, edit bustle, :lash(Cell(0, 0, 0)), 0.0)
+  for tick in 0..60 { expect 0 <= bustle.pile(game.tower, F64(tick) * 0.05) <= 12 }
+}
+
 test "however fast the moves come, no bay is drawn before the one under it" {
   var game = Game(:meadow), bustle = Bustle()
   for z in 0..3 {
