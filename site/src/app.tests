@@ -1,7 +1,7 @@
 import test_tabs { BrowserTab, css, wait }
 import ./helpers {
   aim, capped_column, goals, label, open_meadow, open_saved, pixel_of, point, rack, stage, summary,
-  use,
+  three_floors, use,
 }
 import ./rules/cell { Cell }
 import ./rules/master
@@ -319,4 +319,24 @@ test "How to play explains Take down, and lists its key" {
   expect tab.texts(css(".lessons dt")).has("Take down")
   tab.click("Keyboard")
   expect tab.texts(css(".help details")).join("").contains("Take down 7")
+}
+
+test "U unties a whole stack, lets its residents in, and leaves the tool in hand" {
+  tab = open_saved(:meadow, three_floors)
+  tab.click("Bedroom")
+  expect goals(tab)[1..] == ["Residents 0 / 8", "Poles home 0 / 12"]
+  tab.press("u")
+  expect summary(tab) == "A tower of 3 pieces, with 0 bays and 3 residents"
+  expect rack(tab) == "12 of 12 poles spare"
+  expect tab.texts(css("[aria-pressed=true]")) == ["Bedroom"]
+}
+
+test "after Untie all, the keys keep their aim only if the move there is still allowed" {
+  tab = open_saved(:meadow, [:lash(Cell(1, 0, 0))])
+  tab.press("up")
+  expect label(tab) == "Stand a bay on floor 2: 4 poles"
+  tab.press("u")
+  expect label(tab) == ""
+  for key in ["ctrl+z", "up", "down", "u"] { tab.press(key) }
+  expect label(tab) == "Stand a bay on floor 1: 4 poles" and rack(tab) == "12 of 12 poles spare"
 }

@@ -17,6 +17,13 @@ pub const capped_column: List<Move> = [
 pub const garden_out_of_reach: List<Move> = capped_column
   + [Move.untie(Cell(1, 0, 1)), :untie(Cell(1, 0, 0)), :lash(Cell(2, 0, 0)), :lash(Cell(2, 0, 1))]
 
+// At Heron Meadow, all of the poles are in a stack of three bays, each outside a bedroom.
+pub const three_floors: List<Move> = [
+  :lash(Cell(1, 0, 0)), :lash(Cell(1, 0, 1)), :lash(Cell(1, 0, 2)),
+  :install(:bedroom, Cell(0, 0, 0)), :install(:bedroom, Cell(0, 0, 1)),
+  :install(:bedroom, Cell(0, 0, 2)),
+]
+
 pub fn open_meadow() -> BrowserTab { open_saved(:meadow, []) }
 
 // Where a point is drawn at the start of a game in the usual window. This is worked out apart from

@@ -10,6 +10,7 @@ import ./words
 type Order =
   | choose(Tool)
   | whistle
+  | untie_all
   | step(F64, F64)
   | use_tool
   | undo
@@ -24,6 +25,7 @@ live commands: List<Command<Order>> = Tool.all.map(
 )
   + [
     command(:whistle, "Call the crew down", "c"),
+    command(:untie_all, "Untie all", "u"),
     command(:step(0.0, -1.0), "Aim higher", "up"),
     command(:step(0.0, 1.0), "Aim lower", "down"),
     command(:step(-1.0, 0.0), "Aim left", "left"),
@@ -54,6 +56,7 @@ pub fn press(event: KeyEvent) {
   match order {
     :choose(tool) => play.choose(tool)
     :whistle => play.whistle()
+    :untie_all => play.untie_all()
     :step(x, y) => play.step(Pixel { x, y })
     :use_tool => play.use_at_cursor()
     :undo => play.undo()

@@ -118,6 +118,15 @@ fn use_tool(cell: Cell) -> ignorable Bool {
 
 pub fn whistle() { make_move(:whistle) }
 
+pub fn untie_all() {
+  top_bay = @game.tower.layout.bays.map((cell, _) => cell.z).max()
+  if not make_move(:untie_all) { return }
+  if top_bay is some(z) and not @is_celebrating { lens.bring_into_view(z) }
+
+  // An aim that needed the bays would now be refused, and that would look like this move's failure.
+  if @pointing is :at_cell(_) and @refusal is not none { @pointing = :nowhere }
+}
+
 // Returns false if the move was refused.
 fn make_move(move: Move) -> ignorable Bool {
   before = copy @game

@@ -1,5 +1,5 @@
 import test_tabs { css, open_tab, wait }
-import ./helpers { capped_column, open_meadow, open_saved, rack, summary, use }
+import ./helpers { capped_column, open_meadow, open_saved, rack, summary, three_floors, use }
 import ./rules/cell { Cell }
 
 with test_tabs
@@ -29,6 +29,24 @@ test "taking a piece down is one move, which is undone, redone and saved" {
   expect summary(tab) == "A tower of 1 piece, with 2 bays and 0 residents"
   tab.click("Undo")
   expect summary(tab) == "A tower of 2 pieces, with 2 bays and 0 residents"
+}
+
+test "Untie all is one step to undo and redo, and still one to undo after a reload" {
+  up = ("A tower of 3 pieces, with 3 bays and 0 residents", "0 of 12 poles spare")
+  down = ("A tower of 3 pieces, with 0 bays and 3 residents", "12 of 12 poles spare")
+  tab = open_saved(:meadow, three_floors)
+  tab.press("u")
+  tab.click("Undo")
+  expect (summary(tab), rack(tab)) == up
+  tab.click("Redo")
+  expect (summary(tab), rack(tab)) == down
+  tab.reload()
+  tab.click("Heron Meadow")
+  expect (summary(tab), rack(tab)) == down
+  tab.click("Undo")
+  expect (summary(tab), rack(tab)) == up
+  tab.click("Undo")
+  expect summary(tab) == "A tower of 2 pieces, with 3 bays and 0 residents"
 }
 
 test "a redo and a fresh start are saved, as a move is" {

@@ -1,5 +1,5 @@
 import test_tabs { BrowserTab, css, open_blank_tab, wait }
-import ./helpers { goals, open_meadow, open_saved, point, rack, stage, summary, use }
+import ./helpers { goals, open_meadow, open_saved, point, rack, stage, summary, three_floors, use }
 import ./rules/cell { Cell }
 import ./rules/tower { Move }
 
@@ -63,13 +63,38 @@ test "a shorter finish beats the record" {
   expect tab.texts(css(".standing"))[0] == "Best: 22 moves"
 }
 
+test "Untie all can finish a site, and the card and the record count each bay as a move" {
+  tab = open_saved(
+    :meadow,
+    three_floors + [
+      :install(:ledge, Cell(0, 1, 2)), :untie_all,
+      :lash(Cell(0, 1, 2)), :lash(Cell(0, 1, 3)), :lash(Cell(0, 1, 4)),
+      :install(:bedroom, Cell(0, 0, 3)), :install(:bedroom, Cell(1, 0, 3)),
+      :install(:bell_loft, Cell(0, 0, 4)),
+    ],
+  )
+  expect goals(tab)[1] == "Residents 4 / 8"
+  tab.press("u")
+  expect goals(tab)[1] == "Residents 8 / 8"
+  expect tab.texts(css(".closing p"))
+    == ["You finished in 19 moves, and lashed 6 bays from the same 12 poles."]
+
+  // That makes 17 steps, which mustn't be taken for a better game.
+  tab.click("Keep building")
+  for key in ["1", "up", "f", "u"] { tab.press(key) }
+  expect tab.texts(css(".closing p"))
+    == ["You finished in 21 moves, and lashed 7 bays from the same 12 poles. Your best is 19."]
+  tab.click("Choose a site")
+  expect tab.texts(css(".standing"))[0] == "Best: 19 moves"
+}
+
 test "the title's tower can't be built on, and is never saved" {
   tab = open_blank_tab()
   tab.set_frame_rate(2)
   tab.visit("/")
   wait(500ms)
   before = summary(tab)
-  for key in ["2", "up", "f", "ctrl+z"] { tab.press(key) }
+  for key in ["2", "up", "f", "u", "ctrl+z"] { tab.press(key) }
   expect summary(tab) == before
   wait(3s)
   expect summary(tab) != before and tab.stored(:local, "bamboo") is none
@@ -100,7 +125,7 @@ test "no key, click or tap changes the master's tower or the save" {
   tab.click("Watch the master build this site")
   wait(4500ms)
   before = (summary(tab), tab.stored(:local, "bamboo"))
-  for key in ["c", "up", "f", "ctrl+z", "ctrl+shift+z"] {
+  for key in ["c", "u", "up", "f", "ctrl+z", "ctrl+shift+z"] {
     tab.press(key)
     expect (summary(tab), tab.stored(:local, "bamboo")) == before
   }

@@ -2,7 +2,7 @@
 import test_tabs { BoundingBox, BrowserTab, css, open_blank_tab, wait }
 import ./helpers {
   aim, capped_column, garden_out_of_reach, goals, label, open_meadow, open_saved, pixel_of, point,
-  rack, stage, use,
+  rack, stage, three_floors, use,
 }
 import ./rules/master
 import ./rules/tower { Move }
@@ -85,6 +85,37 @@ test "a builder is drawn on the bay that she lashed, and leaves it when she's ca
   wait(2s)
   expect color_of(tab, -1.21, 1.21, 0.33) != red_jacket
   expect color_of(tab, 1.79, 2.21, 0.33) == red_jacket
+}
+
+// Mei's, Bo's and Tam's. Each builder has a place of their own in a cell.
+const jackets = [
+  ((216, 67, 46), -0.21, 0.21), ((47, 99, 176), 0.22, -0.22), ((132, 71, 168), 0.23, 0.06),
+]
+
+// Whether each builder is drawn in the cell that's given for them.
+fn are_drawn_at(tab: BrowserTab, cells: [Cell]) -> List<Bool> {
+  List.filled_by(3, builder => {
+    ((color, x, y), cell) = (jackets[builder], cells[builder])
+    color_of(tab, F64(cell.x) + x, F64(cell.y) + y, F64(cell.z) + 0.33) == color
+  })
+}
+
+test "Untie all brings a stack and its builders down to the yard, and one Undo puts them back" {
+  stack = [Cell(1, 0, 0), Cell(1, 0, 1), Cell(1, 0, 2)]
+  yard = [Cell(2, 2, 0); 3]
+  tab = open_saved(:meadow, three_floors)
+  tab.press("u")
+  wait(250ms)
+  expect color_of(tab, 1.39, -0.39, 2.85) == fresh_cane
+  wait(3s)
+  expect color_of(tab, 1.39, -0.39, 2.85) != fresh_cane
+  expect color_of(tab, -0.13, 0.5, 1.55) == lamplight
+  expect are_drawn_at(tab, stack) == [false; 3] and are_drawn_at(tab, yard) == [true; 3]
+
+  tab.click("Undo")
+  wait(500ms)
+  expect color_of(tab, 1.39, -0.39, 2.85) == fresh_cane
+  expect are_drawn_at(tab, stack) == [true; 3] and are_drawn_at(tab, yard) == [false; 3]
 }
 
 test "the markers are where the chosen tool can be used" {

@@ -30,7 +30,7 @@ pub data Layout {
 pub fn Layout.without_bays(self) -> Layout {
   claim identical(result, stripped(self))
 
-  Layout { land: @land, pieces: @pieces }
+  Layout { land: copy @land, pieces: copy @pieces }
 }
 
 pub fn Layout.has_walls(self, cell: Cell) -> Bool {
