@@ -167,7 +167,7 @@ These are claims in site/src/rules and site/src/advice.stet. They hold for every
 - Which of a tool's spots or pieces are in sight and so get marked, and which cell the pointer means.
 - That the page shows the proved counts and goals, and the figures beside the goals for lanterns and poles.
 - The page: mouse, touch and keys, undo, and two tabs at once.
-- That the panels and the cursor's label fit, in nineteen windows from a small phone's to a laptop's.
+- That the panels and the cursor's label fit, in 23 windows from a small phone's to a laptop's.
 - Saving: each site's own tower and record, damaged saves, a save from before Take down, and that
   watching the master can't change a save.
 - The picture, at a few pixels: lit and shuttered windows, the pile of poles, whole and cut-off bays, a

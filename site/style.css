@@ -230,6 +230,16 @@ dialog.help h2 { font: 700 1.6rem var(--font-heading) }
   .tool { font-size: 0.72rem }
 }
 
+/* Where there's no room to spare, the rack gives up the width that Untie all takes, and the tools
+   keep theirs. */
+@media (min-width: 721px) and (max-width: 980px), (min-width: 721px) and (max-height: 520px) {
+  .untie-all { flex: none; width: 3.6rem }
+  .toolbar .rack { width: 5.6rem; min-width: 0; padding-inline: 0.2rem 0.5rem }
+  .toolbar .rack p { max-width: 4.3rem; font-size: 0.72rem; line-height: 1; text-align: center; text-wrap: balance; white-space: normal }
+  .toolbar .poles { gap: 1px }
+  .toolbar .pole { width: 3px }
+}
+
 /* On a phone, the panels become bars along the top and the bottom. */
 @media (max-width: 720px) {
   .title { inset: 50% 0.5rem 0.5rem; translate: none; gap: 0.7rem; width: auto; padding: 1rem 1.1rem }
@@ -252,7 +262,19 @@ dialog.help h2 { font: 700 1.6rem var(--font-heading) }
   .rack { display: flex; grid-column: 1 / -1; align-items: center; justify-content: center; gap: 0.7rem; margin: 0; padding: 0.15rem 0 0.35rem; border: 0 }
   .pole { height: 1.2rem }
 
+  /* Untie all shares the rack's row, so that the tools are no narrower and the bar is no taller. */
+  .toolbar .rack { grid-column: 1 / -3 }
+  .untie-all { display: flex; grid-area: 1 / -3 / 2 / -1; align-items: center; justify-content: center; gap: 0.2rem; min-height: 0; padding: 0; box-shadow: inset 0 0 0 1px #e6dac0 }
+  .tool.untie-all svg { width: 1.1rem; height: 1.1rem }
+
   .cursor-label { left: 55%; top: 5.9rem; translate: -50% 0 }
+}
+
+/* The rack's share of that row is too short for thick poles. */
+@media (max-width: 440px) {
+  .toolbar .rack { gap: 0.5rem }
+  .toolbar .poles { gap: 1px }
+  .toolbar .pole { width: 3px }
 }
 
 /* On a narrow phone, a tool's name takes two lines, and its picture gives up the height. */
@@ -275,4 +297,5 @@ dialog.help h2 { font: 700 1.6rem var(--font-heading) }
   .goals li, .advice { font-size: 0.78rem }
   .tool canvas, .tool svg, .pole { height: 1.8rem }
   .tool canvas { width: 1.8rem }
+  .toolbar .pole { height: 1.4rem }
 }

@@ -5,6 +5,7 @@ import ./helpers {
 }
 import ./rules/cell { Cell }
 import ./rules/master
+import ./rules/sites { Site }
 
 with test_tabs
 
@@ -339,4 +340,27 @@ test "after Untie all, the keys keep their aim only if the move there is still a
   expect label(tab) == ""
   for key in ["ctrl+z", "up", "down", "u"] { tab.press(key) }
   expect label(tab) == "Stand a bay on floor 1: 4 poles" and rack(tab) == "12 of 12 poles spare"
+}
+
+test "a click or a tap on Untie all brings a hung bay home too, and the keys still work after it" {
+  is_touch = each(false, true)
+  tab = open_saved(:meadow, [
+    :lash(Cell(0, 1, 0)), :install(:bedroom, Cell(-1, 1, 0)), :lash(Cell(-2, 1, 0)),
+  ])
+  expect rack(tab) == "2 of 12 poles spare"
+  if is_touch { tab.tap("Untie all") } else { tab.click("Untie all") }
+  expect goals(tab)[1..] == ["Residents 1 / 8", "Poles home 12 / 12"]
+  expect tab.is_disabled("Untie all")
+  tab.press("ctrl+z")
+  expect rack(tab) == "2 of 12 poles spare" and tab.is_enabled("Untie all")
+}
+
+test "at a fresh site, Untie all is disabled, and its key leaves nothing to undo" {
+  site = each(Site.meadow, Site.pond, Site.pass, Site.rocks, Site.moon)
+  tab = open_saved(site, [])
+  before = (summary(tab), rack(tab), tab.stored(:local, "bamboo"))
+  expect tab.is_disabled("Untie all")
+  tab.press("u")
+  expect (summary(tab), rack(tab), tab.stored(:local, "bamboo")) == before
+  expect tab.is_disabled("Undo")
 }

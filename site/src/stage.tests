@@ -220,7 +220,7 @@ test "the clouds are drawn at the floor that the goal names" {
 // Common screens, and both sides of each size at which style.css changes the layout.
 const windows = [
   (320, 454), (320, 521), (320, 561), (360, 640), (568, 320), (667, 375), (720, 560), (720, 561),
-  (380, 640), (381, 640), (820, 521), (821, 521),
+  (380, 640), (381, 640), (440, 640), (441, 640), (820, 521), (821, 521), (980, 521), (981, 521),
   (721, 360), (721, 520), (721, 521), (744, 1133), (844, 390), (1024, 768), (1280, 800),
 ]
 
@@ -258,6 +258,30 @@ test "in any window, the panels fit and keep apart" {
   expect crowded_windows(tab) == []
   for button in ["How to play", "Watch the master build this site"] { tab.click(button) }
   expect crowded_windows(tab) == []
+}
+
+test "in any window, Untie all is on the screen, and clear of the rack and the tools" {
+  set_time_limit(2m)
+  tab = open_saved(:pass, [])
+  for (width, height) in windows {
+    tab.resize(width, height)
+    button = tab.bounding_box("Untie all")
+    others = tab.bounding_boxes(css(".poles, .rack p, .tool:not(.untie-all)"))
+    expect is_inside(button, width, height) and button.height >= 24.0
+    expect not others.any(other => other.overlaps(button))
+    expect not tab.overflows_horizontally(css(".rack, .untie-all"))
+  }
+}
+
+test "Untie all takes no room from the tools" {
+  tab = open_meadow()
+
+  // These are the sizes that Lash bay had before there was such a button, in whole pixels.
+  for (window, width, height) in [(320, 35, 66), (381, 43, 67), (721, 62, 82), (981, 78, 84)] {
+    tab.resize(window, 640)
+    tool = tab.bounding_box("Lash bay")
+    expect tool.width >= F64(width) and tool.height >= F64(height)
+  }
 }
 
 test "in any window, the closing card fits" {

@@ -20,7 +20,21 @@ pub view Toolbar() {
       <Icon name={icons.megaphone}/>
       "Call crew"
     </button>
+    <UntieAllButton/>
   </div>
+}
+
+view UntieAllButton() {
+  <button
+    class="tool plain untie-all"
+    data-tip="Unties every bay, and counts as one move for each"
+    data-tip-keys="U"
+    disabled={play.game.tower.layout.bays.is_empty()}
+    on.click={play.untie_all()}
+  >
+    <Icon name={icons.chevrons_down}/>
+    "Untie all"
+  </button>
 }
 
 view ToolButton(tool: Tool) {
