@@ -133,6 +133,19 @@ main > footer {
   text-wrap: balance;
 }
 
+/* This floats above the advice, so that nothing moves when it comes or goes. */
+.untie-all-refusal { position: absolute; bottom: 100%; z-index: 1 }
+
+.untie-all-refusal p {
+  margin: 0 0 0.5rem;
+  padding: 0.3rem 0.6rem;
+  border-radius: 8px;
+  background: #9c2c18f0;
+  color: white;
+  font-size: 0.85rem;
+  text-align: center;
+}
+
 /* The panels at the top */
 .goals {
   position: absolute;

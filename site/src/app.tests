@@ -1,7 +1,7 @@
 import test_tabs { BrowserTab, css, wait }
 import ./helpers {
-  aim, capped_column, goals, label, open_meadow, open_saved, pixel_of, point, rack, stage, summary,
-  three_floors, use,
+  aim, capped_column, crew_on_ledge, goals, label, open_meadow, open_saved, pixel_of, point, rack,
+  stage, summary, three_floors, use,
 }
 import ./rules/cell { Cell }
 import ./rules/master
@@ -363,4 +363,72 @@ test "at a fresh site, Untie all is disabled, and its key leaves nothing to undo
   tab.press("u")
   expect (summary(tab), rack(tab), tab.stored(:local, "bamboo")) == before
   expect tab.is_disabled("Undo")
+}
+
+type Device = keys | mouse | finger
+
+const toolbar = css(".toolbar")
+
+// A step can't name a button that's disabled, but a person can still press its place in the bar.
+fn place_of_untie_all(tab: BrowserTab) -> (F64, F64) {
+  (bar, button) = (tab.bounding_box(toolbar), tab.bounding_box("Untie all"))
+  (button.x - bar.x + 20.0, button.y - bar.y + 20.0)
+}
+
+fn try_untie_all(tab: BrowserTab, device: Device) {
+  (x, y) = place_of_untie_all(tab)
+  match device {
+    :keys => tab.press("u")
+    :mouse => {
+      tab.point_at(toolbar, x, y)
+      tab.pointer_down()
+      tab.pointer_up()
+    }
+    :finger => {
+      tab.finger_down(toolbar, x, y)
+      tab.finger_up()
+    }
+  }
+}
+
+fn why_not(tab: BrowserTab) -> Text { tab.texts(css(".untie-all-refusal p")).join("") }
+
+test "with no bays up, Untie all says so for a while, however it's tried" {
+  tab = open_meadow()
+  advice = tab.texts(css(".advice"))
+  expect why_not(tab) == ""
+  try_untie_all(tab, each(Device.keys, Device.mouse, Device.finger))
+  wait(4s)
+  expect why_not(tab) == "There are no bays to untie." and tab.texts(css(".advice")) == advice
+  wait(2s)
+  expect why_not(tab) == "" and tab.is_disabled("Undo")
+}
+
+test "Untie all says who it would strand and changes nothing, until the crew is called down" {
+  device = each(Device.keys, Device.mouse, Device.finger)
+  tab = open_saved(:pass, crew_on_ledge)
+  saved = tab.stored(:local, "bamboo")
+  try_untie_all(tab, device)
+  expect why_not(tab) == "That would strand Bo. Call the crew down first."
+  expect rack(tab) == "8 of 16 poles spare" and tab.stored(:local, "bamboo") == saved
+  tab.press("c")
+  expect why_not(tab) == ""
+  try_untie_all(tab, device)
+  expect rack(tab) == "16 of 16 poles spare" and why_not(tab) == ""
+}
+
+test "the tip on Untie all says what it does, or why it can't" {
+  tab = open_saved(:pass, crew_on_ledge)
+  (x, y) = place_of_untie_all(tab)
+  for (tip, next_key) in [
+    ("That would strand Bo.", "c"),
+    ("Unties every bay", "u"),
+    ("There are no bays to untie.", "1"),
+  ] {
+    tab.point_at(stage, 1.0, 1.0)
+    tab.point_at(toolbar, x, y)
+    wait(500ms)
+    expect tab.has_text(css("[role=tooltip]"), tip)
+    tab.press(next_key)
+  }
 }

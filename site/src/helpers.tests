@@ -24,6 +24,13 @@ pub const three_floors: List<Move> = [
   :install(:bedroom, Cell(0, 0, 2)),
 ]
 
+// At Gale Pass, Bo and Tam are on a ledge by a crag, and the two bays are their only way down.
+pub const crew_on_ledge: List<Move> = [
+  :lash(Cell(-1, -1, 0)), :lash(Cell(-1, -1, 1)),
+  :install(:bell_loft, Cell(-2, -2, 1)), :install(:ledge, Cell(-2, -1, 1)),
+  :lash(Cell(-2, -1, 1)), :untie(Cell(-2, -1, 1)),
+]
+
 pub fn open_meadow() -> BrowserTab { open_saved(:meadow, []) }
 
 // Where a point is drawn at the start of a game in the usual window. This is worked out apart from

@@ -47,6 +47,9 @@ pub live refusal: Refusal? = if @cursor is some(cell) {
   none
 }
 
+pub live untie_all_refusal = tools.refusal(@game.tower, :untie_all)
+pub live is_explaining_untie_all = explain_untie_all.running
+
 fn cell_at(pixel: Pixel) -> Cell? {
   picking.pick(lens.camera, @game.tower.layout, @tool, @targets, pixel)
 }
@@ -120,11 +123,20 @@ pub fn whistle() { make_move(:whistle) }
 
 pub fn untie_all() {
   top_bay = @game.tower.layout.bays.map((cell, _) => cell.z).max()
-  if not make_move(:untie_all) { return }
+  if not make_move(:untie_all) { return explain_untie_all() }
+
+  explain_untie_all.stop()
   if top_bay is some(z) and not @is_celebrating { lens.bring_into_view(z) }
 
   // An aim that needed the bays would now be refused, and that would look like this move's failure.
   if @pointing is :at_cell(_) and @refusal is not none { @pointing = :nowhere }
+}
+
+// Untie all has no cursor to say why it was refused, so the reason is shown while this runs.
+action explain_untie_all() {
+  restart if running
+
+  await sleep(5s)
 }
 
 // Returns false if the move was refused.

@@ -1,8 +1,8 @@
 // These read pixels back from the canvas, at points that are worked out by hand.
 import test_tabs { BoundingBox, BrowserTab, css, open_blank_tab, wait }
 import ./helpers {
-  aim, capped_column, garden_out_of_reach, goals, label, open_meadow, open_saved, pixel_of, point,
-  rack, stage, three_floors, use,
+  aim, capped_column, crew_on_ledge, garden_out_of_reach, goals, label, open_meadow, open_saved,
+  pixel_of, point, rack, stage, three_floors, use,
 }
 import ./rules/master
 import ./rules/tower { Move }
@@ -270,6 +270,18 @@ test "in any window, Untie all is on the screen, and clear of the rack and the t
     expect is_inside(button, width, height) and button.height >= 24.0
     expect not others.any(other => other.overlaps(button))
     expect not tab.overflows_horizontally(css(".rack, .untie-all"))
+  }
+}
+
+test "in any window, the reason that Untie all was refused can be read, and so can the advice" {
+  set_time_limit(2m)
+  tab = open_saved(:pass, crew_on_ledge)
+  tab.press("u")
+  for (width, height) in windows {
+    tab.resize(width, height)
+    reason = tab.bounding_box(css(".untie-all-refusal p"))
+    expect is_inside(reason, width, height)
+    expect not tab.bounding_boxes(css(".advice, .toolbar")).any(other => other.overlaps(reason))
   }
 }
 

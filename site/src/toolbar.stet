@@ -6,7 +6,13 @@ import ./rules/tools { Tool }
 import ./scene/samples
 import ./words
 
+live why_not_untie_all =
+  play.untie_all_refusal.map(refusal => words.explain(refusal, play.game.tower))
+
 pub view Toolbar() {
+  <div class="untie-all-refusal" role="status">
+    if play.is_explaining_untie_all and @why_not_untie_all is some(reason) { <p>{reason}</p> }
+  </div>
   <div class="toolbar panel" role="toolbar" aria-label="Tools">
     <PoleRack/>
     for tool in Tool.all { <ToolButton tool={tool}/> }
@@ -24,12 +30,16 @@ pub view Toolbar() {
   </div>
 }
 
+// A disabled button hears no click, and a finger can't hover for its tip. So it answers the press.
 view UntieAllButton() {
+  live is_disabled = play.game.tower.layout.bays.is_empty()
+
   <button
     class="tool plain untie-all"
-    data-tip="Unties every bay, and counts as one move for each"
+    data-tip={@why_not_untie_all else "Unties every bay, and counts as one move for each"}
     data-tip-keys="U"
-    disabled={play.game.tower.layout.bays.is_empty()}
+    disabled={@is_disabled}
+    on.pointerdown={if @is_disabled { play.untie_all() }}
     on.click={play.untie_all()}
   >
     <Icon name={icons.chevrons_down}/>

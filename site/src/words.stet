@@ -78,7 +78,7 @@ fn worth(residents: Int) -> Text {
   ": room for {residents.abs()} {if residents > 0 { "more" } else { "fewer" }}"
 }
 
-fn explain(refusal: Refusal, tower: Tower) -> Text {
+pub fn explain(refusal: Refusal, tower: Tower) -> Text {
   match refusal {
     :occupied => "Something is already there."
     :in_yard => "The yard has to stay clear for the poles."
