@@ -432,3 +432,14 @@ test "the tip on Untie all says what it does, or why it can't" {
     tab.press(next_key)
   }
 }
+
+test "How to play explains Untie all and lists its key, which does nothing while that's open" {
+  tab = open_saved(:meadow, three_floors)
+  tab.click("How to play")
+  expect tab.texts(css(".lessons dt")).has("Untie all")
+  tab.click("Keyboard")
+  expect tab.texts(css(".help details")).join("").contains("Untie all U")
+  tab.press("u")
+  tab.click("Got it")
+  expect rack(tab) == "0 of 12 poles spare"
+}

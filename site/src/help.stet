@@ -22,6 +22,9 @@ pub view Help(on.close) {
       <Lesson title="Mind the crew">
         "A bay can't come down if another stands on it, or if it's a builder's only way home. Call the crew down, or untie the far bay first."
       </Lesson>
+      <Lesson title="Untie all">
+        "This button, or the key U, brings every bay down at once, and counts as one move for each. Builders on a bay go to the yard. If it would strand one of the others, call the crew down first."
+      </Lesson>
       <Lesson title="Take down">
         "Builders can remove a room or a ledge within reach of a bay, for no poles. It stays if it's lived in, holds anything up, or is a builder's only way home. To empty a bedroom, lash a bay outside a window."
       </Lesson>
