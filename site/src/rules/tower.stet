@@ -9,7 +9,7 @@ import ./residents { household, is_lived_in }
 import ./routes { can_walk, explore, is_step, steps_from }
 import ./rulebook {
   can_put_back, can_walk_after, is_fair, is_off_grid, is_outcome, is_served, is_true_reason,
-  may_install, may_lash, may_take_down, may_untie, shows_support, shows_ways,
+  may_install, may_lash, may_take_down, may_untie, may_untie_all, shows_support, shows_ways,
 }
 
 pub const crew_size = 3
@@ -125,6 +125,25 @@ pub fn Tower.after(self, move: Move) -> Tower fails Refusal {
   // The whistle brings everyone down.
   claim if succeeds and move == :whistle {
     every builder in result.crew { builder == @yard }
+  }
+
+  // Untie all leaves no bay up and every pole in the yard, and changes no room or ledge.
+  claim if succeeds and move == :untie_all {
+    result.layout.bays.is_empty()
+      and result.spare_poles == @total_poles
+      and identical(result.layout.pieces, @layout.pieces)
+  }
+
+  // It sends whoever was on a bay to the yard, and the rest stay put.
+  claim if succeeds and move == :untie_all {
+    every i, builder in @crew {
+      result.crew[i] == if @layout.bays.has(builder) { @yard } else { builder }
+    }
+  }
+
+  // No poles are ever stuck for good: once the crew is down, Untie all fetches any that are out.
+  claim if move == :untie_all and @spare_poles < @total_poles {
+    succeeds or any builder in @crew { builder != @yard }
   }
 
   // Any other move sends one builder, and the rest stay put unless they're in its cell. So the rule
@@ -318,9 +337,14 @@ fn Tower.whistle(self) -> Tower fails Refusal {
 
 // Every bay comes down, even one that's cut off, and whoever was on one goes back with the poles.
 fn Tower.untie_all(self) -> Tower fails Refusal {
+  claim succeeds == may_untie_all(self)
+  claim if fails reason { is_true_reason(self, :untie_all, reason) }
+
   if @layout.bays.is_empty() { fail Refusal.bays_are_down }
 
   layout = @layout.without_bays()
+  proof shows_ways(self, :untie_all, layout)
+  proof routes.can_stay(layout, @yard)
   reached = explore(layout, @yard)
   crew = @crew.map(builder => if @layout.bays.has(builder) { @yard } else { builder })
   if crew.find_where(builder => not reached.has(builder)) is some(stranded) {
