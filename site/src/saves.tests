@@ -94,6 +94,16 @@ test "a save from before Take down opens with the same tower and the same record
   expect rack(tab) == "8 of 12 poles spare" and tab.is_disabled("Call crew")
 }
 
+test "a save from before Untie all opens, with a piece that was taken down" {
+  tab = open_meadow()
+  save = earlier_save.replace(`"whistle"`, `{"take_down":{"x":0,"y":1,"z":0}}`)
+  tab.store(:local, "bamboo", save)
+  tab.reload()
+  expect tab.texts(css(".standing"))[0] == "Best: 22 moves"
+  tab.click("Continue at Heron Meadow")
+  expect summary(tab) == "A tower of 1 piece, with 1 bay and 0 residents"
+}
+
 test "a save that can't be read gives a fresh game" {
   tab = open_meadow()
   tab.store(:local, "bamboo", "\{not json")

@@ -118,6 +118,19 @@ test "Untie all brings a stack and its builders down to the yard, and one Undo p
   expect are_drawn_at(tab, stack) == [true; 3] and are_drawn_at(tab, yard) == [false; 3]
 }
 
+test "Untie all brings the bays back into view, so that they're seen coming down" {
+  tab = open_saved(:meadow, three_floors)
+  tab.scroll_by(stage, 0.0, 1000.0)
+  wait(2s)
+  expect color_of(tab, -0.05, 0.5, 1.58) != shutters
+  tab.press("u")
+  wait(3s)
+
+  // The view stops 1.1 floors short of where it began, as it would for any job on the third floor.
+  expect color_of(tab, -0.13, 0.5, 1.55 + 1.1) == lamplight
+    and color_of(tab, 1.79, 2.21, 0.33 + 1.1) == jackets[0].0
+}
+
 test "the markers are where the chosen tool can be used" {
   marker = (255, 255, 255)
   tab = open_saved(:meadow, [:lash(Cell(-1, -1, 0))])
