@@ -55,8 +55,8 @@ nothing to aim at, and the tool in hand stays. It changes no room or ledge, and 
 - Builders who are on a bay go down to the yard. The others stay where they are, and nobody's turn is used.
 - It's refused if one who stays would have no way home, since no pole may be removed if that strands a
   worker. Calling the crew down clears that. With no bays up, the button is disabled.
-- When it can't be used, nothing changes. The button's tip says why, and so does a label that shows for
-  five seconds after a click, a tap or the key.
+- When it can't be used, nothing changes. The button's tip says why, and so does a label that shows for up
+  to five seconds after a click, a tap or the key.
 - It counts as one move for each bay, on the closing card and in the record. It's one step to Undo and
   Redo, and still one step to Undo after a reload.
 
@@ -118,12 +118,16 @@ These are claims in site/src/rules and site/src/advice.stet. They hold for every
 - A move is accepted exactly when it's fair. site/src/rules/rulebook.stet says what that means.
 - A room or a ledge is placed only within reach of a bay that builders could already climb to, and a
   builder ends up on a bay within reach of it.
-- A bay is untied, or a piece taken down, only if everyone who isn't on it still has a way home from
-  where they stood.
+- A single bay is untied, or a piece taken down, only if everyone who isn't on it still has a way home
+  from where they stood.
+- Untie all either changes nothing, or leaves no bay up and every pole in the yard. It never adds, removes
+  or changes a room or a ledge. Builders who were on a bay end up in the yard, and the rest stay put.
+- With the crew in the yard and any pole out, Untie all is always allowed.
+- Untie all adds one to the count of moves for each bay, and any other move adds one.
 - No bedroom is removed while someone lives in it.
 - Taking a piece down leaves the yard's poles as they were. A builder, and anyone who stood on the piece,
   ends up on a bay within reach that they could already climb to. The piece can be put straight back.
-- An accepted move does what was asked in its own cell, and changes no other. The land and the gale stay,
+- An accepted move in one cell does what was asked there, and changes no other. The land and the gale stay,
   every other bay stays and keeps its kind, no piece is lost but one that was to be taken down, and the
   piece asked for is the only new one. A new bay is hung only if it can't stand.
 - Apart from anyone in its cell, a job moves at most one builder. Calling the crew brings everyone down.
@@ -167,12 +171,15 @@ These are claims in site/src/rules and site/src/advice.stet. They hold for every
 - Which of a tool's spots or pieces are in sight and so get marked, and which cell the pointer means.
 - That the page shows the proved counts and goals, and the figures beside the goals for lanterns and poles.
 - The page: mouse, touch and keys, undo, and two tabs at once.
-- That the panels and the cursor's label fit, in 23 windows from a small phone's to a laptop's.
-- Saving: each site's own tower and record, damaged saves, a save from before Take down, and that
-  watching the master can't change a save.
+- Untie all on the page: that one Undo puts every bay and builder back, that it's still one step after a
+  reload, that the closing card and the record use the proved count, and that it says why it can't be used.
+- That the panels and the cursor's label fit, in 23 windows from a small phone's to a laptop's, and that
+  Untie all takes no room from the tools.
+- Saving: each site's own tower and record, damaged saves, saves from before Take down and Untie all,
+  and that watching the master can't change a save.
 - The picture, at a few pixels: lit and shuttered windows, the pile of poles, whole and cut-off bays, a
-  builder, the markers and the outline, a room that comes apart, a loose lantern and the clouds. The rest
-  of it has only been looked at, and nobody has listened to the sound.
+  builder, the markers and the outline, a room that comes apart, a stack that comes down, a loose lantern
+  and the clouds. The rest of it has only been looked at, and nobody has listened to the sound.
 
 ## The code
 
@@ -183,4 +190,5 @@ These are claims in site/src/rules and site/src/advice.stet. They hold for every
 
 It uses Stet's look, icons, dialog, tooltips and shortcuts, and extra/undo and extra/gestures. It leaves
 out extra/zoomable, since a drag here turns the tower and doesn't slide a flat picture, and toasts, since
-a refusal is clearer beside the cell that it's about.
+a refusal is clearer beside the cell that it's about. Untie all has no cell, but its refusal has to go as
+soon as it's no longer true, and a plain toast can't be taken back.
