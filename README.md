@@ -110,30 +110,39 @@ These are claims in site/src/rules and site/src/advice.stet. They hold for every
 - Every room and ledge is held up as the rules above say, and none is inside the land. No ledge is on a
   floor where the site has a gale, or on the ground, and nothing is built in the yard.
 - Every builder has a way between the yard and where they stand. Outside the yard, none is in the air, on
-  water or inside the land. Each move searches the tower that it would leave, and is refused if it would
-  strand someone. That search finds every cell that some route leads to, and no other.
+  water or inside the land. A move that could strand someone checks for that, and is refused if it would.
+  The check finds a way home exactly when there is one.
 
 **Moves**
 
-- A move is accepted exactly when it's fair. site/src/rules/rulebook.stet says what that means.
-- A room or a ledge is placed only within reach of a bay that builders could already climb to, and a
-  builder ends up on a bay within reach of it.
+- A move is accepted exactly when the rules allow it, as site/src/rules/rulebook.stet gives them.
+- A room or a ledge is placed only within reach of a bay that builders could already climb to.
 - A single bay is untied, or a piece taken down, only if everyone who isn't on it still has a way home
   from where they stood.
 - Untie all either changes nothing, or leaves no bay up and every pole in the yard. It never adds, removes
-  or changes a room or a ledge. Builders who were on a bay end up in the yard, and the rest stay put.
+  or changes a room or a ledge.
 - With the crew in the yard and any pole out, Untie all is always allowed.
 - Untie all adds one to the count of moves for each bay, and any other move adds one.
-- No bedroom is removed while someone lives in it.
-- Taking a piece down leaves the yard's poles as they were. A builder, and anyone who stood on the piece,
-  ends up on a bay within reach that they could already climb to. The piece can be put straight back.
+- No move removes a bedroom while someone lives in it.
+- Taking a piece down leaves the yard's poles as they were. The piece can be put straight back.
 - An accepted move in one cell does what was asked there, and changes no other. The land and the gale stay,
   every other bay stays and keeps its kind, no piece is lost but one that was to be taken down, and the
   piece asked for is the only new one. A new bay is hung only if it can't stand.
-- Apart from anyone in its cell, a job moves at most one builder. Calling the crew brings everyone down.
 - A refused move changes nothing in the game, and the reason that's found for it is true. A stranded
-  builder is the reason only if the move is otherwise fair.
-- The spots that are found for a tool are just those where its move is fair.
+  builder is the reason only if the move is otherwise allowed.
+- The spots that are found for a tool are just those where its move is allowed.
+
+**Where a move sends the builders**
+
+It's proved where a move sends them, but not that the game then leaves them there, which is only partly
+tested. Wherever they are, it's proved that they have a way home.
+
+- Placing a piece sends a builder to a bay within reach of it.
+- Taking one down sends a builder, and anyone who stood on the piece, to a bay within reach that they could
+  already climb to.
+- A move in one cell shifts at most one builder, apart from anyone who was in that cell.
+- Untie all sends builders who were on a bay to the yard, and the rest stay put.
+- Calling the crew sends everyone to the yard.
 
 **Residents and goals**
 
@@ -146,18 +155,25 @@ These are claims in site/src/rules and site/src/advice.stet. They hold for every
 
 **Advice**
 
-- When the advice's step toward the clouds is to put a room, a ledge or a bay on a floor, or to untie a
-  bay or take down a garden there, the rules allow that now. When it's to move the bays up, builders could
-  walk to a footing on that floor with no bays. When it's to look for rock, there's some at the height given
-  above, though it may be far off. Putting a step into words is only tested, and so is finding one at all.
+These cover only the step that's chosen on the way to the clouds. Putting it into words is only tested, and
+so is finding one at all.
+
+- When the step is to put a room, a ledge or a bay on a floor, to untie one bay there for restacking,
+  or to take down a garden there, the rules allow that now.
+- When it's to move the bays up, builders could walk to a footing on that floor with no bays. That the old
+  bays can be untied isn't proved, and nor is the order that it gives, which can be wrong (see REVIEWS.md).
+- When it's to look for rock, there's some that's bare, above the lowest bay and no higher than the top
+  one, though it may be far off.
 
 **Where the proofs stop**
 
 - The claims have their own definitions of open cells, walls, poles, support, steps and households, and
   call none of the code for those. They do take each site's figures from sites.stet as given: its stock,
-  its clouds, its gale, its lanterns and how many residents it wants. None says that its land is its map's.
+  its clouds, its gale, its lanterns and how many residents it wants. No claim says that a site's land and
+  yard match its map.
 - They cover calls that return, and don't rule out a panic. Overflow and indexes are checked at run time.
-- They end at the values that the page is handed. No claim says what it draws, or what it saves.
+- They end at the values that the page is handed. No claim says what it draws or saves, or what Undo, Redo
+  and Start over do.
 
 ## What's only tested
 
@@ -174,7 +190,7 @@ These are claims in site/src/rules and site/src/advice.stet. They hold for every
 - Untie all on the page: that one Undo puts every bay and builder back, that it's still one step after a
   reload, that the closing card and the record use the proved count, and that it says why it can't be used.
 - That the panels and the cursor's label fit, in 23 windows from a small phone's to a laptop's, and that
-  Untie all takes no room from the tools.
+  Untie all takes no room from the tools. Those tests have no touch screen, on which buttons are larger.
 - Saving: each site's own tower and record, damaged saves, saves from before Take down and Untie all,
   and that watching the master can't change a save.
 - The picture, at a few pixels: lit and shuttered windows, the pile of poles, whole and cut-off bays, a
