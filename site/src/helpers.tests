@@ -56,6 +56,11 @@ pub fn use(tab: BrowserTab, tool: Str, cell: Cell) {
   tab.pointer_up()
 }
 
+pub fn tap_at(tab: BrowserTab, x: F64, y: F64) {
+  tab.finger_down(stage, x, y)
+  tab.finger_up()
+}
+
 pub fn label(tab: BrowserTab) -> Text { tab.texts(css(".cursor-label")).join("") }
 
 pub fn rack(tab: BrowserTab) -> Text { tab.texts(css(".rack p")).join("") }
@@ -65,8 +70,17 @@ pub fn summary(tab: BrowserTab) -> Text { tab.name_of(stage) }
 pub fn goals(tab: BrowserTab) -> List<Text> { tab.texts(css(".goals li")) }
 
 // Opens a site with these moves already saved there.
-pub fn open_saved(site: Site, moves: [Move]) -> BrowserTab {
+pub fn open_saved(site: Site, moves: [Move]) -> BrowserTab { load(open_blank_tab(), site, moves) }
+
+// The same, on a touch screen of this size, where buttons are larger.
+pub fn open_by_touch(site: Site, moves: [Move], width: Int, height: Int) -> BrowserTab {
   tab = open_blank_tab()
+  tab.add_touch_screen()
+  tab.resize(width, height)
+  load(tab, site, moves)
+}
+
+fn load(tab: BrowserTab, site: Site, moves: [Move]) -> BrowserTab {
   tab.set_frame_rate(4)
   tab.store(
     :local,
