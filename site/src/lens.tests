@@ -1,11 +1,15 @@
 // What the panels leave in sight of the site.
 import test_tabs { BoundingBox, BrowserTab, css, wait }
-import ./helpers { open_by_touch, rack, stage, tap_at }
+import ./helpers {
+  crowded, garden_out_of_reach, is_inside, open_by_touch, panels, rack, stage, tap_at, windows,
+}
+import ./rules/master
+import ./scene/picking
 import ./rules/cell { Cell }
 import ./rules/game { Game }
 import ./rules/sites { Site }
 import ./rules/tools
-import ./scene/camera { Camera, Point }
+import ./scene/camera { Camera, Pixel, Point }
 
 with test_tabs
 
@@ -15,8 +19,7 @@ fn opening_camera(width: Int, height: Int) -> Camera {
   viewpoint.at_ground().camera(Frame { width: F64(width), height: F64(height) })
 }
 
-// The box round a square that's drawn on a cell's floor, and is `half` from its middle to each
-// side.
+// The box round a square on a cell's floor, which is `half` from its middle to each side.
 fn box_of(eye: Camera, cell: Cell, half: F64) -> BoundingBox {
   (middle, reach) = (eye.project(Point.of(cell)), half * 1.42 * eye.scale)
   BoundingBox { x: middle.x - reach, y: middle.y - reach / 2.0, width: reach * 2.0, height: reach }
@@ -30,11 +33,11 @@ fn is_marked(tab: BrowserTab, eye: Camera, cell: Cell) -> Bool {
 
 // Which of a fresh site's marked spots and its yard are under a panel, or off the screen.
 fn out_of_sight(tab: BrowserTab, eye: Camera, site: Site) -> List<Cell> {
-  (tower, panels) = (Game(site).tower, tab.bounding_boxes(css(".panel, .advice")))
+  (tower, covers) = (Game(site).tower, panels(tab))
   (tools.targets(tower, :lash) + [tower.yard]).filter(cell => {
     box = box_of(eye, cell, if cell == tower.yard { 0.5 } else { 0.13 })
-    is_on_screen = 0.0 <= box.x <= eye.width - box.width and 0.0 <= box.y <= eye.height - box.height
-    not is_on_screen or panels.any(panel => panel.overlaps(box))
+    not is_inside(box, eye.width.to_int_clamped(), eye.height.to_int_clamped())
+      or covers.any(panel => panel.overlaps(box))
   })
 }
 
@@ -48,4 +51,107 @@ test "on a phone on its side, Lantern Pond opens in sight, and a tap lashes a ba
   tap_at(tab, spot.x, spot.y)
   expect rack(tab) == "10 of 14 poles spare"
   expect (tab.stored(:local, "bamboo") else "").contains(`[{"lash":{"x":1,"y":0,"z":0}}]`)
+}
+
+test "in any window, each site opens with its yard and its marked spots in sight" {
+  set_time_limit(4m)
+  site = Site.all[each(0..Site.all.size)]
+  tab = open_by_touch(site, [], 1280, 800)
+  tab.set_frame_rate(1)
+  var hidden = List<(Int, Int, List<(Int, Int)>)>()
+  for (width, height) in windows {
+    tab.resize(width, height)
+    for button in ["Choose a site", site.title] {
+      tab.tap(button)
+      wait(1s)
+    }
+
+    // A marker is drawn where it's looked for, so this camera is the page's.
+    eye = opening_camera(width, height)
+    expect is_marked(tab, eye, Cell(1, 0, 0))
+    cells = out_of_sight(tab, eye, site).map(cell => (cell.x, cell.y))
+    if not cells.is_empty() { hidden.push((width, height, cells)) }
+  }
+
+  expect hidden == []
+}
+
+// Taps all over a tall tower and its island with Bedroom, which is refused since no bay is up.
+// Returns where each label was, and the outline of the cell that it was about.
+fn refusals(width: Int, height: Int) -> (BrowserTab, List<(BoundingBox, BoundingBox)>) {
+  var game = Game(:pass)
+  for move in master.moves_for(:pass)[..53] { game.play(move) }
+  (tab, eye) = (open_by_touch(:pass, game.moves, width, height), opening_camera(width, height))
+  tab.tap("Bedroom")
+
+  covers = panels(tab)
+  var found = List<(BoundingBox, BoundingBox)>()
+  for (across, down) in [(-3.3, 0.0), (-2.0, 0.0), (2.0, 0.0), (3.3, 0.0)]
+      + List.filled_by(10, i => (0.2, 1.5 - F64(i))) {
+    at = Pixel { x: eye.origin.x + across * eye.scale, y: eye.origin.y + down * eye.scale }
+    finger = BoundingBox { x: at.x - 16.0, y: at.y - 16.0, width: 32.0, height: 32.0 }
+    if not is_inside(finger, width, height) or covers.any(panel => panel.overlaps(finger)) {
+      continue
+    }
+
+    cell = picking.pick(eye, game.tower.layout, :bedroom, [], at) else continue
+    tap_at(tab, at.x, at.y)
+    (floor, ceiling) = (box_of(eye, cell, 0.5), box_of(eye, cell.above(), 0.5))
+    outline = BoundingBox { ..ceiling, height: floor.y + floor.height - ceiling.y }
+    found.push((tab.bounding_box(css(".cursor-label.refused")), outline))
+  }
+
+  (tab, found)
+}
+
+test "in each layout, a refusal keeps off the spot that it's about" {
+  set_time_limit(2m)
+  (width, height) = each((360, 640), (440, 560), (721, 521), (768, 1024), (844, 390))
+  (_, found) = refusals(width, height)
+  expect found.size >= 6
+  expect found.filter(((label, spot)) => label.overlaps(spot)) == []
+}
+
+test "on a phone on its side, a refusal keeps off its spot and the panels" {
+  set_time_limit(2m)
+  (width, height) = sideways_phones[each(0..sideways_phones.size)]
+  (tab, found) = refusals(width, height)
+  expect found.size >= 10
+
+  // Untie all is refused too, and its label has to keep out of the way of all those.
+  tab.press("u")
+  (covers, reason) = (panels(tab), tab.bounding_box(css(".untie-all-refusal p")))
+  expect is_inside(reason, width, height) and not covers.any(panel => panel.overlaps(reason))
+  for (label, spot) in found {
+    expect is_inside(label, width, height)
+    expect not (covers + [spot, reason]).any(other => other.overlaps(label))
+  }
+}
+
+test "on a phone on its side, the panels fit a touch screen, and each button fits a finger" {
+  set_time_limit(2m)
+  tab = open_by_touch(:pass, garden_out_of_reach, 568, 320)
+  expect crowded(tab, sideways_phones) == []
+  for (width, height) in sideways_phones {
+    tab.resize(width, height)
+    buttons = tab.bounding_boxes(css(".panel button"))
+    expect buttons.size == 16
+    expect buttons.all(button => is_inside(button, width, height))
+    expect buttons.all(button => button.width >= 44.0 and button.height >= 44.0)
+    expect not tab.overflows_horizontally(css(".tool, .rack, .goals li"))
+  }
+
+  for button in ["How to play", "Watch the master build this site"] { tab.tap(button) }
+  expect crowded(tab, sideways_phones) == []
+}
+
+test "on a phone on its side, the closing card fits a touch screen" {
+  set_time_limit(2m)
+
+  // The button after this site has the longest name.
+  moves = master.moves_for(:rocks)
+  tab = open_by_touch(:rocks, moves[..moves.size - 1], 568, 320)
+  tab.press("u")
+  wait(1s)
+  expect tab.is_visible("On to Ten Poles to the Moon") and crowded(tab, sideways_phones) == []
 }

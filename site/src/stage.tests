@@ -1,8 +1,8 @@
 // These read pixels back from the canvas, at points that are worked out by hand.
-import test_tabs { BoundingBox, BrowserTab, css, open_blank_tab, wait }
+import test_tabs { BrowserTab, css, open_blank_tab, wait }
 import ./helpers {
-  aim, capped_column, crew_on_ledge, garden_out_of_reach, goals, label, open_meadow, open_saved,
-  pixel_of, point, rack, stage, three_floors, use,
+  aim, capped_column, crew_on_ledge, crowded, garden_out_of_reach, goals, is_inside, label,
+  open_meadow, open_saved, pixel_of, point, rack, stage, three_floors, use, windows,
 }
 import ./rules/master
 import ./rules/tower { Move }
@@ -230,47 +230,18 @@ test "the clouds are drawn at the floor that the goal names" {
   expect places.count(x => color_of(tab, x, -x, 2.7).0 > 225) == 0
 }
 
-// Common screens, and both sides of each size at which style.css changes the layout.
-const windows = [
-  (320, 454), (320, 521), (320, 561), (360, 640), (568, 320), (667, 375), (720, 560), (720, 561),
-  (380, 640), (381, 640), (440, 640), (441, 640), (820, 521), (821, 521), (980, 521), (981, 521),
-  (721, 360), (721, 520), (721, 521), (744, 1133), (844, 390), (1024, 768), (1280, 800),
-]
-
-fn is_inside(box: BoundingBox, width: Int, height: Int) -> Bool {
-  box.x >= 0.0
-    and box.y >= 0.0
-    and box.x + box.width <= F64(width)
-    and box.y + box.height <= F64(height)
-}
-
-// The windows in which a panel is cut off, spills over or covers another.
-fn crowded_windows(tab: BrowserTab) -> List<(Int, Int)> {
-  windows.filter(((width, height)) => {
-    tab.resize(width, height)
-    panels = tab.bounding_boxes(css(".panel, .advice"))
-    for i, panel in panels {
-      if not is_inside(panel, width, height) or panels[..i].any(other => other.overlaps(panel)) {
-        return true
-      }
-    }
-
-    tab.overflows_horizontally(css(".panel"))
-  })
-}
-
 test "in any window, the panels fit and keep apart" {
   set_time_limit(2m)
 
   // The pass has the most poles and goals, and these are two of the longest lines of advice.
   tab = open_saved(:pass, garden_out_of_reach)
   expect tab.has_text(css(".advice"), "A garden carries nothing. Put a room")
-  expect crowded_windows(tab) == []
+  expect crowded(tab, windows) == []
   for _ in 0..4 { tab.press("ctrl+z") }
   expect tab.has_text(css(".advice"), "A garden carries nothing. Take down")
-  expect crowded_windows(tab) == []
+  expect crowded(tab, windows) == []
   for button in ["How to play", "Watch the master build this site"] { tab.click(button) }
-  expect crowded_windows(tab) == []
+  expect crowded(tab, windows) == []
 }
 
 test "in any window, Untie all is on the screen, and clear of the rack and the tools" {
@@ -315,7 +286,7 @@ test "in any window, the closing card fits" {
   tab = open_saved(:pass, moves[..moves.size - 1])
   for key in ["2", "up", "f"] { tab.press(key) }
   wait(1s)
-  expect tab.is_visible("A bell rings in the clouds") and crowded_windows(tab) == []
+  expect tab.is_visible("A bell rings in the clouds") and crowded(tab, windows) == []
 }
 
 test "on a phone that's on its side, the tools don't cover the way back to the sites" {
