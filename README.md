@@ -65,6 +65,10 @@ nothing to aim at, and the tool in hand stays. It changes no room or ledge, and 
 move would cut off a bay, as it does for untying. A tap or a right click acts at once, with no warning,
 and a right click only ever unties.
 
+**The view.** A fresh site opens with its yard and its marked spots clear of the panels. On a phone on its
+side, which is a window from 520 to 720 pixels wide and at most 480 high, the panels make a column on the
+left. A label keeps off the cell that it's about.
+
 ## Limits
 
 - Watching the master, leaving the site or reloading forgets what Redo would bring back, and a tower that
@@ -72,6 +76,8 @@ and a right click only ever unties.
 - The keys aim only where a move is allowed, so they can't ask why one isn't.
 - A spot or a piece that's hidden however the tower is turned never gets a marker. The keys reach it, and
   a click usually can, on the floor or the wall beside a spot, or on any part of a piece that shows.
+- On an upright phone under 390 pixels wide, the buttons down the side can cover one or two spots at the
+  left of Gale Pass, until the tower is turned. A window under 520 wide and 470 high may hide more.
 - The advice doesn't plan far. At The Wandering Rocks, following it without an eye on the rocks usually
   ends in "no way up". It doesn't know of Untie all, so it asks for a way to a gray or boxed-in bay.
 - The sites are saved together. If any part of the save can't be read, all five start afresh without a
@@ -189,8 +195,11 @@ so is finding one at all.
 - The page: mouse, touch and keys, undo, and two tabs at once.
 - Untie all on the page: that one Undo puts every bay and builder back, that it's still one step after a
   reload, that the closing card and the record use the proved count, and that it says why it can't be used.
-- That the panels and the cursor's label fit, in 23 windows from a small phone's to a laptop's, and that
-  Untie all takes no room from the tools. Those tests have no touch screen, on which buttons are larger.
+- That the panels and the cursor's label fit, in 29 windows from a small phone's to a laptop's, and that
+  Untie all takes no room from the tools. Buttons are larger on a touch screen, where that's tested only
+  for three phones on their sides.
+- That each fresh site is in sight, on a touch screen in those 29 windows, and that a refusal keeps off
+  its cell, in eight.
 - Saving: each site's own tower and record, damaged saves, saves from before Take down and Untie all,
   and that watching the master can't change a save.
 - The picture, at a few pixels: lit and shuttered windows, the pile of poles, whole and cut-off bays, a

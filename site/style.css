@@ -44,14 +44,15 @@ main > footer {
 }
 
 /* The label beside the cursor. It's placed by translate, where 100% is its own size, so that it can
-   stop at the window's edges. */
+   stop at the window's edges. It wraps to fit the room there, so that it isn't pushed over its cell. */
 .cursor-label {
   --left: var(--x);
+  --room: calc(100vw - var(--x));
   position: absolute;
   inset: 0 auto auto 0;
   z-index: 1;
   width: max-content;
-  max-width: 17.5rem;
+  max-width: min(17.5rem, var(--room) - 0.5rem);
   margin: 0;
   padding: 0.3rem 0.6rem;
   border-radius: 8px;
@@ -65,7 +66,7 @@ main > footer {
   pointer-events: none;
 }
 
-.cursor-label.on-left { --left: calc(var(--x) - 100%) }
+.cursor-label.on-left { --left: calc(var(--x) - 100%); --room: var(--x) }
 .cursor-label.refused { background: #9c2c18f0 }
 
 /* The tools */
@@ -280,7 +281,16 @@ dialog.help h2 { font: 700 1.6rem var(--font-heading) }
   .untie-all { display: flex; grid-area: 1 / -3 / 2 / -1; align-items: center; justify-content: center; gap: 0.2rem; min-height: 0; padding: 0; box-shadow: inset 0 0 0 1px #e6dac0 }
   .tool.untie-all svg { width: 1.1rem; height: 1.1rem }
 
-  .cursor-label { left: 55%; top: 5.9rem; translate: -50% 0 }
+  /* The label has a fixed place, at --top, and is at most 5rem tall. If it would cover its cell
+     there, it goes under the cell. Multiplying the overlap makes that a jump and not a slide. */
+  .cursor-label {
+    --top: 5.9rem;
+    --overlap: calc(var(--top) + 5rem - (var(--y) - var(--reach)));
+    left: 55%;
+    top: max(var(--top), min(var(--y) + var(--reach), var(--overlap) * 10000));
+    max-width: 17.5rem;
+    translate: -50% 0;
+  }
 }
 
 /* The rack's share of that row is too short for thick poles. */
@@ -300,7 +310,42 @@ dialog.help h2 { font: 700 1.6rem var(--font-heading) }
 /* On a phone that's low too, a column of buttons would run into the tools. */
 @media (max-width: 720px) and (max-height: 560px) {
   .controls { flex-direction: row }
-  .cursor-label { top: 8.3rem }
+  .cursor-label { --top: 8.3rem }
+}
+
+/* On a phone on its side, bars would leave no room between them. So the panels make a column on the
+   left, and the site and its labels have the rest. */
+@media (min-width: 520px) and (max-width: 720px) and (max-height: 480px) {
+  main { --column: 19.5rem; --column-edge: calc(var(--column) + 0.5rem) }
+
+  .goals { inset: 0.25rem auto auto 0.5rem; width: var(--column); height: 3.75rem; padding: 0.2rem 0.5rem }
+  .goals ul { column-gap: 0.5rem }
+  .goals h1 { margin: 0; font-size: 0.9rem }
+  .goals li { line-height: 1.35 }
+  .controls { top: 4.25rem; justify-content: space-between; width: var(--column); padding-block: 0 }
+
+  main > footer { inset: auto auto 0.25rem 0.5rem; gap: 0.25rem; width: var(--column) }
+  .advice { width: 100%; padding: 0.25rem 0.5rem; border-radius: 14px; font-size: 0.78rem; line-height: 1.25 }
+
+  .toolbar { grid-template-columns: 1.2fr repeat(4, 1fr); padding: 0.2rem }
+  .tool { min-height: 2.75rem; padding: 0.15rem 0; line-height: 1.2 }
+  .tool canvas, .tool svg, .tool.untie-all svg { width: 1.9rem; height: clamp(1.7rem, 25dvh - 3rem, 2.5rem); object-fit: contain }
+  .tool canvas { width: 2.5rem }
+  .untie-all { display: grid; grid-area: auto; gap: 0; box-shadow: none }
+  .toolbar .rack { display: grid; grid-column: auto; align-content: center; gap: 0.2rem; min-width: 0; padding: 0 }
+  .toolbar .rack p { max-width: 4.3rem; font-size: 0.72rem; line-height: 1; text-align: center; text-wrap: balance; white-space: normal }
+  .toolbar .poles { gap: 1px }
+  .toolbar .pole { width: 2px }
+  .toolbar .pole:nth-child(4n + 5) { margin-left: 2px }
+
+  .closing, .caption { gap: 0.25rem; width: 100%; padding: 0.5rem; font-size: 0.78rem }
+  .closing h2 { font-size: 1.1rem }
+  .closing .row { gap: 0.4rem }
+  .closing button, .caption button { padding-inline: 0.5rem; font-size: inherit }
+
+  .cursor-label, .untie-all-refusal p { font-size: 0.78rem }
+  .cursor-label { --top: 0.5rem; left: calc(50% + var(--column-edge) / 2); max-width: calc(100% - var(--column-edge) - 1rem) }
+  .untie-all-refusal { position: fixed; inset: auto 0.5rem 0 calc(var(--column-edge) + 0.5rem) }
 }
 
 /* In a low window, the tools make do with less height. */

@@ -102,6 +102,7 @@ pub const windows = [
   (320, 454), (320, 521), (320, 561), (360, 640), (568, 320), (640, 360), (667, 375), (720, 560),
   (720, 561), (380, 640), (381, 640), (440, 640), (441, 640), (820, 521), (821, 521), (980, 521),
   (981, 521), (721, 360), (721, 520), (721, 521), (744, 1133), (844, 390), (1024, 768), (1280, 800),
+  (519, 480), (520, 320), (520, 480), (720, 480), (720, 481),
 ]
 
 pub fn is_inside(box: BoundingBox, width: Int, height: Int) -> Bool {

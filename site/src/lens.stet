@@ -6,7 +6,7 @@ import ./scene/viewpoint { Frame, Viewpoint, farthest_zoom, nearest_zoom }
 const pixels_to_a_turn = 260.0
 
 var frame = Frame { width: 1280.0, height: 800.0, has_menu: true }
-var steered = viewpoint.at_ground()
+var steered = viewpoint.at_ground(@frame)
 var shown: Viewpoint? = none
 
 // While this is set, the camera keeps that many floors in view, whatever the window's size.
@@ -35,7 +35,7 @@ pub fn advance(seconds: F64) {
 // Cuts to the foot of a new tower.
 pub fn start_over() {
   @floors_to_fit = none
-  @steered = viewpoint.at_ground()
+  @steered = viewpoint.at_ground(@frame)
   @shown = none
 }
 

@@ -120,12 +120,20 @@ pub view Stage() {
   </div>
 }
 
-// The label goes beside the cursor, on the side away from the tower, and style.css keeps it inside
-// the window. On a phone it has a fixed place.
+const narrowest_label = 160.0
+
+// The label goes beside the cursor, on the side away from the tower if there's room, and style.css
+// keeps it inside the window. On a phone it has a fixed place, unless the cursor is there.
 view CursorLabel(cell: Cell) {
   live at = lens.camera.project(Point.of(cell).up(0.5))
-  live is_on_left = @at.x < lens.camera.width / 2.0 - 1.0
-  live gap = lens.camera.scale * if @is_on_left { -0.95 } else { 0.95 }
+  live reach = lens.camera.scale * 0.95
+  live is_on_left = if @at.x < lens.camera.width / 2.0 - 1.0 {
+    @at.x - @reach >= narrowest_label
+  } else {
+    lens.camera.width - @at.x - @reach < narrowest_label
+  }
+
+  live gap = if @is_on_left { -@reach } else { @reach }
 
   // This counts the residents, so it isn't worked out again as the camera moves.
   live text = words.label(play.game.tower, play.tool, cell)
@@ -136,6 +144,7 @@ view CursorLabel(cell: Cell) {
     class.refused={play.refusal is not none}
     style.--x="{@at.x + @gap}px"
     style.--y="{@at.y}px"
+    style.--reach="{@reach}px"
   >
     {@text}
   </p>
