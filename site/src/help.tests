@@ -1,5 +1,5 @@
-import test_tabs { BrowserTab, css, wait }
-import ./helpers { open_by_touch, open_meadow }
+import test_tabs { BrowserTab, becomes_true, css, wait }
+import ./helpers { open_by_touch, open_meadow, three_floors, windows }
 
 with test_tabs
 
@@ -30,4 +30,41 @@ test "How to play opens at its title, and does again after it's been read to the
     if is_touch { tab.tap("Got it") } else { tab.click("Got it") }
     wait(1s)
   }
+}
+
+test "in any window, each thing that can scroll opens at its heading" {
+  set_time_limit(4m)
+  tab = open_by_touch(:meadow, three_floors, 1280, 800)
+  tab.set_frame_rate(1)
+  var scrolled = List<(Int, Int, Str)>()
+  for (width, height) in windows {
+    tab.resize(width, height)
+    for (button, frame, way_back) in [
+      ("How to play", "dialog", "escape"),
+      ("Start over", "dialog", "escape"),
+      ("Choose a site", ".title", "enter"),
+    ] {
+      tab.press_in(button, "enter")
+      if not shows_in(tab, css(frame), css("{frame} :is(h1, h2)")) {
+        scrolled.push((width, height, button))
+      }
+
+      tab.press(way_back)
+    }
+  }
+
+  expect scrolled == []
+}
+
+test "the keys scroll How to play and close it, and give the focus back" {
+  tab = open_meadow()
+  tab.resize(1366, 650)
+  tab.press_in("How to play", "enter")
+  for (key, is_at_top) in [("home", true), ("pagedown", false), ("home", true), ("end", false)] {
+    tab.press(key)
+    expect becomes_true(2s, () => is_at_start(tab) == is_at_top)
+  }
+
+  tab.press(each("escape", "enter"))
+  expect tab.count(sheet) == 0 and tab.is_focused("How to play")
 }
