@@ -200,6 +200,7 @@ so is finding one at all.
   for three phones on their sides.
 - That each fresh site is in sight, on a touch screen in those 29 windows, and that a refusal keeps off
   its cell, in eight.
+- That How to play and the list of sites open at their titles, and that the keys scroll and close the first.
 - Saving: each site's own tower and record, damaged saves, saves from before Take down and Untie all,
   and that watching the master can't change a save.
 - The picture, at a few pixels: lit and shuttered windows, the pile of poles, whole and cut-off bays, a

@@ -233,7 +233,7 @@ main > footer {
 
 /* Help */
 dialog.help { width: 40rem; background: var(--paper) }
-dialog.help h2 { font: 700 1.6rem var(--font-heading) }
+dialog.help h2 { outline: none; font: 700 1.6rem var(--font-heading) }
 .lessons { display: grid; grid-template-columns: repeat(auto-fit, minmax(15rem, 1fr)); gap: 1rem 1.5rem }
 .lessons div { display: block }
 .lessons dt { color: var(--jade); font: 700 1.15rem var(--font-heading) }
@@ -317,6 +317,8 @@ dialog.help h2 { font: 700 1.6rem var(--font-heading) }
    left, and the site and its labels have the rest. */
 @media (min-width: 520px) and (max-width: 720px) and (max-height: 480px) {
   main { --column: 19.5rem; --column-edge: calc(var(--column) + 0.5rem) }
+
+  .title { inset: 0.25rem auto 0.25rem 0.5rem; width: var(--column); max-height: none }
 
   .goals { inset: 0.25rem auto auto 0.5rem; width: var(--column); height: 3.75rem; padding: 0.2rem 0.5rem }
   .goals ul { column-gap: 0.5rem }

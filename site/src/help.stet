@@ -5,7 +5,8 @@ import ./screens
 
 pub view Help(on.close) {
   <dialog.Dialog class="help" aria-label="How to play" on.close={on.close()}>
-    <h2>"How to play"</h2>
+    // The browser scrolls to wherever the focus starts.
+    <h2 tabindex="-1" autofocus on.keydown.enter.prevent={on.close()}>"How to play"</h2>
     <dl class="lessons">
       <Lesson title="Lash">
         "A bay takes 4 poles, and stands on the ground, a ledge or another bay. With 6 poles, it can hang from a wall."
@@ -45,7 +46,7 @@ pub view Help(on.close) {
       >
         "Watch the master build this site"
       </button>
-      <button class="primary end" autofocus on.click={on.close()}>"Got it"</button>
+      <button class="primary end" on.click={on.close()}>"Got it"</button>
     </div>
   </dialog.Dialog>
 }

@@ -7,7 +7,7 @@ pub data Viewpoint { level: F64, turns: F64 = 0.0, zoom: F64 = 1.0 }
 pub const nearest_zoom = 2.2
 pub const farthest_zoom = 0.4
 
-// The canvas's size. The title's menu takes its left side, or its lower half on a phone.
+// The canvas's size. The title's menu takes its left side, or its lower half on an upright phone.
 pub data Frame { width: F64, height: F64, has_menu: Bool = false }
 
 // How style.css lays out the panels, and how far up the window the first advice then reaches. The
@@ -32,9 +32,9 @@ data Clearing { middle: Pixel, width: F64, height: F64 }
 
 fn Frame.clearing(self) -> Clearing {
   (left, top, bottom) = match (@has_menu, @panels()) {
-    (true, :bars | :column) => (0.0, 0.0, @height * 0.5)
+    (_, :column) => (column_width, 0.0, @height)
+    (true, :bars) => (0.0, 0.0, @height * 0.5)
     (true, :floating | :low) => (menu_width, 0.0, @height)
-    (false, :column) => (column_width, 0.0, @height)
     (false, :bars) => (0.0, 100.0, @height - 150.0)
     (false, :floating | :low) => (0.0, 0.0, @height - 112.0)
   }
