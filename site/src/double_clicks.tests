@@ -1,21 +1,24 @@
 import test_tabs { BrowserTab, css, wait }
 import ./helpers { open_by_touch, open_saved, rack, summary, tap_at, three_floors }
+import ./rules/cell { Cell }
+import ./rules/master
+import ./rules/tower { Move }
 import ./scene/camera { Point }
 import ./scene/viewpoint { Frame }
 
 with test_tabs
 
-const whole_page = css("main")
-
 fn saved(tab: BrowserTab) -> Text { tab.stored(:local, "bamboo") else "" }
 
 // Presses whatever is at this point of the window.
 fn press_at(tab: BrowserTab, is_touch: Bool, x: F64, y: F64) {
+  front = css(if tab.count(css("dialog")) > 0 { "dialog" } else { "main" })
+  box = tab.bounding_box(front)
   if is_touch {
-    tab.finger_down(whole_page, x, y)
+    tab.finger_down(front, x - box.x, y - box.y)
     tab.finger_up()
   } else {
-    tab.point_at(whole_page, x, y)
+    tab.point_at(front, x - box.x, y - box.y)
     tab.pointer_down()
     tab.pointer_up()
   }
@@ -53,4 +56,78 @@ test "a double tap on a site lashes nothing, and two quick taps on its ground la
   }
 
   expect rack(tab) == "8 of 16 poles spare" and summary(tab).contains("with 2 bays")
+}
+
+// A mouse, an upright phone, a phone on its side and a tablet.
+const devices = [(false, 1280, 800), (true, 390, 800), (true, 568, 320), (true, 768, 1024)]
+
+fn open_on(device: (Bool, Int, Int), moves: [Move]) -> BrowserTab {
+  (is_touch, width, height) = device
+  tab = if is_touch {
+    open_by_touch(:meadow, moves, width, height)
+  } else {
+    open_saved(:meadow, moves)
+  }
+
+  tab.set_frame_rate(1)
+  tab
+}
+
+// Presses twice, this share of the way across a button. A finger is slow, and not quite steady.
+fn double_press(tab: BrowserTab, is_touch: Bool, button: Str, share: F64) {
+  wait(1s)
+  tab.focus(button)
+  box = tab.bounding_box(button)
+  (across, down) = (box.width * share, box.height / 2.0)
+  if is_touch {
+    press_at(tab, true, box.x + across, box.y + down)
+    wait(400ms)
+    press_at(tab, true, box.x + across + 6.0, box.y + down - 6.0)
+  } else {
+    tab.point_at(button, across, down)
+    tab.double_click(button)
+  }
+}
+
+// Each of these goes away when it's pressed, and comes with the buttons that lead to it.
+const passing_buttons: List<(List<Text>, Text)> = [
+  (["Choose a site"], "Continue at Heron Meadow"),
+  (["Choose a site"], "Heron Meadow"),
+  (["Choose a site"], "Lantern Pond"),
+  (["Choose a site"], "Ten Poles to the Moon"),
+  (["Start over"], "Cancel"),
+  (["How to play"], "Got it"),
+  (["How to play", "Watch the master build this site"], "Back to my tower"),
+]
+
+test "a double click on a button makes no move, whether the site or a button is behind it" {
+  set_time_limit(3m)
+  device = devices[each(0..devices.size)]
+
+  // There's a bay to untie, a builder to call, a move to undo and poles to lash.
+  tab = open_on(device, [:lash(Cell(-1, 0, 0))])
+  before = saved(tab)
+  for (way_there, button) in passing_buttons {
+    for share in [0.1, 0.9] {
+      for step in way_there { tab.press_in(step, "enter") }
+      double_press(tab, device.0, button, share)
+      expect (button, saved(tab)) == (button, before)
+      if not tab.has_text(css(".goals h1"), "Heron Meadow") {
+        for step in ["Choose a site", "Heron Meadow"] { tab.press_in(step, "enter") }
+      }
+    }
+  }
+}
+
+test "a double click on the closing card makes no move" {
+  set_time_limit(3m)
+  device = devices[each(0..devices.size)]
+  plan = master.moves_for(:meadow)
+  tab = open_on(device, plan)
+  for button in ["Keep building", "On to Lantern Pond"] {
+    for key in ["ctrl+z", "u"] { tab.press(key) }
+    before = saved(tab)
+    double_press(tab, device.0, button, 0.5)
+    expect (button, saved(tab)) == (button, before)
+  }
 }
