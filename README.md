@@ -69,6 +69,11 @@ and a right click only ever unties.
 side, which is a window from 520 to 720 pixels wide and at most 480 high, the panels make a column on the
 left. A label keeps off the cell that it's about.
 
+**A double click** or a double tap on a button makes no move on the site that appears behind it. When a
+button goes away as it's clicked, the site ignores a press within half a second and 40 pixels of that
+click. A slower or farther one counts as meant. The tools don't go away, so a click straight after choosing
+one acts, and so does each quick click on the site itself.
+
 ## Limits
 
 - Watching the master, leaving the site or reloading forgets what Redo would bring back, and a tower that
@@ -192,7 +197,7 @@ so is finding one at all.
   first, when to untie after the bell, and that following it upward makes no circle.
 - Which of a tool's spots or pieces are in sight and so get marked, and which cell the pointer means.
 - That the page shows the proved counts and goals, and the figures beside the goals for lanterns and poles.
-- The page: mouse, touch and keys, undo, and two tabs at once.
+- The page: mouse, touch and keys, double clicks on the buttons that go away, undo, and two tabs at once.
 - Untie all on the page: that one Undo puts every bay and builder back, that it's still one step after a
   reload, that the closing card and the record use the proved count, and that it says why it can't be used.
 - That the panels and the cursor's label fit, in 29 windows from a small phone's to a laptop's, and that

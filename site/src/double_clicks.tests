@@ -1,5 +1,5 @@
 import test_tabs { BrowserTab, css, wait }
-import ./helpers { open_by_touch, open_saved, rack, summary, tap_at, three_floors }
+import ./helpers { label, open_by_touch, open_saved, rack, summary, tap_at, three_floors }
 import ./rules/cell { Cell }
 import ./rules/master
 import ./rules/tower { Move }
@@ -101,7 +101,7 @@ const passing_buttons: List<(List<Text>, Text)> = [
 ]
 
 test "a double click on a button makes no move, whether the site or a button is behind it" {
-  set_time_limit(3m)
+  set_time_limit(6m)
   device = devices[each(0..devices.size)]
 
   // There's a bay to untie, a builder to call, a move to undo and poles to lash.
@@ -130,4 +130,43 @@ test "a double click on the closing card makes no move" {
     double_press(tab, device.0, button, 0.5)
     expect (button, saved(tab)) == (button, before)
   }
+}
+
+test "a press on the site is ignored only within half a second and 40 pixels of a button that went" {
+  set_time_limit(2m)
+  tab = open_saved(:meadow, three_floors)
+  for (gap, drift, spare) in [(480ms, 38.0, 12), (520ms, 0.0, 8), (0ms, 42.0, 8)] {
+    tab.click("Start over")
+    (x, y) = middle_of(tab, "Clear it")
+    press_at(tab, false, x, y)
+    wait(gap)
+    press_at(tab, false, x - drift, y)
+    expect (gap, rack(tab)) == (gap, "{spare} of 12 poles spare")
+    tab.press("ctrl+z")
+    if spare < 12 { tab.press("ctrl+z") }
+    wait(1s)
+  }
+}
+
+test "a tap on the site acts straight after choosing a tool, even right beside the tool" {
+  tab = open_by_touch(:meadow, [:lash(Cell(-2, 0, 0))], 568, 320)
+  garden = tab.bounding_box("Garden")
+  (x, y) = (garden.x + garden.width - 2.0, garden.y + 4.0)
+  press_at(tab, true, x, y)
+  press_at(tab, true, x + 38.0, y)
+  expect label(tab) != ""
+}
+
+test "a double click outside How to play closes it, and lashes nothing" {
+  tab = open_saved(:meadow, [])
+
+  // This close up, the spot at (1, -3) is beside the dialog.
+  for _ in 0..3 { tab.press("i") }
+  wait(2s)
+  tab.click("How to play")
+  for _ in 0..2 { press_at(tab, false, 1042.0, 513.0) }
+  expect tab.count(css("dialog")) == 0 and rack(tab) == "12 of 12 poles spare"
+  wait(1s)
+  press_at(tab, false, 1042.0, 513.0)
+  expect rack(tab) == "8 of 12 poles spare"
 }

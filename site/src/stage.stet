@@ -1,6 +1,7 @@
 // The canvas: its frames, its pointer, and the label that follows the cursor.
 import browser
 import extra/gestures
+import ./double_clicks
 import ./lens
 import ./play
 import ./rules/cell { Cell }
@@ -76,6 +77,7 @@ fn fit(canvas: HTMLCanvasElement, pen: CanvasRenderingContext2D) {
 }
 
 fn press_pointer(event: PointerEvent) {
+  if double_clicks.is_second_half(event) { return }
   if event.button == 0 { @pointers.press(event) }
   if event.button == 2 and screens.has_tools { play.right_click(Pixel { x: event.x, y: event.y }) }
 }
@@ -100,7 +102,10 @@ pub view Stage() {
   <canvas
     role="img"
     aria-label={@description}
-    on.mount={await animate(element)}
+    on.mount={
+      double_clicks.listen()
+      await animate(element)
+    }
     on.pointerdown={press_pointer(event)}
     on.contextmenu={event.prevent_default()}
     on.pointermove={move_pointer(event)}
