@@ -1,5 +1,7 @@
 import test_tabs { BrowserTab, css, wait }
 import ./helpers { open_meadow, open_saved, pixel_of, point, rack, stage, three_floors }
+import ./rules/tools { Tool }
+import ./words
 
 with test_tabs
 
@@ -34,4 +36,29 @@ test "at a fresh site with Bedroom in hand, the advice says to choose Lash bay" 
     == "Everything is built from scaffolding. Choose Lash bay, to see where a bay can go."
   tab.click("Lash bay")
   expect advice_on(tab) == lash_there
+}
+
+type WayToNoBays = undo | untie_all | start_over | reopen
+
+test "with no bays up and any tool in hand, it names a marked spot only if there is one" {
+  set_time_limit(2m)
+  way = WayToNoBays.all[each(0..WayToNoBays.all.size)]
+  tab = open_saved(:meadow, [])
+  for tool in Tool.all {
+    for key in ["1", "up", "f"] { tab.press(key) }
+    tab.click(words.tool_name(tool))
+    buttons: List<Text> = match way {
+      :undo => ["Undo"]
+      :untie_all => ["Untie all"]
+      :start_over => ["Start over", "Clear it"]
+      :reopen => ["Undo", "Choose a site", "Heron Meadow"]
+    }
+
+    for button in buttons { tab.press_in(button, "enter") }
+    wait(500ms)
+    expect rack(tab) == "12 of 12 poles spare"
+    (advice, is_marked) = (advice_on(tab), has_marker(tab))
+    expect (tool, advice.contains("marked spot")) == (tool, is_marked)
+    expect (tool, advice.contains("Choose Lash bay")) == (tool, not is_marked)
+  }
 }
