@@ -93,6 +93,8 @@ one acts, and so does each quick click on the site itself.
 It looks at most two moves ahead, and at the tower as it would be with every bay untied. It doesn't plan
 beyond that, so following it may not finish a site.
 
+- When it asks for the first bay and another tool is in hand, it says to choose Lash bay. Opening a site
+  and Start over both put that in hand.
 - It names a room, a ledge or a bay for a floor only if one can go there now.
 - When the bays are above the highest rooms and no room can go on the next floor, it says to take down a
   garden there, if that's allowed now and would make way for one. With no rooms yet, that's floor 1.
@@ -192,6 +194,7 @@ so is finding one at all.
 - The words for the commoner refusals, and that a bay that's just been lashed can be untied again.
 - The label: the difference that it gives as "room for", and its warning of a bay that would be cut off.
 - That no move panics, on drawn games and on damaged saves.
+- That the first advice names a marked spot only while there is one, whichever tool is in hand.
 - The rest of the advice, by examples and on drawn games: when it mentions a garden, when it says to take
   one down and that a room can then go there, that the bays can come down when it says so and which goes
   first, when to untie after the bell, and that following it upward makes no circle.

@@ -7,7 +7,7 @@ import ./rules/routes { can_walk }
 import ./rules/tools { Tool, allows, has_target, refusal }
 import ./rules/tower { Tower }
 
-pub fn advise(game: Game) -> Text {
+pub fn advise(game: Game, in_hand: Tool = :lash) -> Text {
   (tower, layout) = (game.tower, game.tower.layout)
   if has_gray_bay(tower) {
     return "A gray bay is cut off, and its poles with it. Lash a way back to it, or undo."
@@ -19,7 +19,7 @@ pub fn advise(game: Game) -> Text {
     :bell => {
       step = toward_clouds(tower, game.site.cloud_floor)
       warning = if is_garden_in_the_way(layout, step) { "A garden carries nothing. " } else { "" }
-      warning + describe(tower, step)
+      warning + describe(tower, step, in_hand)
     }
     :residents if residents.capacity(layout) < goal.need =>
       "You need more residents. Add bedrooms, with gardens beside them and bells nearby."
@@ -51,8 +51,10 @@ type Step =
   | move_up(floor: Int)
   | no_way_up
 
-fn describe(tower: Tower, step: Step) -> Text {
+fn describe(tower: Tower, step: Step, in_hand: Tool) -> Text {
   match step {
+    :first_bay if in_hand != :lash =>
+      "Everything is built from scaffolding. Choose Lash bay, to see where a bay can go."
     :first_bay =>
       "Everything is built from scaffolding. Choose a marked spot, and lash a bay there."
     :first_bedroom => "Choose Bedroom, and put one next to the bay."

@@ -6,8 +6,8 @@ import ./screens
 import ./toolbar { PoleRack, Toolbar }
 
 pub view Footer() {
-  // The advice tries moves, so it's worked out when the game changes, and not as the tower turns.
-  live next_step = advice.advise(play.game)
+  // The advice tries moves, so it's worked out here, and not again as the tower turns.
+  live next_step = advice.advise(play.game, play.tool)
 
   <footer>
     if screens.screen == :watching {

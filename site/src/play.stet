@@ -185,6 +185,7 @@ pub fn redo() {
 
 pub fn start_over() {
   @history.change(edit @game, it => it = Game(it.site))
+  choose(:lash)
   lens.start_over()
   jump()
 }

@@ -23,7 +23,10 @@ const menu_width = 440.0
 const column_width = 320.0
 
 fn Frame.panels(self) -> Panels {
-  if @width > 720.0 { return if @height <= 520.0 { :low } else { :floating } }
+  if @width > 720.0 {
+    return if @height <= 520.0 { :low } else { :floating }
+  }
+
   if @width >= 520.0 and @height <= 480.0 { :column } else { :bars }
 }
 
