@@ -1,5 +1,5 @@
 import random { Rng }
-import ./helpers { garden_out_of_reach }
+import ./helpers { garden_out_of_reach, three_floors }
 import ./rules/cell { Cell }
 import ./rules/master
 import ./rules/sites { Site }
@@ -202,6 +202,34 @@ test "it doesn't say to untie from the top if that would cut off the bay below" 
   game = game_after(:pond, hung_over_the_pond + [Move.whistle])
   expect not game.tower.after(:untie(Cell(2, 0, 1))).can_reach(Cell(2, 0, 0))
   expect advise(game) == "Untie the old bays, starting on floor 1, and stand them on floor 2."
+}
+
+// At Gale Pass, three bays hang in a stack. The only way onto it is from a ledge, at the middle
+// one.
+const hung_under_a_stack: List<Move> = [
+  :lash(Cell(0, 1, 0)), :lash(Cell(0, 1, 1)),
+  :install(:bedroom, Cell(0, 0, 0)), :install(:bedroom, Cell(0, 0, 1)),
+  :install(:ledge, Cell(1, 0, 1)), :untie_all,
+  :lash(Cell(1, 0, 1)), :lash(Cell(1, 0, 2)), :lash(Cell(1, 0, 3)), :lash(Cell(1, 0, 4)),
+  :install(:bedroom, Cell(0, 0, 2)), :install(:bedroom, Cell(0, 0, 3)),
+  :install(:bedroom, Cell(0, 0, 4)), :install(:bedroom, Cell(0, 1, 4)),
+  :install(:ledge, Cell(1, 1, 4)), :untie_all,
+  :lash(Cell(1, 0, 4)), :lash(Cell(1, 0, 3)), :lash(Cell(1, 0, 5)),
+  :install(:bedroom, Cell(0, 0, 5)), :whistle,
+]
+
+test "it doesn't say from the top down if the top bay can go first, but the next one can't" {
+  var game = game_after(:pass, hung_under_a_stack)
+  expect advise(game) == "Untie the old bays, starting on floor 6, and stand them on floor 5."
+  game.play(:untie(Cell(1, 0, 5)))
+  expect advise(game) == "Untie the old bays, starting on floor 4, and stand them on floor 5."
+  for z in [3, 4] { game.play(:untie(Cell(1, 0, z))) }
+  expect game.tower.spare_poles == 16
+}
+
+test "it says from the top down for a plain stack" {
+  expect advise(game_after(:meadow, three_floors + [Move.install(:ledge, Cell(0, 1, 2))]))
+    == "Untie the old bays from the top down, and stand them on floor 3."
 }
 
 fn after_the_first_bell() -> Game {
