@@ -280,6 +280,27 @@ test "it doesn't say to untie for the residents if that would cut off a bay" {
     == "A bay is boxed in, and untying would cut it off. Lash another way to it, or undo."
 }
 
+test "for the residents too, it says where to start if a bay in the middle has to wait" {
+  // This is the master's tower with fewer homes, and then two more that three hung bays keep empty.
+  left_out = [Cell(-1, 0, 8), Cell(-1, 1, 4), Cell(-1, 1, 3), Cell(1, -1, 7), Cell(1, -1, 6)]
+  plan = master.moves_for(:pass).filter(move => {
+    not (move is :install(piece, cell) and (piece == :garden or left_out.has(cell)))
+  })
+
+  game = game_after(
+    :pass,
+    plan + [
+      :lash(Cell(1, 0, 4)), :lash(Cell(1, 0, 5)), :lash(Cell(1, 0, 6)),
+      :install(:bedroom, Cell(0, 1, 6)), :untie_all,
+      :lash(Cell(0, 1, 7)), :install(:bedroom, Cell(1, 0, 7)), :untie_all,
+      :lash(Cell(1, 1, 7)), :lash(Cell(1, 1, 6)), :lash(Cell(1, 1, 8)),
+    ],
+  )
+  expect untying_orders(game).sorted() == [[7, 9, 8], [9, 7, 8]]
+  expect advise(game)
+    == "Scaffolding is keeping 2 bedrooms empty. Untie it, starting on floor 9, once every lantern is caught."
+}
+
 test "the advice never gives up on the master's way to the clouds" {
   site = each(Site.meadow, Site.pond, Site.pass, Site.rocks, Site.moon)
   var game = Game(site)
@@ -463,6 +484,51 @@ test "wherever it says to start untying, a bay can come down and cut off no othe
     var called_down = copy game
     if refusal(game.tower, :whistle) is none { called_down.play(:whistle) }
     expect next_to_untie(called_down)?.floor() == start
+  }
+}
+
+// The floors of the bays, in each order that gets them all down if the crew is called before each.
+fn untying_orders(game: Game) -> List<List<Int>> {
+  if game.tower.layout.bays.is_empty() { return [[]] }
+  var orders = List<List<Int>>()
+  for cell, _ in game.tower.layout.bays {
+    var later = copy game
+    if refusal(later.tower, :whistle) is none { later.play(:whistle) }
+    later.play(:untie(cell)) catch _ { continue }
+    for rest in untying_orders(later) { orders.push([cell.floor()] + rest) }
+  }
+
+  orders
+}
+
+// Checks any order that the advice gives for untying against all the orders that there are.
+fn check_order(game: Game) {
+  words = advise(game)
+  start = words.cut_text("starting on").1
+  if start is none and not words.contains("from the top down") { return }
+
+  orders = untying_orders(game)
+  expect (start is none) == orders.any(floors => floors == floors.sorted().reversed())
+  if start is some(rest) {
+    expect floor_in(rest) == orders.map(floors => floors[0]).max()
+  }
+}
+
+// This game with one more bay, in each place beside, above or below those that it has.
+fn with_another_bay(game: Game) -> List<Game> {
+  bays = game.tower.layout.bays.keys()
+  bays.flat_map(bay => bay.sides() + [bay.above(), bay.below()]).filter_map(cell => {
+    var later = copy game
+    later.play(:lash(cell)) catch _ { return none }
+    later
+  })
+}
+
+test "it says from the top down just when every bay can come down that way" (seed: u32) {
+  // Only these two sites have the poles for three bays, with one of them hung.
+  var rng = random.new(seed)
+  for game in hanging_games(each(Site.pond, Site.pass), edit rng) {
+    for tried in [game] + with_another_bay(game) { check_order(tried) }
   }
 }
 
