@@ -106,7 +106,9 @@ beyond that, so following it may not finish a site.
   still walk to a footing there. It asks for a ledge only if one on that floor would be such a footing.
 - When the poles run out and no ledge would help, it says to restack a spare bay. Failing that, in a gale,
   it says to look for rock, if there's some that's bare, above the lowest bay and no higher than the top one.
-- It says to untie from the top down, unless that would cut off a lower bay. Then it says where to start.
+- It says to untie from the top down only if every bay can come down without going back to a higher floor,
+  with the crew called down as needed. Otherwise it says where to start. Of two bays on one floor, it
+  doesn't say which goes first.
 - It says to untie for the residents' sake only if taking every bay down would meet that goal, and
   otherwise asks for more homes. If a lantern is still loose, it says to catch that first. If a bay is
   boxed in, so that they can't all come down, it says so.
@@ -174,7 +176,7 @@ so is finding one at all.
 - When the step is to put a room, a ledge or a bay on a floor, to untie one bay there for restacking,
   or to take down a garden there, the rules allow that now.
 - When it's to move the bays up, builders could walk to a footing on that floor with no bays. That the old
-  bays can be untied isn't proved, and nor is the order that it gives, which can be wrong (see REVIEWS.md).
+  bays can be untied isn't proved, and nor is the order that it gives.
 - When it's to look for rock, there's some that's bare, above the lowest bay and no higher than the top
   one, though it may be far off.
 
@@ -196,8 +198,9 @@ so is finding one at all.
 - That no move panics, on drawn games and on damaged saves.
 - That the first advice names a marked spot only while there is one, whichever tool is in hand.
 - The rest of the advice, by examples and on drawn games: when it mentions a garden, when it says to take
-  one down and that a room can then go there, that the bays can come down when it says so and which goes
-  first, when to untie after the bell, and that following it upward makes no circle.
+  one down and that a room can then go there, that the bays can come down when it says so, its order for
+  that against every order that works, when to untie after the bell, and that following it upward makes no
+  circle.
 - Which of a tool's spots or pieces are in sight and so get marked, and which cell the pointer means.
 - That the page shows the proved counts and goals, and the figures beside the goals for lanterns and poles.
 - The page: mouse, touch and keys, double clicks on the buttons that go away, undo, and two tabs at once.

@@ -74,11 +74,11 @@ fn describe(tower: Tower, step: Step, in_hand: Tool) -> Text {
   }
 }
 
-// The top bay can't go first if it's the only way to a lower one.
+// A bay has to wait if it's the only way to a lower one.
 fn untying_order(tower: Tower) -> Text {
+  if can_untie_top_down(tower) { return " from the top down" }
   first = first_to_untie(tower) else panic("untying is advised only if every bay can come down")
-  is_top = tower.layout.bays.all((cell, _) => cell.z <= first.z)
-  if is_top { " from the top down" } else { ", starting on floor {first.floor()}" }
+  ", starting on floor {first.floor()}"
 }
 
 fn toward_clouds(tower: Tower, cloud_floor: Int) -> Step {
@@ -212,12 +212,24 @@ fn can_untie_all(tower: Tower) -> Bool {
 
 // The highest bay that such an order can start with.
 fn first_to_untie(tower: Tower) -> Cell? {
+  tower.layout.bays.keys().sorted_by(cell => -cell.z).first_where(cell => {
+    after_untying(tower, cell) is some(later) and can_untie_all(later)
+  })
+}
+
+// Whether there's such an order that never goes back to a higher floor.
+fn can_untie_top_down(tower: Tower) -> Bool {
+  top = tower.layout.bays.map((cell, _) => cell.z).max() else return true
+  tower.layout.bays.any((cell, _) => {
+    cell.z == top and after_untying(tower, cell) is some(later) and can_untie_top_down(later)
+  })
+}
+
+// The tower once the crew has been called down and this bay untied, if it can be.
+fn after_untying(tower: Tower, bay: Cell) -> Tower? {
   // The whistle is refused only if the crew is down already.
   ready = tower.after(:whistle) catch _ { tower }
-  tower.layout.bays.keys().sorted_by(cell => -cell.z).first_where(cell => {
-    later = ready.after(:untie(cell)) catch _ { return false }
-    can_untie_all(later)
-  })
+  ready.after(:untie(bay)) catch _ { none }
 }
 
 // Whether builders could walk to a ledge here with every bay down.
