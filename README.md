@@ -83,8 +83,14 @@ one acts, and so does each quick click on the site itself.
   a click usually can, on the floor or the wall beside a spot, or on any part of a piece that shows.
 - On an upright phone under 390 pixels wide, the buttons down the side can cover one or two spots at the
   left of Gale Pass, until the tower is turned. A window under 520 wide and 470 high may hide more.
-- The advice doesn't plan far. At The Wandering Rocks, following it without an eye on the rocks usually
-  ends in "no way up". It doesn't know of Untie all, so it asks for a way to a gray or boxed-in bay.
+- On an upright touch screen as small as 360 × 568, the closing card covers some of the side buttons.
+- With 24 px text, Untie all is cut off in a window 1024 pixels wide, and off the screen at 844.
+- In high contrast, the chosen tool's name can't be read.
+- Mute doesn't stop closing bells that have begun.
+- A tall tower with no bays up reopens with the view at the ground.
+- Following the advice can end in "no way up" at any site. It often does at Gale Pass, and usually does at
+  The Wandering Rocks, unless you keep an eye on the rocks.
+- The advice doesn't know of Untie all, so it asks for a way to a gray or boxed-in bay.
 - The sites are saved together. If any part of the save can't be read, all five start afresh without a
   word. The old text is kept in the browser, under "bamboo.unread".
 
