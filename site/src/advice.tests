@@ -1,5 +1,5 @@
 import random { Rng }
-import ./helpers { garden_out_of_reach, three_floors }
+import ./rules/examples { game_after, garden_out_of_reach, three_floors }
 import ./rules/cell { Cell }
 import ./rules/master
 import ./rules/sites { Site }
@@ -43,12 +43,6 @@ test "the ledge that's advised is out of the gale" {
   }
 
   expect advise(game).contains("ledge on floor 2")
-}
-
-fn game_after(site: Site, moves: [Move]) -> Game {
-  var game = Game(site)
-  for move in moves { game.play(move) }
-  game
 }
 
 // The way up Heron Meadow, as far as a bay in the clouds.

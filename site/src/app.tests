@@ -1,8 +1,8 @@
 import test_tabs { BrowserTab, css, wait }
 import ./helpers {
-  aim, capped_column, crew_on_ledge, goals, label, open_meadow, open_saved, pixel_of, point, rack,
-  stage, summary, three_floors, use,
+  aim, goals, label, open_meadow, open_saved, pixel_of, point, rack, stage, summary, use,
 }
+import ./rules/examples { capped_column, crew_on_ledge, three_floors, two_floors }
 import ./rules/cell { Cell }
 import ./rules/master
 import ./rules/sites { Site }
@@ -147,10 +147,7 @@ test "the page says to turn the tower when every target is behind it" {
 }
 
 test "a hung bay's price is quoted before it's paid" {
-  tab = open_saved(:meadow, [
-    :lash(Cell(1, 0, 0)), :install(:bedroom, Cell(0, 0, 0)), :lash(Cell(1, 0, 1)),
-    :install(:bedroom, Cell(0, 0, 1)),
-  ])
+  tab = open_saved(:meadow, two_floors)
   point(tab, 0.0, 0.5, 1.5)
   expect label(tab) == "That takes 6 poles, and the yard has 4. Untie a bay."
 

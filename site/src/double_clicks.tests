@@ -1,5 +1,6 @@
 import test_tabs { BrowserTab, css, wait }
-import ./helpers { label, open_by_touch, open_saved, rack, summary, tap_at, three_floors }
+import ./helpers { label, open_by_touch, open_saved, rack, summary, tap_at }
+import ./rules/examples { three_floors }
 import ./rules/cell { Cell }
 import ./rules/master
 import ./rules/tower { Move }

@@ -1,5 +1,6 @@
 import test_tabs { BrowserTab, css, wait }
-import ./helpers { open_meadow, open_saved, pixel_of, point, rack, stage, three_floors }
+import ./helpers { open_meadow, open_saved, pixel_of, point, rack, stage }
+import ./rules/examples { three_floors }
 import ./rules/tools { Tool }
 import ./words
 

@@ -1,5 +1,6 @@
 import test_tabs { BrowserTab, becomes_true, css, wait }
-import ./helpers { open_by_touch, open_meadow, three_floors, windows }
+import ./helpers { open_by_touch, open_meadow, windows }
+import ./rules/examples { three_floors }
 
 with test_tabs
 

@@ -7,30 +7,6 @@ import ./rules/tower { Move }
 
 pub const stage = css("main > canvas")
 
-// At Heron Meadow, a garden is on top of the only room.
-pub const capped_column: List<Move> = [
-  :lash(Cell(1, 0, 0)), :lash(Cell(1, 0, 1)),
-  :install(:bedroom, Cell(0, 0, 0)), :install(:garden, Cell(0, 0, 1)),
-]
-
-// The same, with the bays moved a cell farther off.
-pub const garden_out_of_reach: List<Move> = capped_column
-  + [Move.untie(Cell(1, 0, 1)), :untie(Cell(1, 0, 0)), :lash(Cell(2, 0, 0)), :lash(Cell(2, 0, 1))]
-
-// At Heron Meadow, all of the poles are in a stack of three bays, each outside a bedroom.
-pub const three_floors: List<Move> = [
-  :lash(Cell(1, 0, 0)), :lash(Cell(1, 0, 1)), :lash(Cell(1, 0, 2)),
-  :install(:bedroom, Cell(0, 0, 0)), :install(:bedroom, Cell(0, 0, 1)),
-  :install(:bedroom, Cell(0, 0, 2)),
-]
-
-// At Gale Pass, Bo and Tam are on a ledge by a crag, and the two bays are their only way down.
-pub const crew_on_ledge: List<Move> = [
-  :lash(Cell(-1, -1, 0)), :lash(Cell(-1, -1, 1)),
-  :install(:bell_loft, Cell(-2, -2, 1)), :install(:ledge, Cell(-2, -1, 1)),
-  :lash(Cell(-2, -1, 1)), :untie(Cell(-2, -1, 1)),
-]
-
 pub fn open_meadow() -> BrowserTab { open_saved(:meadow, []) }
 
 // Where a point is drawn at the start of a game in the usual window. This is worked out apart from

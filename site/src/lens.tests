@@ -1,8 +1,7 @@
 // What the panels leave in sight of the site.
 import test_tabs { BoundingBox, BrowserTab, css, wait }
-import ./helpers {
-  crowded, garden_out_of_reach, is_inside, open_by_touch, panels, rack, stage, tap_at, windows,
-}
+import ./helpers { crowded, is_inside, open_by_touch, panels, rack, stage, tap_at, windows }
+import ./rules/examples { game_after, garden_out_of_reach }
 import ./rules/master
 import ./scene/picking
 import ./rules/cell { Cell }
@@ -103,8 +102,7 @@ test "in any window, the panels leave each site's yard and marked spots in sight
 // Taps all over a tall tower and its island with Bedroom, which is refused since no bay is up.
 // Returns where each label was, and the outline of the cell that it was about.
 fn refusals(width: Int, height: Int) -> (BrowserTab, List<(BoundingBox, BoundingBox)>) {
-  var game = Game(:pass)
-  for move in master.moves_for(:pass)[..53] { game.play(move) }
+  game = game_after(:pass, master.moves_for(:pass)[..53])
   (tab, eye) = (open_by_touch(:pass, game.moves, width, height), opening_camera(width, height))
   tab.tap("Bedroom")
 

@@ -1,5 +1,6 @@
 import test_tabs { css, open_tab, wait }
-import ./helpers { capped_column, open_meadow, open_saved, rack, summary, three_floors, use }
+import ./helpers { open_meadow, open_saved, rack, summary, use }
+import ./rules/examples { capped_column, three_floors }
 import ./rules/cell { Cell }
 
 with test_tabs

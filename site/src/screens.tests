@@ -1,5 +1,6 @@
 import test_tabs { BrowserTab, css, open_blank_tab, wait }
-import ./helpers { goals, open_meadow, open_saved, point, rack, stage, summary, three_floors, use }
+import ./helpers { goals, open_meadow, open_saved, point, rack, stage, summary, use }
+import ./rules/examples { nearly_finished_meadow }
 import ./rules/cell { Cell }
 import ./rules/tower { Move }
 
@@ -64,15 +65,7 @@ test "a shorter finish beats the record" {
 }
 
 test "Untie all can finish a site, and the card and the record count each bay as a move" {
-  tab = open_saved(
-    :meadow,
-    three_floors + [
-      :install(:ledge, Cell(0, 1, 2)), :untie_all,
-      :lash(Cell(0, 1, 2)), :lash(Cell(0, 1, 3)), :lash(Cell(0, 1, 4)),
-      :install(:bedroom, Cell(0, 0, 3)), :install(:bedroom, Cell(1, 0, 3)),
-      :install(:bell_loft, Cell(0, 0, 4)),
-    ],
-  )
+  tab = open_saved(:meadow, nearly_finished_meadow)
   expect goals(tab)[1] == "Residents 4 / 8"
   tab.press("u")
   expect goals(tab)[1] == "Residents 8 / 8"

@@ -1,8 +1,11 @@
 // These read pixels back from the canvas, at points that are worked out by hand.
 import test_tabs { BrowserTab, css, open_blank_tab, wait }
 import ./helpers {
-  aim, capped_column, crew_on_ledge, crowded, garden_out_of_reach, goals, is_inside, label,
-  open_meadow, open_saved, pixel_of, point, rack, stage, three_floors, use, windows,
+  aim, crowded, goals, is_inside, label, open_meadow, open_saved, pixel_of, point, rack, stage, use,
+  windows,
+}
+import ./rules/examples {
+  capped_column, crew_on_ledge, garden_out_of_reach, one_door, three_floors, two_floors,
 }
 import ./rules/master
 import ./rules/tower { Move }
@@ -19,15 +22,8 @@ fn color_of(tab: BrowserTab, x: F64, y: F64, z: F64) -> (Int, Int, Int) {
   (seen.r, seen.g, seen.b)
 }
 
-const two_bedrooms: List<Move> = [
-  :lash(Cell(1, 0, 0)),
-  :install(:bedroom, Cell(0, 0, 0)),
-  :lash(Cell(1, 0, 1)),
-  :install(:bedroom, Cell(0, 0, 1)),
-]
-
 test "a window lights up when its own bay comes down, and is shuttered if that goes back" {
-  tab = open_saved(:meadow, two_bedrooms)
+  tab = open_saved(:meadow, two_floors)
   expect color_of(tab, -0.05, 0.5, 1.58) == shutters
   use(tab, "Untie", Cell(1, 0, 1))
   wait(3s)
@@ -53,7 +49,7 @@ test "poles leave the pile, and stand where they were lashed" {
 test "the page won't strand a builder, warns of cutting a bay off, and then draws it gray" {
   tab = open_saved(
     :pass,
-    two_bedrooms + [
+    two_floors + [
       :install(:bedroom, Cell(0, 1, 1)),
       :untie(Cell(1, 0, 1)),
       :lash(Cell(1, 0, 1)),
@@ -158,7 +154,7 @@ test "Take down marks only what can come down, and outlines the piece that's poi
 }
 
 test "a room stays whole until the builder gets there, and then comes apart" {
-  tab = open_saved(:meadow, two_bedrooms + [Move.whistle])
+  tab = open_saved(:meadow, two_floors + [Move.whistle])
   tab.set_frame_rate(20)
   wait(500ms)
   over_roof = color_of(tab, 0.0, 0.0, 2.56)
@@ -177,11 +173,7 @@ test "a room stays whole until the builder gets there, and then comes apart" {
 test "taking down the only door won't strand a builder, and grays a bay until it's put back" {
   set_time_limit(2m)
   (far, door) = (Cell(0, -2, 1), Cell(-2, -1, 1))
-  tab = open_saved(:pass, [
-    :lash(Cell(-1, -1, 0)), :lash(Cell(-1, -1, 1)),
-    :install(:bell_loft, Cell(-2, -2, 1)), :install(:bedroom, Cell(-1, -2, 1)),
-    :install(:ledge, far), :install(:ledge, door), :lash(far),
-  ])
+  tab = open_saved(:pass, one_door)
   use(tab, "Take down", far)
   expect label(tab) == "A bay is on this ledge. Untie it first."
   use(tab, "Take down", door)

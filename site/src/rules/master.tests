@@ -1,3 +1,5 @@
+import ./examples { game_after }
+
 test "the master's moves finish each site, and only with the last one" {
   site = each(Site.meadow, Site.pond, Site.pass, Site.rocks, Site.moon)
   var game = Game(site)
@@ -25,8 +27,6 @@ test "ending the master's game with Untie all finishes it in just as many moves"
   site = each(Site.meadow, Site.pond, Site.pass, Site.rocks, Site.moon)
   moves = moves_for(site)
   last_job = moves.find_last_where(move => move is not :untie(_)) else panic("nothing is built")
-  var game = Game(site)
-  for move in moves[..last_job + 1] { game.play(move) }
-  game.play(:untie_all)
+  game = game_after(site, moves[..last_job + 1] + [Move.untie_all])
   expect game.is_finished() and game.move_count == moves.size
 }

@@ -1,3 +1,4 @@
+import ./examples { game_after }
 import ./game { Game }
 import ./master
 import ./sites { Site }
@@ -46,8 +47,7 @@ test "a misplaced bay can always be untied at once, and costs nothing" (
 
 test "whatever has just been taken down can be put straight back" (site: Site, stage: u8) {
   plan = master.moves_for(site)
-  var game = Game(site)
-  for move in plan[..Int(stage) % plan.size] { game.play(move) }
+  game = game_after(site, plan[..Int(stage) % plan.size])
   for cell in targets(game.tower, :take_down) {
     later = game.tower.after(:take_down(cell)).after(:install(game.tower.layout.pieces[cell], cell))
     expect later.layout == game.tower.layout and later.spare_poles == game.tower.spare_poles

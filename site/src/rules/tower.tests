@@ -1,4 +1,4 @@
-import ./sites { Site }
+import ./examples { capped_column, game_after, one_door }
 
 // Five by five rocks round the origin, with the yard in a corner.
 fn field(poles: Size, take gale_floors: List<Int> = []) -> Tower {
@@ -10,6 +10,7 @@ fn field(poles: Size, take gale_floors: List<Int> = []) -> Tower {
   Tower(Plot { land, yard: Cell(2, 2, 0), poles, gale_floors })
 }
 
+// This goes on from any tower, even one on a field, where there's no game for `game_after` to play.
 fn Tower.after_all(self, moves: [Move]) -> Tower {
   var tower = copy self
   for move in moves { tower = tower.after(move) }
@@ -122,14 +123,9 @@ test "pointless moves are refused" {
   expect field(8).after(:whistle) fails Refusal.crew_is_down
 }
 
-fn built_at(site: Site, moves: [Move]) -> Tower { Tower(site.plot()).after_all(moves) }
-
 test "a garden comes down for no poles, and leaves its cell free for a room" {
   top = Cell(0, 0, 1)
-  tower = built_at(:meadow, [
-    :lash(Cell(1, 0, 0)), :lash(Cell(1, 0, 1)),
-    :install(:bedroom, Cell(0, 0, 0)), :install(:garden, top),
-  ])
+  tower = game_after(:meadow, capped_column).tower
   expect tower.after(:take_down(Cell(0, 0, 0))) fails Refusal.holds_piece(top)
   expect tower.after(:take_down(Cell(1, 0, 1))) fails Refusal.no_piece
 
@@ -140,11 +136,11 @@ test "a garden comes down for no poles, and leaves its cell free for a room" {
 
 test "a bedroom can't be taken down until a bay outside a window has emptied it" {
   home = Cell(0, 0, 0)
-  tower = built_at(:meadow, [
+  tower = game_after(:meadow, [
     :lash(Cell(1, 1, 0)),
     :install(:bedroom, home),
     :install(:garden, Cell(0, 1, 0)),
-  ])
+  ]).tower
   expect tower.after(:take_down(home)) fails Refusal.lived_in
 
   no_garden = tower.after(:take_down(Cell(0, 1, 0)))
@@ -155,12 +151,12 @@ test "a bedroom can't be taken down until a bay outside a window has emptied it"
 
 test "what a piece holds up isn't always next to it, and a room above may stay by jutting" {
   (lower, garden) = (Cell(0, 0, 0), Cell(0, 1, 1))
-  tower = built_at(:meadow, [
+  tower = game_after(:meadow, [
     :lash(Cell(1, 0, 0)), :lash(Cell(1, 0, 1)),
     :install(:bell_loft, Cell(0, -1, 0)), :install(:bedroom, lower),
     :install(:bell_loft, Cell(0, -1, 1)), :install(:bedroom, lower.above()),
     :install(:garden, garden),
-  ])
+  ]).tower
   expect tower.after(:take_down(lower)) fails Refusal.holds_piece(garden)
 
   jutting = tower.after_all([:take_down(garden), :take_down(lower)])
@@ -170,7 +166,7 @@ test "what a piece holds up isn't always next to it, and a room above may stay b
 
 test "a room can't be taken down while a bay hangs from it" {
   (room, hung) = (Cell(-1, 1, 0), Cell(-2, 1, 0))
-  tower = built_at(:meadow, [:lash(Cell(0, 1, 0)), :install(:bedroom, room), :lash(hung)])
+  tower = game_after(:meadow, [:lash(Cell(0, 1, 0)), :install(:bedroom, room), :lash(hung)]).tower
   expect tower.spare_poles == 2
   expect tower.after(:take_down(room)) fails Refusal.holds_bay(hung)
   expect tower.after_all([:untie(hung), :take_down(room)]).spare_poles == 8
@@ -190,22 +186,13 @@ test "a hung bay needs a wall even with a bay beneath it, but any wall will do" 
   expect rehung.layout.bays.get(hung) == :hung
 }
 
-// The only way to the bay on the first ledge is over the second, and through the rooms.
-fn one_door() -> Tower {
-  built_at(:pass, [
-    :lash(Cell(-1, -1, 0)), :lash(Cell(-1, -1, 1)),
-    :install(:bell_loft, Cell(-2, -2, 1)), :install(:bedroom, Cell(-1, -2, 1)),
-    :install(:ledge, Cell(0, -2, 1)), :install(:ledge, Cell(-2, -1, 1)),
-    :lash(Cell(0, -2, 1)),
-  ])
-}
-
 test "a ledge stays while a bay is on it, or it's a builder's only way home" {
   (far, door) = (Cell(0, -2, 1), Cell(-2, -1, 1))
-  expect one_door().after(:take_down(far)) fails Refusal.has_bay_on_it
-  expect one_door().after(:take_down(door)) fails Refusal.strands(0)
+  tower = game_after(:pass, one_door).tower
+  expect tower.after(:take_down(far)) fails Refusal.has_bay_on_it
+  expect tower.after(:take_down(door)) fails Refusal.strands(0)
 
-  cut_off = one_door().after_all([:whistle, :take_down(door)])
+  cut_off = tower.after_all([:whistle, :take_down(door)])
   expect not cut_off.can_reach(far) and cut_off.after(:install(:ledge, door)).can_reach(far)
 }
 
@@ -250,13 +237,13 @@ test "untying all brings home a stack, its poles and its builders, and leaves th
 
 test "untying all leaves a builder who's on the grass where she is" {
   grass = Cell(1, 0, 0)
-  tower = built_at(:meadow, [
+  tower = game_after(:meadow, [
     :lash(grass),
     :lash(Cell(-1, 0, 0)),
     :lash(Cell(0, -1, 0)),
     :untie(grass),
     :untie_all,
-  ])
+  ]).tower
   expect tower.spare_poles == 12 and tower.crew == [grass, Cell(2, 2, 0), Cell(2, 2, 0)]
 }
 
@@ -268,15 +255,16 @@ test "untying all leaves builders on a ledge if there are stairs to go home by" 
 
 test "untying all won't strand a builder on a ledge that only the bays lead to" {
   far = Cell(0, -2, 1)
-  expect one_door().crew[0] == far and one_door().after(:untie_all).crew[0] == one_door().yard
+  tower = game_after(:pass, one_door).tower
+  expect tower.crew[0] == far and tower.after(:untie_all).crew[0] == tower.yard
 
-  on_ledge = one_door().after(:untie(far))
+  on_ledge = tower.after(:untie(far))
   expect on_ledge.after(:untie_all) fails Refusal.strands(0)
   expect on_ledge.after_all([:whistle, :untie_all]).spare_poles == 16
 }
 
 test "untying all takes a bay that's cut off too" {
-  cut_off = one_door().after_all([:whistle, :take_down(Cell(-2, -1, 1))])
+  cut_off = game_after(:pass, one_door + [Move.whistle, :take_down(Cell(-2, -1, 1))]).tower
   expect cut_off.after(:untie(Cell(0, -2, 1))) fails Refusal.no_way_up
   bare = cut_off.after(:untie_all)
   expect bare.layout.bays.is_empty() and bare.spare_poles == 16

@@ -1,3 +1,4 @@
+import ../rules/examples { game_after }
 import ../rules/game { Game }
 import ../rules/master
 import ../rules/sites { Site }
@@ -49,17 +50,9 @@ test "nobody shows at a window until the bay has gone and they've drifted in" {
 }
 
 test "a piece stays in the picture until the builder gets there, and so do its residents" {
-  var game = Game(:meadow), bustle = Bustle()
   (home, garden) = (Cell(0, 0, 0), Cell(0, 1, 0))
-  for move in [
-    Move.lash(Cell(1, 1, 0)),
-    :install(:bedroom, home),
-    :install(:garden, garden),
-    :whistle,
-  ] {
-    game.play(move)
-  }
-
+  moves = [Move.lash(Cell(1, 1, 0)), :install(:bedroom, home), :install(:garden, garden), :whistle]
+  var game = game_after(:meadow, moves), bustle = Bustle()
   done = play(edit game, edit bustle, :take_down(garden), 10.0)
   expect bustle.stride_of(game.tower, 0, 10.0).from == game.tower.yard
   expect bustle.stride_of(game.tower, 0, done).from == Cell(1, 1, 0)
@@ -76,12 +69,9 @@ test "a piece stays in the picture until the builder gets there, and so do its r
 }
 
 test "all the bays come down once the builders are off them, and then the residents drift in" {
-  var game = Game(:meadow), bustle = Bustle()
   home = Cell(-1, 1, 0)
-  for move in [Move.lash(Cell(0, 1, 0)), :install(:bedroom, home), :lash(Cell(-2, 1, 0))] {
-    game.play(move)
-  }
-
+  moves = [Move.lash(Cell(0, 1, 0)), :install(:bedroom, home), :lash(Cell(-2, 1, 0))]
+  var game = game_after(:meadow, moves), bustle = Bustle()
   done = play(edit game, edit bustle, :untie_all, 10.0)
   expect bustle.stride_of(game.tower, 2, 10.0).from == Cell(-2, 1, 0)
   expect bustle.stride_of(game.tower, 2, done).from == game.tower.yard
