@@ -1,9 +1,10 @@
 import test_tabs { BrowserTab, css, wait }
 import ./helpers {
-  aim, goals, label, open_meadow, open_saved, pixel_of, point, rack, stage, summary, use,
+  Pointer, advice_on, aim_at, goals, label, open_meadow, open_saved, pixel_of, point, press_at,
+  rack, saved, stage, summary, text_of, tool_in_hand, use,
 }
-import ./rules/examples { capped_column, crew_on_ledge, three_floors, two_floors }
 import ./rules/cell { Cell }
+import ./rules/examples { capped_column, crew_on_ledge, three_floors, two_floors }
 import ./rules/master
 import ./rules/sites { Site }
 
@@ -57,13 +58,10 @@ test "a finger builds with a tap, is told of a refusal, and does nothing if it's
   tab.finger_down(stage, x, y)
   tab.cancel_touch()
   expect rack(tab) == "12 of 12 poles spare"
-  tab.finger_down(stage, x, y)
-  tab.finger_up()
+  press_at(tab, :finger, stage, (x, y))
   expect rack(tab) == "8 of 12 poles spare" and label(tab) == ""
 
-  (pond_x, pond_y) = pixel_of(-2.0, 2.0, 0.0)
-  tab.finger_down(stage, pond_x, pond_y)
-  tab.finger_up()
+  press_at(tab, :finger, stage, pixel_of(-2.0, 2.0, 0.0))
   expect label(tab).starts_with("A bay needs ground")
 }
 
@@ -123,8 +121,7 @@ test "a right click unties a bay without changing the tool, unless there's a ref
   tab = open_saved(:meadow, [:lash(Cell(1, 0, 0)), :lash(Cell(1, 0, 1)), :lash(Cell(1, 0, 2))])
   point(tab, 1.0, 0.0, 2.5)
   tab.right_click(stage)
-  expect rack(tab) == "4 of 12 poles spare"
-    and tab.texts(css("[aria-pressed=true]")) == ["Lash bay"]
+  expect rack(tab) == "4 of 12 poles spare" and tool_in_hand(tab) == "Lash bay"
   point(tab, 1.0, 0.0, 0.5)
   tab.right_click(stage)
   expect rack(tab) == "4 of 12 poles spare" and label(tab) == "The bay above stands on this one."
@@ -140,10 +137,10 @@ test "the page says to turn the tower when every target is behind it" {
     :install(:ledge, Cell(-1, 1, 1)),
   ])
   tab.click("Ledge")
-  expect tab.has_text(css(".advice"), "out of sight")
+  expect advice_on(tab).contains("out of sight")
   tab.click("Turn the tower")
   wait(2s)
-  expect not tab.has_text(css(".advice"), "out of sight")
+  expect not advice_on(tab).contains("out of sight")
 }
 
 test "a hung bay's price is quoted before it's paid" {
@@ -173,10 +170,10 @@ test "the advice follows the tower through a garden on top, and an undo" {
     :lash(Cell(1, 0, 0)), :install(:bedroom, Cell(0, 0, 0)), :lash(Cell(1, 0, 1)),
   ])
   use(tab, "Garden", Cell(0, 0, 1))
-  expect tab.texts(css(".advice"))
-    == ["A garden carries nothing. Take down the garden on floor 2, and put a room there."]
+  expect advice_on(tab)
+    == "A garden carries nothing. Take down the garden on floor 2, and put a room there."
   tab.click("Undo")
-  expect tab.texts(css(".advice")) == ["Put a room on floor 2, within reach of a bay."]
+  expect advice_on(tab) == "Put a room on floor 2, within reach of a bay."
 }
 
 test "a garden across the only path is refused for that, wherever the crew is" {
@@ -209,9 +206,9 @@ fn open_overlapping_bays() -> BrowserTab {
 // Returns what a click saved, and takes it back.
 fn undone_save(tab: BrowserTab) -> Text? {
   if rack(tab) == "0 of 16 poles spare" { return none }
-  saved = tab.stored(:local, "bamboo")
+  after_click = saved(tab)
   tab.press("ctrl+z")
-  saved
+  after_click
 }
 
 test "with Untie in hand, both buttons do the same, wherever the pointer is" {
@@ -220,9 +217,7 @@ test "with Untie in hand, both buttons do the same, wherever the pointer is" {
   tab.click("Untie")
   var saves = Set<Text?>()
   for y in 320..=545 by 25 {
-    tab.point_at(stage, 640.0, F64(y))
-    tab.pointer_down()
-    tab.pointer_up()
+    press_at(tab, :mouse, stage, (640.0, F64(y)))
     by_left = undone_save(tab)
     tab.right_click(stage)
     expect undone_save(tab) == by_left
@@ -249,12 +244,12 @@ test "Take down removes a garden for no poles, and refuses the bedroom under it"
   use(tab, "Take down", Cell(0, 0, 0))
   expect label(tab) == "It holds up the garden on floor 2."
   expect summary(tab) == "A tower of 2 pieces, with 2 bays and 0 residents"
-  aim(tab, "Take down", Cell(0, 0, 1))
+  aim_at(tab, "Take down", Cell(0, 0, 1))
   expect label(tab) == "Take down the garden on floor 2"
   use(tab, "Take down", Cell(0, 0, 1))
   expect summary(tab) == "A tower of 1 piece, with 2 bays and 0 residents"
   expect rack(tab) == "4 of 12 poles spare"
-  aim(tab, "Bedroom", Cell(0, 0, 1))
+  aim_at(tab, "Bedroom", Cell(0, 0, 1))
   expect label(tab) == "Bedroom on floor 2: room for 1 more"
 }
 
@@ -271,9 +266,7 @@ test "the keys and a finger take a piece down too, and a right click never does"
   expect summary(tab) == "A tower of 2 pieces, with 2 bays and 0 residents"
 
   for (z, pieces, words) in [(0.5, 2, "It holds up the garden on floor 2."), (1.2, 1, "")] {
-    (x, y) = pixel_of(0.0, 0.0, z)
-    tab.finger_down(stage, x, y)
-    tab.finger_up()
+    press_at(tab, :finger, stage, pixel_of(0.0, 0.0, z))
     expect summary(tab).starts_with("A tower of {pieces} piece") and label(tab) == words
   }
 }
@@ -288,13 +281,13 @@ test "a bedroom comes down only once it's empty, and the count follows its garde
   use(tab, "Take down", home)
   expect label(tab) == "Someone lives there. Lash a bay outside a window to empty it."
   expect goals(tab)[1] == "Residents 2 / 8"
-  aim(tab, "Take down", garden)
+  aim_at(tab, "Take down", garden)
   expect label(tab) == "Take down the garden on floor 1: room for 1 fewer"
   use(tab, "Take down", garden)
   expect goals(tab)[1] == "Residents 1 / 8"
   use(tab, "Lash bay", Cell(1, 0, 0))
   expect goals(tab)[1] == "Residents 0 / 8"
-  aim(tab, "Take down", home)
+  aim_at(tab, "Take down", home)
   expect label(tab) == "Take down the bedroom on floor 1: room for 1 fewer"
   use(tab, "Take down", home)
   expect summary(tab) == "A tower of 0 pieces, with 2 bays and 0 residents"
@@ -316,7 +309,7 @@ test "How to play explains Take down, and lists its key" {
   tab.click("How to play")
   expect tab.texts(css(".lessons dt")).has("Take down")
   tab.click("Keyboard")
-  expect tab.texts(css(".help details")).join("").contains("Take down 7")
+  expect text_of(tab, ".help details").contains("Take down 7")
 }
 
 test "U unties a whole stack, lets its residents in, and leaves the tool in hand" {
@@ -326,7 +319,7 @@ test "U unties a whole stack, lets its residents in, and leaves the tool in hand
   tab.press("u")
   expect summary(tab) == "A tower of 3 pieces, with 0 bays and 3 residents"
   expect rack(tab) == "12 of 12 poles spare"
-  expect tab.texts(css("[aria-pressed=true]")) == ["Bedroom"]
+  expect tool_in_hand(tab) == "Bedroom"
 }
 
 test "after Untie all, the keys keep their aim only if the move there is still allowed" {
@@ -355,75 +348,63 @@ test "a click or a tap on Untie all brings a hung bay home too, and the keys sti
 test "at a fresh site, Untie all is disabled, and its key leaves nothing to undo" {
   site = each(Site.meadow, Site.pond, Site.pass, Site.rocks, Site.moon)
   tab = open_saved(site, [])
-  before = (summary(tab), rack(tab), tab.stored(:local, "bamboo"))
+  before = (summary(tab), rack(tab), saved(tab))
   expect tab.is_disabled("Untie all")
   tab.press("u")
-  expect (summary(tab), rack(tab), tab.stored(:local, "bamboo")) == before
+  expect (summary(tab), rack(tab), saved(tab)) == before
   expect tab.is_disabled("Undo")
 }
-
-type Device = keys | mouse | finger
 
 const toolbar = css(".toolbar")
 
 // A step can't name a button that's disabled, but a person can still press its place in the bar.
 fn place_of_untie_all(tab: BrowserTab) -> (F64, F64) {
-  (bar, button) = (tab.bounding_box(toolbar), tab.bounding_box("Untie all"))
-  (button.x - bar.x + 20.0, button.y - bar.y + 20.0)
+  button = tab.bounding_box("Untie all")
+  (button.x + 20.0, button.y + 20.0)
 }
 
-fn try_untie_all(tab: BrowserTab, device: Device) {
-  (x, y) = place_of_untie_all(tab)
-  match device {
-    :keys => tab.press("u")
-    :mouse => {
-      tab.point_at(toolbar, x, y)
-      tab.pointer_down()
-      tab.pointer_up()
-    }
-    :finger => {
-      tab.finger_down(toolbar, x, y)
-      tab.finger_up()
-    }
-  }
+// With no pointer, this uses the key.
+fn ask_to_untie_all(tab: BrowserTab, by: Pointer?) {
+  pointer = by else return tab.press("u")
+  press_at(tab, pointer, toolbar, place_of_untie_all(tab))
 }
 
-fn why_not(tab: BrowserTab) -> Text { tab.texts(css(".untie-all-refusal p")).join("") }
+fn why_not(tab: BrowserTab) -> Text { text_of(tab, ".untie-all-refusal p") }
 
 test "with no bays up, Untie all says so for a while, however it's tried" {
   tab = open_meadow()
-  advice = tab.texts(css(".advice"))
+  advice = advice_on(tab)
   expect why_not(tab) == ""
-  try_untie_all(tab, each(Device.keys, Device.mouse, Device.finger))
+  ask_to_untie_all(tab, each(none, some(:mouse), some(:finger)))
   wait(4s)
-  expect why_not(tab) == "There are no bays to untie." and tab.texts(css(".advice")) == advice
+  expect why_not(tab) == "There are no bays to untie." and advice_on(tab) == advice
   wait(2s)
   expect why_not(tab) == "" and tab.is_disabled("Undo")
 }
 
 test "Untie all says who it would strand and changes nothing, until the crew is called down" {
-  device = each(Device.keys, Device.mouse, Device.finger)
+  pointer: Pointer? = each(none, some(:mouse), some(:finger))
   tab = open_saved(:pass, crew_on_ledge)
-  saved = tab.stored(:local, "bamboo")
-  try_untie_all(tab, device)
+  before = saved(tab)
+  ask_to_untie_all(tab, pointer)
   expect why_not(tab) == "That would strand Bo. Call the crew down first."
-  expect rack(tab) == "8 of 16 poles spare" and tab.stored(:local, "bamboo") == saved
+  expect rack(tab) == "8 of 16 poles spare" and saved(tab) == before
   tab.press("c")
   expect why_not(tab) == ""
-  try_untie_all(tab, device)
+  ask_to_untie_all(tab, pointer)
   expect rack(tab) == "16 of 16 poles spare" and why_not(tab) == ""
 }
 
 test "the tip on Untie all says what it does, or why it can't" {
   tab = open_saved(:pass, crew_on_ledge)
-  (x, y) = place_of_untie_all(tab)
+  ((x, y), bar) = (place_of_untie_all(tab), tab.bounding_box(toolbar))
   for (tip, next_key) in [
     ("That would strand Bo.", "c"),
     ("Unties every bay", "u"),
     ("There are no bays to untie.", "1"),
   ] {
     tab.point_at(stage, 1.0, 1.0)
-    tab.point_at(toolbar, x, y)
+    tab.point_at(toolbar, x - bar.x, y - bar.y)
     wait(500ms)
     expect tab.has_text(css("[role=tooltip]"), tip)
     tab.press(next_key)
@@ -435,7 +416,7 @@ test "How to play explains Untie all and lists its key, which does nothing while
   tab.click("How to play")
   expect tab.texts(css(".lessons dt")).has("Untie all")
   tab.click("Keyboard")
-  expect tab.texts(css(".help details")).join("").contains("Untie all U")
+  expect text_of(tab, ".help details").contains("Untie all U")
   tab.press("u")
   tab.click("Got it")
   expect rack(tab) == "0 of 12 poles spare"

@@ -1,28 +1,18 @@
 import test_tabs { BrowserTab, css, wait }
-import ./helpers { label, open_by_touch, open_saved, rack, summary, tap_at }
-import ./rules/examples { three_floors }
+import ./helpers {
+  Pointer, label, laptop, open_saved, opening_camera, press_at, rack, saved, stage, summary,
+  touch_screen,
+}
 import ./rules/cell { Cell }
+import ./rules/examples { three_floors }
 import ./rules/master
-import ./rules/tower { Move }
 import ./scene/camera { Point }
-import ./scene/viewpoint { Frame }
 
 with test_tabs
 
-fn saved(tab: BrowserTab) -> Text { tab.stored(:local, "bamboo") else "" }
-
-// Presses whatever is at this point of the window.
-fn press_at(tab: BrowserTab, is_touch: Bool, x: F64, y: F64) {
-  front = css(if tab.count(css("dialog")) > 0 { "dialog" } else { "main" })
-  box = tab.bounding_box(front)
-  if is_touch {
-    tab.finger_down(front, x - box.x, y - box.y)
-    tab.finger_up()
-  } else {
-    tab.point_at(front, x - box.x, y - box.y)
-    tab.pointer_down()
-    tab.pointer_up()
-  }
+// A press lands on the dialog while there is one, even outside its box.
+fn frontmost(tab: BrowserTab) -> Text {
+  css(if tab.count(css("dialog")) > 0 { "dialog" } else { "main" })
 }
 
 fn middle_of(tab: BrowserTab, target: Str) -> (F64, F64) {
@@ -34,56 +24,43 @@ test "a double click on Clear it leaves an empty site, and one Undo brings the t
   tab = open_saved(:meadow, three_floors)
   for button in ["Lash bay", "Start over"] { tab.click(button) }
   tab.double_click("Clear it")
-  expect rack(tab) == "12 of 12 poles spare" and saved(tab).contains(`"moves":[]`)
+  expect rack(tab) == "12 of 12 poles spare" and (saved(tab) else "").contains(`"moves":[]`)
   tab.click("Undo")
   expect summary(tab) == "A tower of 3 pieces, with 3 bays and 0 residents"
 }
 
 test "a double tap on a site lashes nothing, and two quick taps on its ground lash two bays" {
-  tab = open_by_touch(:meadow, [], 768, 1024)
+  tab = open_saved(:meadow, [], device: touch_screen(768, 1024))
   tab.tap("Choose a site")
   wait(1s)
-  (x, y) = middle_of(tab, "Gale Pass")
-  press_at(tab, true, x, y)
+  middle = middle_of(tab, "Gale Pass")
+  press_at(tab, :finger, frontmost(tab), middle)
   wait(150ms)
-  press_at(tab, true, x, y)
+  press_at(tab, :finger, frontmost(tab), middle)
   expect rack(tab) == "16 of 16 poles spare"
 
   wait(2s)
-  size = Frame { width: 768.0, height: 1024.0 }
   for east in [1.0, -1.0] {
-    spot = viewpoint.at_ground(size).camera(size).project(Point(east, 0.0, 0.0))
-    tap_at(tab, spot.x, spot.y)
+    spot = opening_camera(768, 1024).project(Point(east, 0.0, 0.0))
+    press_at(tab, :finger, stage, (spot.x, spot.y))
   }
 
   expect rack(tab) == "8 of 16 poles spare" and summary(tab).contains("with 2 bays")
 }
 
-// A mouse, an upright phone, a phone on its side and a tablet.
-const devices = [(false, 1280, 800), (true, 390, 800), (true, 568, 320), (true, 768, 1024)]
-
-fn open_on(device: (Bool, Int, Int), moves: [Move]) -> BrowserTab {
-  (is_touch, width, height) = device
-  tab = if is_touch {
-    open_by_touch(:meadow, moves, width, height)
-  } else {
-    open_saved(:meadow, moves)
-  }
-
-  tab.set_frame_rate(1)
-  tab
-}
+// A laptop, an upright phone, a phone on its side and a tablet.
+const devices = [laptop, touch_screen(390, 800), touch_screen(568, 320), touch_screen(768, 1024)]
 
 // Presses twice, this share of the way across a button. A finger is slow, and not quite steady.
-fn double_press(tab: BrowserTab, is_touch: Bool, button: Str, share: F64) {
+fn double_press(tab: BrowserTab, pointer: Pointer, button: Str, share: F64) {
   wait(1s)
   tab.focus(button)
   box = tab.bounding_box(button)
   (across, down) = (box.width * share, box.height / 2.0)
-  if is_touch {
-    press_at(tab, true, box.x + across, box.y + down)
+  if pointer == :finger {
+    press_at(tab, :finger, frontmost(tab), (box.x + across, box.y + down))
     wait(400ms)
-    press_at(tab, true, box.x + across + 6.0, box.y + down - 6.0)
+    press_at(tab, :finger, frontmost(tab), (box.x + across + 6.0, box.y + down - 6.0))
   } else {
     tab.point_at(button, across, down)
     tab.double_click(button)
@@ -106,12 +83,13 @@ test "a double click on a button makes no move, whether the site or a button is 
   device = devices[each(0..devices.size)]
 
   // There's a bay to untie, a builder to call, a move to undo and poles to lash.
-  tab = open_on(device, [:lash(Cell(-1, 0, 0))])
+  tab = open_saved(:meadow, [:lash(Cell(-1, 0, 0))], device: device)
+  tab.set_frame_rate(1)
   before = saved(tab)
   for (way_there, button) in passing_buttons {
     for share in [0.1, 0.9] {
       for step in way_there { tab.press_in(step, "enter") }
-      double_press(tab, device.0, button, share)
+      double_press(tab, device.pointer, button, share)
       expect (button, saved(tab)) == (button, before)
       if not tab.has_text(css(".goals h1"), "Heron Meadow") {
         for step in ["Choose a site", "Heron Meadow"] { tab.press_in(step, "enter") }
@@ -124,11 +102,12 @@ test "a double click on the closing card makes no move" {
   set_time_limit(3m)
   device = devices[each(0..devices.size)]
   plan = master.moves_for(:meadow)
-  tab = open_on(device, plan)
+  tab = open_saved(:meadow, plan, device: device)
+  tab.set_frame_rate(1)
   for button in ["Keep building", "On to Lantern Pond"] {
     for key in ["ctrl+z", "u"] { tab.press(key) }
     before = saved(tab)
-    double_press(tab, device.0, button, 0.5)
+    double_press(tab, device.pointer, button, 0.5)
     expect (button, saved(tab)) == (button, before)
   }
 }
@@ -139,9 +118,9 @@ test "a press on the site is ignored only within half a second and 40 pixels of 
   for (gap, drift, spare) in [(480ms, 38.0, 12), (520ms, 0.0, 8), (0ms, 42.0, 8)] {
     tab.click("Start over")
     (x, y) = middle_of(tab, "Clear it")
-    press_at(tab, false, x, y)
+    press_at(tab, :mouse, frontmost(tab), (x, y))
     wait(gap)
-    press_at(tab, false, x - drift, y)
+    press_at(tab, :mouse, frontmost(tab), (x - drift, y))
     expect (gap, rack(tab)) == (gap, "{spare} of 12 poles spare")
     tab.press("ctrl+z")
     if spare < 12 { tab.press("ctrl+z") }
@@ -150,11 +129,11 @@ test "a press on the site is ignored only within half a second and 40 pixels of 
 }
 
 test "a tap on the site acts straight after choosing a tool, even right beside the tool" {
-  tab = open_by_touch(:meadow, [:lash(Cell(-2, 0, 0))], 568, 320)
+  tab = open_saved(:meadow, [:lash(Cell(-2, 0, 0))], device: touch_screen(568, 320))
   garden = tab.bounding_box("Garden")
   (x, y) = (garden.x + garden.width - 2.0, garden.y + 4.0)
-  press_at(tab, true, x, y)
-  press_at(tab, true, x + 38.0, y)
+  press_at(tab, :finger, frontmost(tab), (x, y))
+  press_at(tab, :finger, frontmost(tab), (x + 38.0, y))
   expect label(tab) != ""
 }
 
@@ -165,9 +144,9 @@ test "a double click outside How to play closes it, and lashes nothing" {
   for _ in 0..3 { tab.press("i") }
   wait(2s)
   tab.click("How to play")
-  for _ in 0..2 { press_at(tab, false, 1042.0, 513.0) }
+  for _ in 0..2 { press_at(tab, :mouse, frontmost(tab), (1042.0, 513.0)) }
   expect tab.count(css("dialog")) == 0 and rack(tab) == "12 of 12 poles spare"
   wait(1s)
-  press_at(tab, false, 1042.0, 513.0)
+  press_at(tab, :mouse, frontmost(tab), (1042.0, 513.0))
   expect rack(tab) == "8 of 12 poles spare"
 }

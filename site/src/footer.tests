@@ -1,5 +1,8 @@
-import test_tabs { BrowserTab, css, wait }
-import ./helpers { open_meadow, open_saved, pixel_of, point, rack, stage }
+import test_tabs { BrowserTab, wait }
+import ./helpers {
+  advice_on, color_of, open_meadow, open_saved, pixel_of, press_at, rack, stage, tool_in_hand,
+  white,
+}
 import ./rules/examples { three_floors }
 import ./rules/tools { Tool }
 import ./words
@@ -9,24 +12,16 @@ with test_tabs
 const lash_there =
   "Everything is built from scaffolding. Choose a marked spot, and lash a bay there."
 
-fn advice_on(tab: BrowserTab) -> Text { tab.texts(css(".advice")).join("") }
-
 // Whether the spot at (1, 0) on the first floor is marked.
-fn has_marker(tab: BrowserTab) -> Bool {
-  (x, y) = pixel_of(1.0, 0.0, 0.0)
-  seen = tab.color_at(stage, x, y)
-  (seen.r, seen.g, seen.b) == (255, 255, 255)
-}
+fn has_marker(tab: BrowserTab) -> Bool { color_of(tab, 1.0, 0.0, 0.0) == white }
 
 test "Start over puts Lash bay in hand, and marks the spots for it" {
   tab = open_saved(:meadow, three_floors)
   for button in ["Bedroom", "Start over", "Clear it"] { tab.click(button) }
-  expect tab.texts(css("[aria-pressed=true]")) == ["Lash bay"] and advice_on(tab) == lash_there
+  expect tool_in_hand(tab) == "Lash bay" and advice_on(tab) == lash_there
   wait(2s)
   expect has_marker(tab)
-  point(tab, 1.0, 0.0, 0.0)
-  tab.pointer_down()
-  tab.pointer_up()
+  press_at(tab, :mouse, stage, pixel_of(1.0, 0.0, 0.0))
   expect rack(tab) == "8 of 12 poles spare"
 }
 

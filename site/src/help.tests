@@ -1,5 +1,5 @@
 import test_tabs { BrowserTab, becomes_true, css, wait }
-import ./helpers { open_by_touch, open_meadow, windows }
+import ./helpers { Device, open_meadow, open_saved, touch_screen, windows }
 import ./rules/examples { three_floors }
 
 with test_tabs
@@ -18,9 +18,13 @@ fn is_at_start(tab: BrowserTab) -> Bool {
 
 test "How to play opens at its title, and does again after it's been read to the end" {
   set_time_limit(2m)
-  (width, height, is_touch) = each((390, 800, true), (844, 390, true), (1366, 650, false))
-  tab = if is_touch { open_by_touch(:meadow, [], width, height) } else { open_meadow() }
-  tab.resize(width, height)
+  device = each(touch_screen(390, 800), touch_screen(844, 390), Device {
+    pointer: :mouse,
+    width: 1366,
+    height: 650,
+  })
+
+  (tab, is_touch) = (open_saved(:meadow, [], device: device), device.pointer == :finger)
   for _ in 0..2 {
     if is_touch { tab.tap("How to play") } else { tab.click("How to play") }
     wait(1s)
@@ -35,7 +39,7 @@ test "How to play opens at its title, and does again after it's been read to the
 
 test "in any window, each thing that can scroll opens at its heading" {
   set_time_limit(4m)
-  tab = open_by_touch(:meadow, three_floors, 1280, 800)
+  tab = open_saved(:meadow, three_floors, device: touch_screen(1280, 800))
   tab.set_frame_rate(1)
   var scrolled = List<(Int, Int, Str)>()
   for (width, height) in windows {

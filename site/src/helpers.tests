@@ -1,18 +1,61 @@
-// Steps that the page tests share.
+// What the page tests share: ways to open the page, to act on it, and to read it back.
 import json
 import test_tabs { BoundingBox, BrowserTab, css, open_blank_tab, wait }
 import ./rules/cell { Cell }
 import ./rules/sites { Site }
 import ./rules/tower { Move }
+import ./scene/camera { Camera }
+import ./scene/viewpoint { Frame }
 
 pub const stage = css("main > canvas")
 
+pub type Pointer = mouse | finger
+
+pub data Device { pointer: Pointer, width: Int, height: Int }
+
+pub const laptop = Device { pointer: :mouse, width: 1280, height: 800 }
+
+// Buttons are larger on these.
+pub fn touch_screen(width: Int, height: Int) -> Device {
+  Device { pointer: :finger, width, height }
+}
+
+// Opens a site with these moves already saved there.
+pub fn open_saved(site: Site, moves: [Move], device: Device = laptop) -> BrowserTab {
+  tab = open_blank_tab()
+  if device.pointer == :finger { tab.add_touch_screen() }
+  tab.resize(device.width, device.height)
+  tab.set_frame_rate(4)
+  list = json.encode(List.filled_by(moves.size, i => moves[i]))
+  tab.store(:local, "bamboo", `{"records":[[` + json.encode(site) + `,{"moves":` + list + "}]]}")
+  tab.visit("/")
+  tab.click(site.title)
+  wait(500ms)
+  tab
+}
+
 pub fn open_meadow() -> BrowserTab { open_saved(:meadow, []) }
 
-// Where a point is drawn at the start of a game in the usual window. This is worked out apart from
-// the camera: a cell is 800 / 11 pixels wide, and the third floor is 43% of the way down.
+pub fn reload_meadow(tab: BrowserTab) {
+  tab.reload()
+  tab.click("Heron Meadow")
+}
+
+pub fn watch_the_master(tab: BrowserTab) {
+  tab.click("How to play")
+  tab.click("Watch the master build this site")
+}
+
+// Where a point is drawn at the start of a game on the laptop. This is worked out apart from the
+// camera: a cell is 800 / 11 pixels wide, and the third floor is 43% of the way down.
 pub fn pixel_of(x: F64, y: F64, z: F64) -> (F64, F64) {
   (640.0 + (x - y) * 51.43, 344.0 + (x + y) * 25.71 - (z - 2.0) * 69.09)
+}
+
+// In other windows, the tests ask the code where a fresh site is drawn.
+pub fn opening_camera(width: Int, height: Int) -> Camera {
+  size = Frame { width: F64(width), height: F64(height) }
+  viewpoint.at_ground(size).camera(size)
 }
 
 pub fn point(tab: BrowserTab, x: F64, y: F64, z: F64) {
@@ -20,57 +63,62 @@ pub fn point(tab: BrowserTab, x: F64, y: F64, z: F64) {
   tab.point_at(stage, across, down)
 }
 
+// Clicks or taps this point of the window. It fails if something else covers the target there.
+pub fn press_at(tab: BrowserTab, pointer: Pointer, target: Str, at: (F64, F64)) {
+  box = tab.bounding_box(target)
+  (x, y) = (at.0 - box.x, at.1 - box.y)
+  match pointer {
+    :mouse => {
+      tab.point_at(target, x, y)
+      tab.pointer_down()
+      tab.pointer_up()
+    }
+    :finger => {
+      tab.finger_down(target, x, y)
+      tab.finger_up()
+    }
+  }
+}
+
 // Chooses a tool, and points at this cell: at the middle of a bay to untie, or else at its floor.
-pub fn aim(tab: BrowserTab, tool: Str, cell: Cell) {
+pub fn aim_at(tab: BrowserTab, tool: Str, cell: Cell) {
   tab.click(tool)
   point(tab, F64(cell.x), F64(cell.y), F64(cell.z) + if tool == "Untie" { 0.5 } else { 0.0 })
 }
 
 pub fn use(tab: BrowserTab, tool: Str, cell: Cell) {
-  aim(tab, tool, cell)
+  aim_at(tab, tool, cell)
   tab.pointer_down()
   tab.pointer_up()
 }
 
-pub fn tap_at(tab: BrowserTab, x: F64, y: F64) {
-  tab.finger_down(stage, x, y)
-  tab.finger_up()
-}
+// This is empty if there's no such element.
+pub fn text_of(tab: BrowserTab, selector: Str) -> Text { tab.texts(css(selector)).join("") }
 
-pub fn label(tab: BrowserTab) -> Text { tab.texts(css(".cursor-label")).join("") }
+pub fn label(tab: BrowserTab) -> Text { text_of(tab, ".cursor-label") }
 
-pub fn rack(tab: BrowserTab) -> Text { tab.texts(css(".rack p")).join("") }
+pub fn rack(tab: BrowserTab) -> Text { text_of(tab, ".rack p") }
+
+pub fn advice_on(tab: BrowserTab) -> Text { text_of(tab, ".advice") }
+
+pub fn tool_in_hand(tab: BrowserTab) -> Text { text_of(tab, "[aria-pressed=true]") }
 
 pub fn summary(tab: BrowserTab) -> Text { tab.name_of(stage) }
 
 pub fn goals(tab: BrowserTab) -> List<Text> { tab.texts(css(".goals li")) }
 
-// Opens a site with these moves already saved there.
-pub fn open_saved(site: Site, moves: [Move]) -> BrowserTab { load(open_blank_tab(), site, moves) }
+// What the list of sites says beside each one.
+pub fn standings(tab: BrowserTab) -> List<Text> { tab.texts(css(".standing")) }
 
-// The same, on a touch screen of this size, where buttons are larger.
-pub fn open_by_touch(site: Site, moves: [Move], width: Int, height: Int) -> BrowserTab {
-  tab = open_blank_tab()
-  tab.add_touch_screen()
-  tab.resize(width, height)
-  load(tab, site, moves)
-}
+pub fn saved(tab: BrowserTab) -> Text? { tab.stored(:local, "bamboo") }
 
-fn load(tab: BrowserTab, site: Site, moves: [Move]) -> BrowserTab {
-  tab.set_frame_rate(4)
-  tab.store(
-    :local,
-    "bamboo",
-    `{"records":[[`
-      + json.encode(site)
-      + `,{"moves":`
-      + json.encode(List.filled_by(moves.size, i => moves[i]))
-      + "}]]}",
-  )
-  tab.visit("/")
-  tab.click(site.title)
-  wait(500ms)
-  tab
+pub const white = (255, 255, 255)
+
+// The canvas's color where `pixel_of` puts this point.
+pub fn color_of(tab: BrowserTab, x: F64, y: F64, z: F64) -> (Int, Int, Int) {
+  (across, down) = pixel_of(x, y, z)
+  seen = tab.color_at(stage, across, down)
+  (seen.r, seen.g, seen.b)
 }
 
 // Common screens, and both sides of each size at which style.css changes the layout.

@@ -1,23 +1,21 @@
 // What the panels leave in sight of the site.
 import test_tabs { BoundingBox, BrowserTab, css, wait }
-import ./helpers { crowded, is_inside, open_by_touch, panels, rack, stage, tap_at, windows }
-import ./rules/examples { game_after, garden_out_of_reach }
-import ./rules/master
-import ./scene/picking
+import ./helpers {
+  crowded, is_inside, open_saved, opening_camera, panels, press_at, rack, saved, stage,
+  touch_screen, windows,
+}
 import ./rules/cell { Cell }
+import ./rules/examples { game_after, garden_out_of_reach }
 import ./rules/game { Game }
+import ./rules/master
 import ./rules/sites { Site }
 import ./rules/tools
 import ./scene/camera { Camera, Pixel, Point }
+import ./scene/picking
 
 with test_tabs
 
 const sideways_phones = [(568, 320), (640, 360), (667, 375)]
-
-fn opening_camera(width: Int, height: Int) -> Camera {
-  size = Frame { width: F64(width), height: F64(height) }
-  viewpoint.at_ground(size).camera(size)
-}
 
 // The box round a square on a cell's floor, which is `half` from its middle to each side.
 fn box_of(eye: Camera, cell: Cell, half: F64) -> BoundingBox {
@@ -43,20 +41,22 @@ fn out_of_sight(tab: BrowserTab, eye: Camera, site: Site) -> List<Cell> {
 
 test "on a phone on its side, Lantern Pond opens in sight, and a tap lashes a bay" {
   (width, height) = sideways_phones[each(0..sideways_phones.size)]
-  (tab, eye) = (open_by_touch(:pond, [], width, height), opening_camera(width, height))
+  tab = open_saved(:pond, [], device: touch_screen(width, height))
+  eye = opening_camera(width, height)
   expect tools.targets(Game(:pond).tower, :lash).count(cell => is_marked(tab, eye, cell)) == 10
   expect out_of_sight(tab, eye, :pond) == []
 
   spot = eye.project(Point(1.0, 0.0, 0.0))
-  tap_at(tab, spot.x, spot.y)
+  press_at(tab, :finger, stage, (spot.x, spot.y))
   expect rack(tab) == "10 of 14 poles spare"
-  expect (tab.stored(:local, "bamboo") else "").contains(`[{"lash":{"x":1,"y":0,"z":0}}]`)
+  expect (saved(tab) else "").contains(`[{"lash":{"x":1,"y":0,"z":0}}]`)
 }
 
 test "on a phone on its side, each site opens with its yard and its marked spots in sight" {
   set_time_limit(2m)
   (width, height) = sideways_phones[each(0..sideways_phones.size)]
-  (tab, eye) = (open_by_touch(:meadow, [], width, height), opening_camera(width, height))
+  tab = open_saved(:meadow, [], device: touch_screen(width, height))
+  eye = opening_camera(width, height)
   for site in Site.all {
     reopen(tab, site)
     tower = Game(site).tower
@@ -77,7 +77,7 @@ test "in any window, the panels leave each site's yard and marked spots in sight
   set_time_limit(3m)
 
   // Every site opens with the same view, and none has larger panels than the pass.
-  tab = open_by_touch(:pass, [], 1280, 800)
+  tab = open_saved(:pass, [], device: touch_screen(1280, 800))
   tab.set_frame_rate(1)
   var hidden = List<(Int, Int, Site, Int)>()
   for (width, height) in windows {
@@ -103,7 +103,8 @@ test "in any window, the panels leave each site's yard and marked spots in sight
 // Returns where each label was, and the outline of the cell that it was about.
 fn refusals(width: Int, height: Int) -> (BrowserTab, List<(BoundingBox, BoundingBox)>) {
   game = game_after(:pass, master.moves_for(:pass)[..53])
-  (tab, eye) = (open_by_touch(:pass, game.moves, width, height), opening_camera(width, height))
+  tab = open_saved(:pass, game.moves, device: touch_screen(width, height))
+  eye = opening_camera(width, height)
   tab.tap("Bedroom")
 
   covers = panels(tab)
@@ -117,7 +118,7 @@ fn refusals(width: Int, height: Int) -> (BrowserTab, List<(BoundingBox, Bounding
     }
 
     cell = picking.pick(eye, game.tower.layout, :bedroom, [], at) else continue
-    tap_at(tab, at.x, at.y)
+    press_at(tab, :finger, stage, (at.x, at.y))
     (floor, ceiling) = (box_of(eye, cell, 0.5), box_of(eye, cell.above(), 0.5))
     outline = BoundingBox { ..ceiling, height: floor.y + floor.height - ceiling.y }
     found.push((tab.bounding_box(css(".cursor-label.refused")), outline))
@@ -152,7 +153,7 @@ test "on a phone on its side, a refusal keeps off its spot and the panels" {
 
 test "on a phone on its side, the panels fit a touch screen, and each button fits a finger" {
   set_time_limit(2m)
-  tab = open_by_touch(:pass, garden_out_of_reach, 568, 320)
+  tab = open_saved(:pass, garden_out_of_reach, device: touch_screen(568, 320))
   expect crowded(tab, sideways_phones) == []
   for (width, height) in sideways_phones {
     tab.resize(width, height)
@@ -172,7 +173,7 @@ test "on a phone on its side, the closing card fits a touch screen" {
 
   // The button after this site has the longest name.
   moves = master.moves_for(:rocks)
-  tab = open_by_touch(:rocks, moves[..moves.size - 1], 568, 320)
+  tab = open_saved(:rocks, moves[..moves.size - 1], device: touch_screen(568, 320))
   tab.press("u")
   wait(1s)
   expect tab.is_visible("On to Ten Poles to the Moon") and crowded(tab, sideways_phones) == []

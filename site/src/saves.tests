@@ -1,7 +1,7 @@
-import test_tabs { css, open_tab, wait }
-import ./helpers { open_meadow, open_saved, rack, summary, use }
-import ./rules/examples { capped_column, three_floors }
+import test_tabs
+import ./helpers { open_meadow, open_saved, rack, reload_meadow, standings, summary, use }
 import ./rules/cell { Cell }
+import ./rules/examples { capped_column, three_floors }
 
 with test_tabs
 
@@ -11,8 +11,7 @@ test "a tower outlasts a reload, and so does its undo" {
   use(tab, "Garden", Cell(0, 0, 0))
   use(tab, "Garden", Cell(0, 1, 0))
   tab.click("Undo")
-  tab.reload()
-  tab.click("Heron Meadow")
+  reload_meadow(tab)
   expect summary(tab) == "A tower of 1 piece, with 1 bay and 0 residents"
   tab.click("Undo")
   expect summary(tab) == "A tower of 0 pieces, with 1 bay and 0 residents"
@@ -25,8 +24,7 @@ test "taking a piece down is one move, which is undone, redone and saved" {
   expect summary(tab) == "A tower of 2 pieces, with 2 bays and 0 residents"
   tab.click("Redo")
   expect summary(tab) == "A tower of 1 piece, with 2 bays and 0 residents"
-  tab.reload()
-  tab.click("Heron Meadow")
+  reload_meadow(tab)
   expect summary(tab) == "A tower of 1 piece, with 2 bays and 0 residents"
   tab.click("Undo")
   expect summary(tab) == "A tower of 2 pieces, with 2 bays and 0 residents"
@@ -41,8 +39,7 @@ test "Untie all is one step to undo and redo, and still one to undo after a relo
   expect (summary(tab), rack(tab)) == up
   tab.click("Redo")
   expect (summary(tab), rack(tab)) == down
-  tab.reload()
-  tab.click("Heron Meadow")
+  reload_meadow(tab)
   expect (summary(tab), rack(tab)) == down
   tab.click("Undo")
   expect (summary(tab), rack(tab)) == up
@@ -53,12 +50,10 @@ test "Untie all is one step to undo and redo, and still one to undo after a relo
 test "a redo and a fresh start are saved, as a move is" {
   tab = open_saved(:meadow, [:lash(Cell(1, 0, 0)), :lash(Cell(1, 0, 1))])
   for button in ["Undo", "Undo", "Redo"] { tab.click(button) }
-  tab.reload()
-  tab.click("Heron Meadow")
+  reload_meadow(tab)
   expect rack(tab) == "8 of 12 poles spare"
   for button in ["Start over", "Clear it"] { tab.click(button) }
-  tab.reload()
-  tab.click("Heron Meadow")
+  reload_meadow(tab)
   expect rack(tab) == "12 of 12 poles spare"
 }
 
@@ -89,7 +84,7 @@ test "a save from before Take down opens with the same tower and the same record
   tab = open_meadow()
   tab.store(:local, "bamboo", earlier_save)
   tab.reload()
-  expect tab.texts(css(".standing"))[0] == "Best: 22 moves"
+  expect standings(tab)[0] == "Best: 22 moves"
   tab.click("Continue at Heron Meadow")
   expect summary(tab) == "A tower of 2 pieces, with 1 bay and 0 residents"
   expect rack(tab) == "8 of 12 poles spare" and tab.is_disabled("Call crew")
@@ -100,7 +95,7 @@ test "a save from before Untie all opens, with a piece that was taken down" {
   save = earlier_save.replace(`"whistle"`, `{"take_down":{"x":0,"y":1,"z":0}}`)
   tab.store(:local, "bamboo", save)
   tab.reload()
-  expect tab.texts(css(".standing"))[0] == "Best: 22 moves"
+  expect standings(tab)[0] == "Best: 22 moves"
   tab.click("Continue at Heron Meadow")
   expect summary(tab) == "A tower of 1 piece, with 1 bay and 0 residents"
 }
@@ -108,8 +103,7 @@ test "a save from before Untie all opens, with a piece that was taken down" {
 test "a save that can't be read gives a fresh game" {
   tab = open_meadow()
   tab.store(:local, "bamboo", "\{not json")
-  tab.reload()
-  tab.click("Heron Meadow")
+  reload_meadow(tab)
   use(tab, "Lash bay", Cell(1, 0, 0))
   expect rack(tab) == "8 of 12 poles spare"
 }
@@ -135,8 +129,7 @@ test "the game goes on when the storage is full" {
 test "muting is remembered" {
   tab = open_meadow()
   tab.click("Mute")
-  tab.reload()
-  tab.click("Heron Meadow")
+  reload_meadow(tab)
   tab.click("Unmute")
   expect tab.is_visible("Mute")
 }

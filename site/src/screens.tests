@@ -1,7 +1,10 @@
 import test_tabs { BrowserTab, css, open_blank_tab, wait }
-import ./helpers { goals, open_meadow, open_saved, point, rack, stage, summary, use }
-import ./rules/examples { nearly_finished_meadow }
+import ./helpers {
+  Pointer, goals, open_meadow, open_saved, press_at, rack, saved, stage, standings, summary, use,
+  watch_the_master,
+}
 import ./rules/cell { Cell }
+import ./rules/examples { nearly_finished_meadow }
 import ./rules/tower { Move }
 
 with test_tabs
@@ -26,8 +29,7 @@ test "finishing a site is celebrated, recorded, and leads on to the next" {
   tab.click("On to Lantern Pond")
   expect rack(tab) == "14 of 14 poles spare" and goals(tab)[2] == "Lanterns caught 0 / 3"
   tab.click("Choose a site")
-  expect tab.texts(css(".standing"))
-    == ["Best: 22 moves", "14 poles", "16 poles", "12 poles", "10 poles"]
+  expect standings(tab) == ["Best: 22 moves", "14 poles", "16 poles", "12 poles", "10 poles"]
 }
 
 test "the tools rest while the closing card is up, and building on doesn't spoil the record" {
@@ -50,7 +52,7 @@ test "taking the bell down undoes that goal, and the record stays" {
   tab.press("f")
   expect not tab.texts(css(".goals .met span")).has("Bell in the clouds")
   tab.click("Choose a site")
-  expect tab.texts(css(".standing"))[0] == "Best: 22 moves"
+  expect standings(tab)[0] == "Best: 22 moves"
 }
 
 test "a shorter finish beats the record" {
@@ -61,7 +63,7 @@ test "a shorter finish beats the record" {
   expect tab.has_text(css(".closing p"), "in 23 moves")
   for key in ["ctrl+z", "ctrl+z", "up", "f"] { tab.press(key) }
   tab.click("Choose a site")
-  expect tab.texts(css(".standing"))[0] == "Best: 22 moves"
+  expect standings(tab)[0] == "Best: 22 moves"
 }
 
 test "Untie all can finish a site, and the card and the record count each bay as a move" {
@@ -78,7 +80,7 @@ test "Untie all can finish a site, and the card and the record count each bay as
   expect tab.texts(css(".closing p"))
     == ["You finished in 21 moves, and lashed 7 bays from the same 12 poles. Your best is 19."]
   tab.click("Choose a site")
-  expect tab.texts(css(".standing"))[0] == "Best: 19 moves"
+  expect standings(tab)[0] == "Best: 19 moves"
 }
 
 test "the title's tower can't be built on, and is never saved" {
@@ -90,7 +92,7 @@ test "the title's tower can't be built on, and is never saved" {
   for key in ["2", "up", "f", "u", "ctrl+z"] { tab.press(key) }
   expect summary(tab) == before
   wait(3s)
-  expect summary(tab) != before and tab.stored(:local, "bamboo") is none
+  expect summary(tab) != before and saved(tab) is none
   tab.click("Start building")
   wait(2s)
   expect summary(tab) == "A tower of 0 pieces, with 0 bays and 0 residents"
@@ -98,48 +100,41 @@ test "the title's tower can't be built on, and is never saved" {
 
 test "watching the master leaves the player's own tower as it was" {
   tab = open_saved(:meadow, [:lash(Cell(-1, 0, 0))])
-  tab.click("How to play")
-  tab.click("Watch the master build this site")
+  watch_the_master(tab)
   wait(4500ms)
   expect summary(tab) == "A tower of 3 pieces, with 1 bay and 1 resident"
   tab.click("Back to my tower")
   wait(2s)
   expect summary(tab) == "A tower of 0 pieces, with 1 bay and 0 residents"
   tab.click("Choose a site")
-  expect tab.is_visible("Continue at Heron Meadow")
-    and tab.texts(css(".standing"))[0] == "Under way"
+  expect tab.is_visible("Continue at Heron Meadow") and standings(tab)[0] == "Under way"
 }
 
 // A change to the tower that's on show would be saved over the player's own.
 test "no key, click or tap changes the master's tower or the save" {
   set_time_limit(2m)
   tab = open_saved(:meadow, [:lash(Cell(-1, 0, 0))])
-  tab.click("How to play")
-  tab.click("Watch the master build this site")
+  watch_the_master(tab)
   wait(4500ms)
-  before = (summary(tab), tab.stored(:local, "bamboo"))
+  before = (summary(tab), saved(tab))
   for key in ["c", "u", "up", "f", "ctrl+z", "ctrl+shift+z"] {
     tab.press(key)
-    expect (summary(tab), tab.stored(:local, "bamboo")) == before
+    expect (summary(tab), saved(tab)) == before
   }
 
   // This column of pixels crosses the master's bay, and open ground on both sides of it.
   for y in 400..=600 by 40 {
     tab.point_at(stage, 690.0, F64(y))
     tab.right_click(stage)
-    tab.pointer_down()
-    tab.pointer_up()
-    tab.finger_down(stage, 690.0, F64(y))
-    tab.finger_up()
-    expect (summary(tab), tab.stored(:local, "bamboo")) == before
+    for pointer in Pointer.all { press_at(tab, pointer, stage, (690.0, F64(y))) }
+    expect (summary(tab), saved(tab)) == before
   }
 }
 
 test "a move in another tab doesn't interrupt the master" {
   set_time_limit(2m)
   (watcher, builder) = (open_meadow(), open_meadow())
-  watcher.click("How to play")
-  watcher.click("Watch the master build this site")
+  watch_the_master(watcher)
   wait(4500ms)
   use(builder, "Lash bay", Cell(-1, 0, 0))
   expect summary(watcher) == "A tower of 3 pieces, with 1 bay and 1 resident"
@@ -161,8 +156,7 @@ test "starting over asks first, and can be undone" {
 
 test "the master waits while the tab is hidden" {
   tab = open_meadow()
-  tab.click("How to play")
-  tab.click("Watch the master build this site")
+  watch_the_master(tab)
   tab.hide()
   wait(1m)
   tab.show()

@@ -1,8 +1,8 @@
 // These read pixels back from the canvas, at points that are worked out by hand.
-import test_tabs { BrowserTab, css, open_blank_tab, wait }
+import test_tabs { BrowserTab, css, wait }
 import ./helpers {
-  aim, crowded, goals, is_inside, label, open_meadow, open_saved, pixel_of, point, rack, stage, use,
-  windows,
+  advice_on, aim_at, color_of, crowded, goals, is_inside, label, open_meadow, open_saved, rack,
+  stage, use, watch_the_master, white, windows,
 }
 import ./rules/examples {
   capped_column, crew_on_ledge, garden_out_of_reach, one_door, three_floors, two_floors,
@@ -15,12 +15,6 @@ with test_tabs
 const lamplight = (255, 212, 119)
 const shutters = (85, 88, 110)
 const fresh_cane = (230, 211, 90)
-
-fn color_of(tab: BrowserTab, x: F64, y: F64, z: F64) -> (Int, Int, Int) {
-  (across, down) = pixel_of(x, y, z)
-  seen = tab.color_at(stage, across, down)
-  (seen.r, seen.g, seen.b)
-}
 
 test "a window lights up when its own bay comes down, and is shuttered if that goes back" {
   tab = open_saved(:meadow, two_floors)
@@ -68,8 +62,7 @@ test "the page won't strand a builder, warns of cutting a bay off, and then draw
   use(tab, "Untie", Cell(1, 0, 1))
   tab.hover("Untie")
   wait(2s)
-  expect rack(tab) == "6 of 16 poles spare"
-    and tab.has_text(css(".advice"), "A gray bay is cut off")
+  expect rack(tab) == "6 of 16 poles spare" and advice_on(tab).contains("A gray bay is cut off")
   expect color_of(tab, 0.61, 1.39, 1.55) == (153, 152, 160)
 }
 
@@ -128,16 +121,14 @@ test "Untie all brings the bays back into view, so that they're seen coming down
 }
 
 test "the markers are where the chosen tool can be used" {
-  marker = (255, 255, 255)
   tab = open_saved(:meadow, [:lash(Cell(-1, -1, 0))])
-  expect color_of(tab, 1.0, 0.0, 0.0) == marker
+  expect color_of(tab, 1.0, 0.0, 0.0) == white
   tab.press("3")
   wait(500ms)
-  expect color_of(tab, 1.0, 0.0, 0.0) != marker and color_of(tab, 0.0, 0.0, 0.0) == marker
+  expect color_of(tab, 1.0, 0.0, 0.0) != white and color_of(tab, 0.0, 0.0, 0.0) == white
 }
 
 test "Take down marks only what can come down, and outlines the piece that's pointed at" {
-  white = (255, 255, 255)
   red = (232, 52, 28)
   tab = open_saved(:meadow, capped_column)
   expect color_of(tab, 0.0, 0.0, 1.2) != white
@@ -147,7 +138,7 @@ test "Take down marks only what can come down, and outlines the piece that's poi
   expect color_of(tab, 0.1, 0.5, 1.0) != white
 
   for (z, ink) in [(1, white), (0, red)] {
-    aim(tab, "Take down", Cell(0, 0, z))
+    aim_at(tab, "Take down", Cell(0, 0, z))
     wait(500ms)
     expect color_of(tab, 0.1, 0.5, F64(z)) == ink
   }
@@ -227,12 +218,12 @@ test "in any window, the panels fit and keep apart" {
 
   // The pass has the most poles and goals, and these are two of the longest lines of advice.
   tab = open_saved(:pass, garden_out_of_reach)
-  expect tab.has_text(css(".advice"), "A garden carries nothing. Put a room")
+  expect advice_on(tab).contains("A garden carries nothing. Put a room")
   expect crowded(tab, windows) == []
   for _ in 0..4 { tab.press("ctrl+z") }
-  expect tab.has_text(css(".advice"), "A garden carries nothing. Take down")
+  expect advice_on(tab).contains("A garden carries nothing. Take down")
   expect crowded(tab, windows) == []
-  for button in ["How to play", "Watch the master build this site"] { tab.click(button) }
+  watch_the_master(tab)
   expect crowded(tab, windows) == []
 }
 
