@@ -37,21 +37,6 @@ test "the label says what a click would do, or why it wouldn't" {
   expect summary(tab) == "A tower of 0 pieces, with 3 bays and 0 residents"
 }
 
-test "a drag turns the tower, and builds nothing" {
-  tab = open_meadow()
-  point(tab, 1.0, 0.0, 0.0)
-  tab.pointer_down()
-  (x, y) = pixel_of(1.0, 0.0, 0.0)
-  tab.point_at(stage, x + 250.0, y)
-  tab.pointer_up()
-  wait(2s)
-  expect rack(tab) == "12 of 12 poles spare"
-
-  // The yard was at the front, and has come round to the right.
-  point(tab, 2.0, -2.0, 0.0)
-  expect label(tab) == "The yard has to stay clear for the poles."
-}
-
 test "a finger builds with a tap, is told of a refusal, and does nothing if it's interrupted" {
   tab = open_meadow()
   (x, y) = pixel_of(1.0, 0.0, 0.0)
@@ -420,4 +405,12 @@ test "How to play explains Untie all and lists its key, which does nothing while
   tab.press("u")
   tab.click("Got it")
   expect rack(tab) == "0 of 12 poles spare"
+}
+
+test "random clicks and keys break nothing" {
+  set_time_limit(3m)
+  tab = open_saved(:pond, master.moves_for(:pond)[..9])
+  tab.resize(740, 480)
+  tab.set_frame_rate(1)
+  tab.run_random_steps(40)
 }

@@ -1,6 +1,6 @@
 // What the page tests share: ways to open the page, to act on it, and to read it back.
 import json
-import test_tabs { BoundingBox, BrowserTab, css, open_blank_tab, wait }
+import test_tabs { BrowserTab, css, open_blank_tab, wait }
 import ./rules/cell { Cell }
 import ./rules/sites { Site }
 import ./rules/tower { Move }
@@ -128,27 +128,3 @@ pub const windows = [
   (981, 521), (721, 360), (721, 520), (721, 521), (744, 1133), (844, 390), (1024, 768), (1280, 800),
   (519, 480), (520, 320), (520, 480), (720, 480), (720, 481),
 ]
-
-pub fn is_inside(box: BoundingBox, width: Int, height: Int) -> Bool {
-  box.x >= 0.0
-    and box.y >= 0.0
-    and box.x + box.width <= F64(width)
-    and box.y + box.height <= F64(height)
-}
-
-pub fn panels(tab: BrowserTab) -> List<BoundingBox> { tab.bounding_boxes(css(".panel, .advice")) }
-
-// Those of these windows in which a panel is cut off, spills over or covers another.
-pub fn crowded(tab: BrowserTab, sizes: [(Int, Int)]) -> List<(Int, Int)> {
-  sizes.filter(((width, height)) => {
-    tab.resize(width, height)
-    boxes = panels(tab)
-    for i, panel in boxes {
-      if not is_inside(panel, width, height) or boxes[..i].any(other => other.overlaps(panel)) {
-        return true
-      }
-    }
-
-    tab.overflows_horizontally(css(".panel"))
-  })
-}

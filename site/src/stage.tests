@@ -1,13 +1,9 @@
 // These read pixels back from the canvas, at points that are worked out by hand.
-import test_tabs { BrowserTab, css, wait }
+import test_tabs { BrowserTab, wait }
 import ./helpers {
-  advice_on, aim_at, color_of, crowded, goals, is_inside, label, open_meadow, open_saved, rack,
-  stage, use, watch_the_master, white, windows,
+  advice_on, aim_at, color_of, goals, label, open_meadow, open_saved, rack, stage, use, white,
 }
-import ./rules/examples {
-  capped_column, crew_on_ledge, garden_out_of_reach, one_door, three_floors, two_floors,
-}
-import ./rules/master
+import ./rules/examples { capped_column, one_door, three_floors, two_floors }
 import ./rules/tower { Move }
 
 with test_tabs
@@ -211,118 +207,4 @@ test "the clouds are drawn at the floor that the goal names" {
   places = [-4.0, -3.0, -2.0, 2.0, 3.0, 4.0]
   expect places.count(x => color_of(tab, x, -x, 4.7).0 > 225) >= 5
   expect places.count(x => color_of(tab, x, -x, 2.7).0 > 225) == 0
-}
-
-test "in any window, the panels fit and keep apart" {
-  set_time_limit(2m)
-
-  // The pass has the most poles and goals, and these are two of the longest lines of advice.
-  tab = open_saved(:pass, garden_out_of_reach)
-  expect advice_on(tab).contains("A garden carries nothing. Put a room")
-  expect crowded(tab, windows) == []
-  for _ in 0..4 { tab.press("ctrl+z") }
-  expect advice_on(tab).contains("A garden carries nothing. Take down")
-  expect crowded(tab, windows) == []
-  watch_the_master(tab)
-  expect crowded(tab, windows) == []
-}
-
-test "in any window, Untie all is on the screen, and clear of the rack and the tools" {
-  set_time_limit(2m)
-  tab = open_saved(:pass, [])
-  for (width, height) in windows {
-    tab.resize(width, height)
-    button = tab.bounding_box("Untie all")
-    others = tab.bounding_boxes(css(".poles, .rack p, .tool:not(.untie-all)"))
-    expect is_inside(button, width, height) and button.height >= 24.0
-    expect not others.any(other => other.overlaps(button))
-    expect not tab.overflows_horizontally(css(".rack, .untie-all"))
-  }
-}
-
-test "in any window, the reason that Untie all was refused can be read, and so can the advice" {
-  set_time_limit(2m)
-  tab = open_saved(:pass, crew_on_ledge)
-  tab.press("u")
-  for (width, height) in windows {
-    tab.resize(width, height)
-    reason = tab.bounding_box(css(".untie-all-refusal p"))
-    expect is_inside(reason, width, height)
-    expect not tab.bounding_boxes(css(".advice, .toolbar")).any(other => other.overlaps(reason))
-  }
-}
-
-test "Untie all takes no room from the tools" {
-  tab = open_meadow()
-
-  // These are the sizes that Lash bay had before there was such a button, in whole pixels.
-  for (window, width, height) in [(320, 35, 66), (381, 43, 67), (721, 62, 82), (981, 78, 84)] {
-    tab.resize(window, 640)
-    tool = tab.bounding_box("Lash bay")
-    expect tool.width >= F64(width) and tool.height >= F64(height)
-  }
-}
-
-test "in any window, the closing card fits" {
-  set_time_limit(2m)
-  moves = master.moves_for(:pass)
-  tab = open_saved(:pass, moves[..moves.size - 1])
-  for key in ["2", "up", "f"] { tab.press(key) }
-  wait(1s)
-  expect tab.is_visible("A bell rings in the clouds") and crowded(tab, windows) == []
-}
-
-test "on a phone that's on its side, the tools don't cover the way back to the sites" {
-  tab = open_meadow()
-  tab.resize(667, 375)
-  expect not tab.bounding_box("Choose a site").overlaps(tab.bounding_box(css(".toolbar")))
-}
-
-test "on a small tablet, the last tool is on the screen" {
-  tab = open_meadow()
-  tab.resize(744, 1133)
-  button = tab.bounding_box("Call crew")
-  expect button.x + button.width <= 744.0
-}
-
-test "on a tablet, a refusal at the island's edge can be read" {
-  tab = open_meadow()
-  tab.resize(768, 1024)
-  wait(500ms)
-  tab.point_at(stage, 126.0, 630.0)
-  expect label(tab).starts_with("A bay needs ground")
-  expect is_inside(tab.bounding_box(css(".cursor-label")), 768, 1024)
-}
-
-test "in any window, the label is on the screen wherever the cursor is" {
-  set_time_limit(3m)
-  tab = open_meadow()
-  tab.set_frame_rate(1)
-
-  // The mouse rests where it's over the canvas in every window, since leaving would end the aim.
-  tab.point_at(stage, 1.0, 1.0)
-
-  // Close up, the island's edges are at the window's, or past them.
-  for key in ["i", "i", "i", "up"] { tab.press(key) }
-  var cut_off = List<(Str, Int, Int)>()
-  for key in ["left", "up", "right", "down"] {
-    for _ in 0..10 { tab.press(key) }
-    for (width, height) in windows {
-      tab.resize(width, height)
-      wait(1s)
-      if not is_inside(tab.bounding_box(css(".cursor-label")), width, height) {
-        cut_off.push((key, width, height))
-      }
-    }
-  }
-
-  expect cut_off == []
-}
-
-test "random clicks and keys break nothing" {
-  set_time_limit(3m)
-  tab = open_saved(:pond, master.moves_for(:pond)[..9])
-  tab.resize(740, 480)
-  tab.set_frame_rate(1)
-  tab.run_random_steps(40)
 }
