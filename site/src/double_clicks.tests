@@ -1,3 +1,4 @@
+// That the second half of a double click makes no move.
 import test_tabs { BrowserTab, css, wait }
 import ./helpers {
   Pointer, label, laptop, open_saved, opening_camera, press_at, rack, saved, stage, summary,

@@ -1,8 +1,10 @@
+// The line of advice, as the page shows it. What it says of each tower is in advice.tests.
 import test_tabs { BrowserTab, wait }
 import ./helpers {
-  advice_on, color_of, open_meadow, open_saved, pixel_of, press_at, rack, stage, tool_in_hand,
+  advice_on, color_of, open_meadow, open_saved, pixel_of, press_at, rack, stage, tool_in_hand, use,
   white,
 }
+import ./rules/cell { Cell }
 import ./rules/examples { three_floors }
 import ./rules/tools { Tool }
 import ./words
@@ -57,4 +59,31 @@ test "with no bays up and any tool in hand, it names a marked spot only if there
     expect (tool, advice.contains("marked spot")) == (tool, is_marked)
     expect (tool, advice.contains("Choose Lash bay")) == (tool, not is_marked)
   }
+}
+
+test "the advice follows the tower through a garden on top, and an undo" {
+  tab = open_saved(:meadow, [
+    :lash(Cell(1, 0, 0)), :install(:bedroom, Cell(0, 0, 0)), :lash(Cell(1, 0, 1)),
+  ])
+  use(tab, "Garden", Cell(0, 0, 1))
+  expect advice_on(tab)
+    == "A garden carries nothing. Take down the garden on floor 2, and put a room there."
+  tab.click("Undo")
+  expect advice_on(tab) == "Put a room on floor 2, within reach of a bay."
+}
+
+test "the page says to turn the tower when every target is behind it" {
+  tab = open_saved(:meadow, [
+    :lash(Cell(-1, 0, 0)),
+    :install(:bedroom, Cell(0, 0, 0)),
+    :lash(Cell(-1, 0, 1)),
+    :install(:bedroom, Cell(0, 0, 1)),
+    :install(:bedroom, Cell(0, 1, 1)),
+    :install(:ledge, Cell(-1, 1, 1)),
+  ])
+  tab.click("Ledge")
+  expect advice_on(tab).contains("out of sight")
+  tab.click("Turn the tower")
+  wait(2s)
+  expect not advice_on(tab).contains("out of sight")
 }

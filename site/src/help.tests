@@ -1,5 +1,6 @@
+// How to play.
 import test_tabs { BrowserTab, becomes_true, css, wait }
-import ./helpers { Device, open_meadow, open_saved, touch_screen, windows }
+import ./helpers { Device, open_meadow, open_saved, rack, text_of, touch_screen, windows }
 import ./rules/examples { three_floors }
 
 with test_tabs
@@ -72,4 +73,23 @@ test "the keys scroll How to play and close it, and give the focus back" {
 
   tab.press(each("escape", "enter"))
   expect tab.count(sheet) == 0 and tab.is_focused("How to play")
+}
+
+test "How to play explains Take down, and lists its key" {
+  tab = open_meadow()
+  tab.click("How to play")
+  expect tab.texts(css(".lessons dt")).has("Take down")
+  tab.click("Keyboard")
+  expect text_of(tab, ".help details").contains("Take down 7")
+}
+
+test "How to play explains Untie all and lists its key, which does nothing while that's open" {
+  tab = open_saved(:meadow, three_floors)
+  tab.click("How to play")
+  expect tab.texts(css(".lessons dt")).has("Untie all")
+  tab.click("Keyboard")
+  expect text_of(tab, ".help details").contains("Untie all U")
+  tab.press("u")
+  tab.click("Got it")
+  expect rack(tab) == "0 of 12 poles spare"
 }

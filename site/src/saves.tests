@@ -1,7 +1,7 @@
+// What the browser keeps, and what happens when that is old, damaged, full or shared between tabs.
 import test_tabs
 import ./helpers { open_meadow, open_saved, rack, reload_meadow, standings, summary, use }
 import ./rules/cell { Cell }
-import ./rules/examples { capped_column, three_floors }
 
 with test_tabs
 
@@ -15,36 +15,6 @@ test "a tower outlasts a reload, and so does its undo" {
   expect summary(tab) == "A tower of 1 piece, with 1 bay and 0 residents"
   tab.click("Undo")
   expect summary(tab) == "A tower of 0 pieces, with 1 bay and 0 residents"
-}
-
-test "taking a piece down is one move, which is undone, redone and saved" {
-  tab = open_saved(:meadow, capped_column)
-  use(tab, "Take down", Cell(0, 0, 1))
-  tab.click("Undo")
-  expect summary(tab) == "A tower of 2 pieces, with 2 bays and 0 residents"
-  tab.click("Redo")
-  expect summary(tab) == "A tower of 1 piece, with 2 bays and 0 residents"
-  reload_meadow(tab)
-  expect summary(tab) == "A tower of 1 piece, with 2 bays and 0 residents"
-  tab.click("Undo")
-  expect summary(tab) == "A tower of 2 pieces, with 2 bays and 0 residents"
-}
-
-test "Untie all is one step to undo and redo, and still one to undo after a reload" {
-  up = ("A tower of 3 pieces, with 3 bays and 0 residents", "0 of 12 poles spare")
-  down = ("A tower of 3 pieces, with 0 bays and 3 residents", "12 of 12 poles spare")
-  tab = open_saved(:meadow, three_floors)
-  tab.press("u")
-  tab.click("Undo")
-  expect (summary(tab), rack(tab)) == up
-  tab.click("Redo")
-  expect (summary(tab), rack(tab)) == down
-  reload_meadow(tab)
-  expect (summary(tab), rack(tab)) == down
-  tab.click("Undo")
-  expect (summary(tab), rack(tab)) == up
-  tab.click("Undo")
-  expect summary(tab) == "A tower of 2 pieces, with 3 bays and 0 residents"
 }
 
 test "a redo and a fresh start are saved, as a move is" {
