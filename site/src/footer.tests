@@ -1,8 +1,8 @@
 // The line of advice, as the page shows it. What it says of each tower is in advice.tests.
 import test_tabs { BrowserTab, wait }
 import ./helpers {
-  advice_on, color_of, open_meadow, open_saved, pixel_of, press_at, rack, stage, tool_in_hand, use,
-  white,
+  advice_on, color_of, label, open_meadow, open_saved, pixel_of, point, press_at, rack, stage,
+  tool_in_hand, use, white,
 }
 import ./rules/cell { Cell }
 import ./rules/examples { three_floors }
@@ -86,4 +86,17 @@ test "the page says to turn the tower when every target is behind it" {
   tab.click("Turn the tower")
   wait(2s)
   expect not advice_on(tab).contains("out of sight")
+}
+
+test "in a gale, the advice says to look for rock, and the label says why no ledge will do" {
+  tab = open_saved(:rocks, three_floors)
+  expect advice_on(tab)
+    == "You're out of poles, and no ledge would last here. Look for rock to stand on, and build a room beside it."
+
+  // With no marker or floor at (0, 1) on floor 3, the wall beside it stands for that spot.
+  tab.click("Ledge")
+  point(tab, 0.0, 0.5, 2.5)
+  expect label(tab) == "No ledge would survive the gale on this floor."
+  point(tab, 0.0, 1.0, 0.0)
+  expect label(tab) == "A bay can already stand there."
 }

@@ -18,3 +18,20 @@ test "a drag turns the tower, and builds nothing" {
   point(tab, 2.0, -2.0, 0.0)
   expect label(tab) == "The yard has to stay clear for the poles."
 }
+
+test "Q and E turn the tower a quarter at a time, which isn't a move" {
+  in_yard = "The yard has to stay clear for the poles."
+  tab = open_meadow()
+  point(tab, 2.0, 2.0, 0.0)
+  expect label(tab) == in_yard
+
+  // The yard was at the front. It comes round to the left, and then past the front to the right.
+  tab.press("q")
+  wait(2s)
+  point(tab, -2.0, 2.0, 0.0)
+  expect label(tab) == in_yard
+  for _ in 0..2 { tab.press("e") }
+  wait(2s)
+  point(tab, 2.0, -2.0, 0.0)
+  expect label(tab) == in_yard and tab.is_disabled("Undo")
+}

@@ -70,12 +70,14 @@ test "a save from before Untie all opens, with a piece that was taken down" {
   expect summary(tab) == "A tower of 1 piece, with 1 bay and 0 residents"
 }
 
-test "a save that can't be read gives a fresh game" {
+test "a save that can't be read gives a fresh game, and is kept" {
+  unreadable = each("not json", "\{not json")
   tab = open_meadow()
-  tab.store(:local, "bamboo", "\{not json")
+  tab.store(:local, "bamboo", unreadable)
   reload_meadow(tab)
   use(tab, "Lash bay", Cell(1, 0, 0))
   expect rack(tab) == "8 of 12 poles spare"
+  expect tab.stored(:local, "bamboo.unread") == unreadable
 }
 
 test "two tabs build the same tower, and neither erases the other's work" {

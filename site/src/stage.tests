@@ -1,7 +1,8 @@
 // These read pixels back from the canvas, at points that are worked out by hand.
 import test_tabs { BrowserTab, wait }
 import ./helpers {
-  advice_on, aim_at, color_of, goals, label, open_meadow, open_saved, rack, stage, use, white,
+  advice_on, aim_at, color_of, goals, label, open_meadow, open_saved, rack, reload_meadow, stage,
+  use, white,
 }
 import ./rules/examples { capped_column, one_door, three_floors, two_floors }
 import ./rules/tower { Move }
@@ -101,6 +102,22 @@ test "Untie all brings a stack and its builders down to the yard, and one Undo p
   wait(500ms)
   expect color_of(tab, 1.39, -0.39, 2.85) == fresh_cane
   expect are_drawn_at(tab, stack) == [true; 3] and are_drawn_at(tab, yard) == [false; 3]
+}
+
+test "Untie all leaves a builder on the grass, where she stays until she's called" {
+  (grass, yard) = (Cell(1, 0, 0), Cell(2, 2, 0))
+  tab = open_meadow()
+  for cell in [grass, Cell(-1, 0, 0), Cell(0, 2, 0)] { use(tab, "Lash bay", cell) }
+  use(tab, "Untie", grass)
+  tab.click("Untie all")
+  wait(3s)
+  expect are_drawn_at(tab, [grass, yard, yard]) == [true; 3]
+  expect rack(tab) == "12 of 12 poles spare" and tab.is_enabled("Call crew")
+
+  reload_meadow(tab)
+  expect tab.is_enabled("Call crew")
+  tab.press("c")
+  expect tab.is_disabled("Call crew")
 }
 
 test "Untie all brings the bays back into view, so that they're seen coming down" {
