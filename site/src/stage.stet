@@ -127,30 +127,33 @@ pub view Stage() {
 
 const narrowest_label = 160.0
 
-// The label goes beside the cursor, on the side away from the tower if there's room, and style.css
-// keeps it inside the window. On a phone it has a fixed place, unless the cursor is there.
+// This only says where the cell is, and which side of it is the better one. The last part of
+// style.css places the label.
 view CursorLabel(cell: Cell) {
   live at = lens.camera.project(Point.of(cell).up(0.5))
   live reach = lens.camera.scale * 0.95
-  live is_on_left = if @at.x < lens.camera.width / 2.0 - 1.0 {
-    @at.x - @reach >= narrowest_label
-  } else {
-    lens.camera.width - @at.x - @reach < narrowest_label
-  }
-
-  live gap = if @is_on_left { -@reach } else { @reach }
 
   // This counts the residents, so it isn't worked out again as the camera moves.
   live text = words.label(play.game.tower, play.tool, cell)
 
   <p
-    class="cursor-label"
-    class.on-left={@is_on_left}
+    class="cursor-label on-{label_side(@at.x, @reach, lens.camera.width).name}"
     class.refused={play.refusal is not none}
-    style.--x="{@at.x + @gap}px"
+    style.--x="{@at.x}px"
     style.--y="{@at.y}px"
     style.--reach="{@reach}px"
   >
     {@text}
   </p>
+}
+
+type Side = left | right
+
+// The side that's away from the tower, unless that has too little room for a label.
+fn label_side(x: F64, reach: F64, window_width: F64) -> Side {
+  if x < window_width / 2.0 - 1.0 {
+    if x - reach >= narrowest_label { :left } else { :right }
+  } else {
+    if window_width - x - reach >= narrowest_label { :right } else { :left }
+  }
 }
