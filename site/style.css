@@ -8,7 +8,7 @@
    The plain rules give the floating layout. The other layouts follow, and each changes only those
    rules, never another layout's. Last come the thin rack and the cursor's label.
 
-   src/scene/viewpoint.stet places the picture round the panels, so it has its own copy of these limits
+   src/scene/frame.stet places the picture round the panels, so it has its own copy of these limits
    and of the panels' sizes. Change the two files together. */
 @import "stet/look";
 

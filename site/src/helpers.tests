@@ -5,7 +5,8 @@ import ./rules/cell { Cell }
 import ./rules/sites { Site }
 import ./rules/tower { Move }
 import ./scene/camera { Camera }
-import ./scene/viewpoint { Frame }
+import ./scene/frame { Frame }
+import ./scene/viewpoint
 
 pub const stage = css("main > canvas")
 

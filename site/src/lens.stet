@@ -1,7 +1,8 @@
 // The camera's state. The picture eases toward the viewpoint that was last asked for.
 import extra/gestures { Motion }
 import ./scene/camera { floor_height }
-import ./scene/viewpoint { Frame, Viewpoint, farthest_zoom, nearest_zoom }
+import ./scene/frame { Frame }
+import ./scene/viewpoint { Viewpoint, farthest_zoom, nearest_zoom }
 
 const pixels_to_a_turn = 260.0
 

@@ -1,4 +1,4 @@
-// How style.css and scene/viewpoint.stet lay out the page, in windows of every size.
+// How style.css and scene/frame.stet lay out the page, in windows of every size.
 import test_tabs { BoundingBox, BrowserTab, css, wait }
 import ./helpers {
   advice_on, label, open_meadow, open_saved, opening_camera, press_at, rack, saved, stage,

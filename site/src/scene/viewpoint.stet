@@ -1,57 +1,12 @@
 // Where the player is looking from.
-import ./camera { Camera, Pixel, floor_height }
+import ./camera { Camera, floor_height }
+import ./frame { Frame }
 
 // `level` is the height that's in the middle of the picture, and `turns` counts quarter turns.
 pub data Viewpoint { level: F64, turns: F64 = 0.0, zoom: F64 = 1.0 }
 
 pub const nearest_zoom = 2.2
 pub const farthest_zoom = 0.4
-
-// The canvas's size. The title's menu takes its left side, or its lower half on an upright phone.
-pub data Frame { width: F64, height: F64, has_menu: Bool = false }
-
-// How style.css lays out the panels, and how far up the window the first advice then reaches. The
-// figures here, in `panels` and in `clearing` agree with it.
-table Panels | advice_height: F64 {
-  floating   | 154.0
-  low        | 126.0
-  bars       | 172.0
-  column     | 0.0
-}
-
-const menu_width = 440.0
-const column_width = 320.0
-
-fn Frame.panels(self) -> Panels {
-  if @width > 720.0 {
-    return if @height <= 520.0 { :low } else { :floating }
-  }
-
-  if @width >= 520.0 and @height <= 480.0 { :column } else { :bars }
-}
-
-// The part of the canvas that's clear of the panels.
-data Clearing { middle: Pixel, width: F64, height: F64 }
-
-fn Frame.clearing(self) -> Clearing {
-  (left, top, bottom) = match (@has_menu, @panels()) {
-    (_, :column) => (column_width, 0.0, @height)
-    (true, :bars) => (0.0, 0.0, @height * 0.5)
-    (true, :floating | :low) => (menu_width, 0.0, @height)
-    (false, :bars) => (0.0, 100.0, @height - 150.0)
-    (false, :floating | :low) => (0.0, 0.0, @height - 112.0)
-  }
-
-  Clearing {
-    middle: Pixel { x: (left + @width) / 2.0, y: (top + bottom) / 2.0 },
-    width: @width - left,
-    height: bottom - top,
-  }
-}
-
-fn Frame.scale(self) -> F64 {
-  min(@clearing().width / 8.4, @height / 11.0).clamp(24.0, 110.0)
-}
 
 pub fn Viewpoint.camera(self, frame: Frame) -> Camera {
   Camera(frame.width, frame.height, frame.clearing().middle, frame.scale() * @zoom, @level, @turns)
@@ -62,7 +17,7 @@ const island_front = 1.9
 
 // Shows the island, clear of the advice, and as much of the sky as fits.
 pub fn at_ground(frame: Frame) -> Viewpoint {
-  room_below = frame.height - frame.panels().advice_height - frame.clearing().middle.y
+  room_below = frame.advice_top() - frame.clearing().middle.y
   Viewpoint { level: min(2.0, (room_below / frame.scale() - island_front) / floor_height) }
 }
 
