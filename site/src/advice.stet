@@ -1,4 +1,5 @@
 // One line on what to do next, which is how the page teaches the game.
+import ./advice/untying { Order }
 import ./rules/cell { Cell }
 import ./rules/game { Aim, Game }
 import ./rules/layout { Bay, Layout, is_clear, is_firm, is_on_rock, stripped }
@@ -6,6 +7,8 @@ import ./rules/residents
 import ./rules/routes { can_walk }
 import ./rules/tools { Tool, allows, has_target, refusal }
 import ./rules/tower { Tower }
+
+const boxed_in = "A bay is boxed in, and untying would cut it off. Lash another way to it, or undo."
 
 pub fn advise(game: Game, in_hand: Tool = :lash) -> Text {
   (tower, layout) = (game.tower, game.tower.layout)
@@ -19,18 +22,18 @@ pub fn advise(game: Game, in_hand: Tool = :lash) -> Text {
     :bell => {
       step = toward_clouds(tower, game.site.cloud_floor)
       warning = if is_garden_in_the_way(layout, step) { "A garden carries nothing. " } else { "" }
-      warning + describe(tower, step, in_hand)
+      warning + describe(step, in_hand)
     }
     :residents if residents.capacity(layout) < goal.need =>
       "You need more residents. Add bedrooms, with gardens beside them and bells nearby."
-    :residents | :poles if not can_untie_all(tower) =>
-      "A bay is boxed in, and untying would cut it off. Lash another way to it, or undo."
     :residents => {
+      order = untying.order_for(tower) else return boxed_in
       waiting = residents.waiting_bedrooms(layout).with_noun("bedroom", "bedrooms")
       when = if game.loose_lanterns().is_empty() { "" } else { ", once every lantern is caught" }
-      "Scaffolding is keeping {waiting} empty. Untie it{untying_order(tower)}{when}."
+      "Scaffolding is keeping {waiting} empty. Untie it{describe_order(order)}{when}."
     }
     :lanterns => "Catch each lantern by building where it hangs. A room can jut one cell farther on each floor."
+    :poles if untying.order_for(tower) is none => boxed_in
     :poles => "Now untie every bay, and bring the poles home."
   }
 }
@@ -48,10 +51,10 @@ type Step =
   | restack(floor: Int)
   | ledge(floor: Int)
   | find_rock
-  | move_up(floor: Int)
+  | move_up(floor: Int, order: Order)
   | no_way_up
 
-fn describe(tower: Tower, step: Step, in_hand: Tool) -> Text {
+fn describe(step: Step, in_hand: Tool) -> Text {
   match step {
     :first_bay if in_hand != :lash =>
       "Everything is built from scaffolding. Choose Lash bay, to see where a bay can go."
@@ -69,16 +72,17 @@ fn describe(tower: Tower, step: Step, in_hand: Tool) -> Text {
       "You're out of poles. Untie a bay on floor {floor}, and stack it on another to get higher."
     :ledge(floor) => "You're out of poles. Build a ledge on floor {floor}, to stand them on next."
     :find_rock => "You're out of poles, and no ledge would last here. Look for rock to stand on, and build a room beside it."
-    :move_up(floor) => "Untie the old bays{untying_order(tower)}, and stand them on floor {floor}."
+    :move_up(floor, order) =>
+      "Untie the old bays{describe_order(order)}, and stand them on floor {floor}."
     :no_way_up => "I see no way up from here. Use Undo, and try another way."
   }
 }
 
-// A bay has to wait if it's the only way to a lower one.
-fn untying_order(tower: Tower) -> Text {
-  if can_untie_top_down(tower) { return " from the top down" }
-  first = first_to_untie(tower) else panic("untying is advised only if every bay can come down")
-  ", starting on floor {first.floor()}"
+fn describe_order(order: Order) -> Text {
+  match order {
+    :top_down => " from the top down"
+    :starting_on(floor) => ", starting on floor {floor}"
+  }
 }
 
 fn toward_clouds(tower: Tower, cloud_floor: Int) -> Step {
@@ -96,19 +100,19 @@ fn toward_clouds(tower: Tower, cloud_floor: Int) -> Step {
     :stand_bay(floor) | :stack_bay(floor) => allows_on(tower, :lash, floor)
     :ledge(floor) => allows_on(tower, :ledge, floor)
     :restack(floor) => allows_on(tower, :untie, floor)
-    :move_up(_) | :no_way_up => true
+    :move_up(_, _) | :no_way_up => true
   }
 
   // The bays are sent up only to a footing that builders can walk to without them.
-  claim if result is :move_up(floor) { has_lasting_footing(tower, floor) }
+  claim if result is :move_up(floor, _) { has_lasting_footing(tower, floor) }
 
   // It says to look for rock only if there's some to climb to.
   claim if result == :find_rock { has_rock_to_climb_to(tower.layout) }
 
   layout = tower.layout
   footing = highest_footing(tower)
-  bay_floors = layout.bays.map((cell, _) => cell.floor())
-  (some(lowest_bay), some(top_bay)) = (bay_floors.min(), bay_floors.max()) else {
+  lowest = layout.bays.map((cell, _) => cell.floor()).min()
+  (some(lowest_bay), some(top_bay)) = (lowest, layout.top_bay()?.floor()) else {
     if not has_target(tower, :lash, cell => cell.floor() == footing) { return :no_way_up }
     return if footing > 1 { :stand_bay(footing) } else { :first_bay }
   }
@@ -132,7 +136,8 @@ fn toward_clouds(tower: Tower, cloud_floor: Int) -> Step {
   }
 
   if footing > lowest_bay {
-    return if can_untie_all(tower) { :move_up(footing) } else { :no_way_up }
+    order = untying.order_for(tower) else return :no_way_up
+    return :move_up(footing, order)
   }
 
   // The bays are above the rooms already, so a higher one would be no help.
@@ -203,33 +208,6 @@ fn can_start_rooms(tower: Tower, floor: Int) -> Bool {
     later = tower.after(:install(:bedroom, cell)) catch _ { return false }
     refusal(later, :install(:bedroom, cell.above())) is none
   })
-}
-
-// Whether every bay can be untied in some order, if the crew is called down before each.
-fn can_untie_all(tower: Tower) -> Bool {
-  tower.layout.bays.is_empty() or first_to_untie(tower) is not none
-}
-
-// The highest bay that such an order can start with.
-fn first_to_untie(tower: Tower) -> Cell? {
-  tower.layout.bays.keys().sorted_by(cell => -cell.z).first_where(cell => {
-    after_untying(tower, cell) is some(later) and can_untie_all(later)
-  })
-}
-
-// Whether there's such an order that never goes back to a higher floor.
-fn can_untie_top_down(tower: Tower) -> Bool {
-  top = tower.layout.bays.map((cell, _) => cell.z).max() else return true
-  tower.layout.bays.any((cell, _) => {
-    cell.z == top and after_untying(tower, cell) is some(later) and can_untie_top_down(later)
-  })
-}
-
-// The tower once the crew has been called down and this bay untied, if it can be.
-fn after_untying(tower: Tower, bay: Cell) -> Tower? {
-  // The whistle is refused only if the crew is down already.
-  ready = tower.after(:whistle) catch _ { tower }
-  ready.after(:untie(bay)) catch _ { none }
 }
 
 // Whether builders could walk to a ledge here with every bay down.

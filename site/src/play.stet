@@ -122,11 +122,11 @@ fn use_tool(cell: Cell) -> ignorable Bool {
 pub fn whistle() { make_move(:whistle) }
 
 pub fn untie_all() {
-  top_bay = @game.tower.layout.bays.map((cell, _) => cell.z).max()
+  top_bay = @game.tower.layout.top_bay()
   if not make_move(:untie_all) { return explain_untie_all() }
 
   explain_untie_all.stop()
-  if top_bay is some(z) and not @is_celebrating { lens.bring_into_view(z) }
+  if top_bay is some(bay) and not @is_celebrating { lens.bring_into_view(bay.z) }
 
   // An aim that needed the bays would now be refused, and that would look like this move's failure.
   if @pointing is :at_cell(_) and @refusal is not none { @pointing = :nowhere }

@@ -30,7 +30,7 @@ pub fn start(chosen: Site) {
   play.load(chosen)
   lens.make_room_for_menu(false)
   lens.start_over()
-  lens.bring_into_view(play.game.tower.layout.bays.map((cell, _) => cell.z).max() else 0)
+  lens.bring_into_view(play.game.tower.layout.top_bay()?.z else 0)
   if play.is_finished { lens.show_whole_tower(play.game.top_floor()) }
 }
 

@@ -33,6 +33,9 @@ pub fn Layout.without_bays(self) -> Layout {
   Layout { land: copy @land, pieces: copy @pieces }
 }
 
+// One of the highest bays, if any is up.
+pub fn Layout.top_bay(self) -> Cell? { @bays.keys().max_by(cell => cell.z) }
+
 pub fn Layout.has_walls(self, cell: Cell) -> Bool {
   claim result == is_walled(self, cell)
 
