@@ -1,13 +1,15 @@
 // What's along the bottom of the window: the tools, the closing card, or the master's caption.
-import ./advice
+import ./advice/choice
+import ./advice/wording
 import ./play
 import ./saves
 import ./screens
 import ./toolbar { PoleRack, Toolbar }
 
 pub view Footer() {
-  // The advice tries moves, so it's worked out here, and not again as the tower turns.
-  live next_step = advice.advise(play.game, play.tool)
+  // Choosing this tries moves, so it's done here, and not again as the tower turns.
+  live for_game = choice.for_game(play.game)
+  live advice = choice.for_view(@for_game, play.are_targets_hidden)
 
   <footer>
     if screens.screen == :watching {
@@ -15,13 +17,7 @@ pub view Footer() {
     } else if play.is_celebrating {
       <ClosingCard/>
     } else {
-      <p class="advice" role="status">
-        if play.markers.is_empty() and not play.targets.is_empty() {
-          "Every spot for that is out of sight. Drag sideways to turn the tower."
-        } else {
-          {@next_step}
-        }
-      </p>
+      <p class="advice" role="status">{wording.line(@advice, play.tool)}</p>
       <Toolbar/>
     }
   </footer>

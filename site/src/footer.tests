@@ -1,4 +1,4 @@
-// The line of advice, as the page shows it. What it says of each tower is in advice.tests.
+// The line of advice, as the page shows it. What it says of each tower is in advice/.
 import test_tabs { BrowserTab, wait }
 import ./helpers {
   advice_on, color_of, label, open_meadow, open_saved, pixel_of, point, press_at, rack, stage,

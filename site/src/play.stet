@@ -34,6 +34,7 @@ pub live can_redo = @history.can_redo()
 
 pub live targets = tools.targets(@game.tower, @tool)
 pub live markers = picking.visible(lens.camera, @game.tower.layout, @tool, @targets)
+pub live are_targets_hidden = @markers.is_empty() and not @targets.is_empty()
 
 pub live cursor: Cell? = match @pointing {
   :nowhere => none

@@ -1,45 +1,12 @@
-// One line on what to do next, which is how the page teaches the game.
-import ./advice/untying { Order }
-import ./rules/cell { Cell }
-import ./rules/game { Aim, Game }
-import ./rules/layout { Bay, Layout, is_clear, is_firm, is_on_rock, stripped }
-import ./rules/residents
-import ./rules/routes { can_walk }
-import ./rules/tools { Tool, allows, has_target, refusal }
-import ./rules/tower { Tower }
+// Chooses the next step on the way to the clouds, by trying moves on the tower.
+import ../rules/cell { Cell }
+import ../rules/layout { Bay, Layout, is_clear, is_firm, is_on_rock, stripped }
+import ../rules/routes { can_walk }
+import ../rules/tools { Tool, allows, has_target, refusal }
+import ../rules/tower { Tower }
+import ./untying { Order }
 
-const boxed_in = "A bay is boxed in, and untying would cut it off. Lash another way to it, or undo."
-
-pub fn advise(game: Game, in_hand: Tool = :lash) -> Text {
-  (tower, layout) = (game.tower, game.tower.layout)
-  if has_gray_bay(tower) {
-    return "A gray bay is cut off, and its poles with it. Lash a way back to it, or undo."
-  }
-
-  goal = game.goals().first_where(goal => not goal.is_met())
-    else return "The tower is finished. Keep building if you like, or choose another site."
-  match goal.aim {
-    :bell => {
-      step = toward_clouds(tower, game.site.cloud_floor)
-      warning = if is_garden_in_the_way(layout, step) { "A garden carries nothing. " } else { "" }
-      warning + describe(step, in_hand)
-    }
-    :residents if residents.capacity(layout) < goal.need =>
-      "You need more residents. Add bedrooms, with gardens beside them and bells nearby."
-    :residents => {
-      order = untying.order_for(tower) else return boxed_in
-      waiting = residents.waiting_bedrooms(layout).with_noun("bedroom", "bedrooms")
-      when = if game.loose_lanterns().is_empty() { "" } else { ", once every lantern is caught" }
-      "Scaffolding is keeping {waiting} empty. Untie it{describe_order(order)}{when}."
-    }
-    :lanterns => "Catch each lantern by building where it hangs. A room can jut one cell farther on each floor."
-    :poles if untying.order_for(tower) is none => boxed_in
-    :poles => "Now untie every bay, and bring the poles home."
-  }
-}
-
-// What to do next on the way to the clouds.
-type Step =
+pub type Step =
   | first_bay
   | first_bedroom
   | bell_loft
@@ -54,38 +21,7 @@ type Step =
   | move_up(floor: Int, order: Order)
   | no_way_up
 
-fn describe(step: Step, in_hand: Tool) -> Text {
-  match step {
-    :first_bay if in_hand != :lash =>
-      "Everything is built from scaffolding. Choose Lash bay, to see where a bay can go."
-    :first_bay =>
-      "Everything is built from scaffolding. Choose a marked spot, and lash a bay there."
-    :first_bedroom => "Choose Bedroom, and put one next to the bay."
-    :bell_loft => "You've reached the clouds! Put a bell loft up here."
-    :room(floor) => "Put a room on floor {floor}, within reach of a bay."
-    :take_down_garden(floor) => "Take down the garden on floor {floor}, and put a room there."
-    :lower_room(floor) => "Put a room on floor {floor}, where another can go on top of it."
-    :stand_bay(floor) =>
-      "Stand a bay on floor {floor}. The builders get there by the stairs inside."
-    :stack_bay(floor) => "Stack another bay on top, to reach floor {floor}."
-    :restack(floor) =>
-      "You're out of poles. Untie a bay on floor {floor}, and stack it on another to get higher."
-    :ledge(floor) => "You're out of poles. Build a ledge on floor {floor}, to stand them on next."
-    :find_rock => "You're out of poles, and no ledge would last here. Look for rock to stand on, and build a room beside it."
-    :move_up(floor, order) =>
-      "Untie the old bays{describe_order(order)}, and stand them on floor {floor}."
-    :no_way_up => "I see no way up from here. Use Undo, and try another way."
-  }
-}
-
-fn describe_order(order: Order) -> Text {
-  match order {
-    :top_down => " from the top down"
-    :starting_on(floor) => ", starting on floor {floor}"
-  }
-}
-
-fn toward_clouds(tower: Tower, cloud_floor: Int) -> Step {
+pub fn toward_clouds(tower: Tower, cloud_floor: Int) -> Step {
   // Whatever it says to build can be built now, and on the floor that it names.
   claim match result {
     :first_bay => any cell: Cell { allows(tower, :lash, cell) }
@@ -184,7 +120,7 @@ fn can_restack(tower: Tower, bay: Cell, floor: Int) -> Bool {
   not has_gray_bay(later) and can_stack(later, floor)
 }
 
-fn has_gray_bay(tower: Tower) -> Bool {
+pub fn has_gray_bay(tower: Tower) -> Bool {
   tower.layout.bays.any((cell, _) => not tower.can_reach(cell))
 }
 
@@ -235,7 +171,7 @@ fn highest_walls(layout: Layout) -> Int {
 
 // Whether a garden sits on one of the highest rooms, and either no roof there is free or the step
 // can't use one. It's no obstacle if the bell can be hung anyway.
-fn is_garden_in_the_way(layout: Layout, step: Step) -> Bool {
+pub fn is_garden_in_the_way(layout: Layout, step: Step) -> Bool {
   top = highest_walls(layout)
   rooms = layout.pieces.keys().filter(cell => cell.floor() == top and layout.has_walls(cell))
   if step == :bell_loft or not rooms.any(room => layout.pieces.get(room.above()) == :garden) {
@@ -245,6 +181,8 @@ fn is_garden_in_the_way(layout: Layout, step: Step) -> Bool {
   step is :take_down_garden(_) | :lower_room(_) | :no_way_up
     or not rooms.any(room => layout.is_open(room.above()))
 }
+
+// The rest of this file is what the claims mean by their words.
 
 spec fn allows_on(tower: Tower, tool: Tool, floor: Int) -> Bool {
   any cell: Cell { cell.z + 1 == floor and allows(tower, tool, cell) }

@@ -1,9 +1,16 @@
 import random { Rng }
-import ./rules/examples { game_after, garden_out_of_reach, three_floors }
-import ./rules/cell { Cell }
-import ./rules/master
-import ./rules/sites { Site }
-import ./rules/tower { Move }
+import ../rules/game { Game }
+import ../rules/residents
+import ../rules/examples { game_after, garden_out_of_reach, three_floors }
+import ../rules/cell { Cell }
+import ../rules/master
+import ../rules/sites { Site }
+import ../rules/tower { Move }
+import ./choice
+import ./wording
+
+// The line of advice for a game, with Lash bay in hand.
+fn advise(game: Game) -> Text { wording.line(choice.for_game(game), :lash) }
 
 test "someone who does just what the advice says gets a bell into the clouds" {
   steps: List<(Str, Move)> = [
