@@ -7,13 +7,16 @@ import ./way_up { Step }
 pub fn line(advice: Advice, in_hand: Tool) -> Text {
   match advice {
     :turn_the_tower => "Every spot for that is out of sight. Drag sideways to turn the tower."
-    :rejoin_gray_bay => "A gray bay is cut off, and its poles with it. Lash a way back to it, or undo."
+    :rejoin_gray_bay =>
+      "A gray bay is cut off, and its poles with it. Lash a way back to it, or undo."
     :climb(step, is_garden_in_the_way) => {
       warning = if is_garden_in_the_way { "A garden carries nothing. " } else { "" }
       warning + describe_step(step, in_hand)
     }
-    :add_homes => "You need more residents. Add bedrooms, with gardens beside them and bells nearby."
-    :free_boxed_in_bay => "A bay is boxed in, and untying would cut it off. Lash another way to it, or undo."
+    :add_homes =>
+      "You need more residents. Add bedrooms, with gardens beside them and bells nearby."
+    :free_boxed_in_bay =>
+      "A bay is boxed in, and untying would cut it off. Lash another way to it, or undo."
     :let_residents_in(bedrooms, order, has_loose_lantern) => {
       waiting = bedrooms.with_noun("bedroom", "bedrooms")
       when = if has_loose_lantern { ", once every lantern is caught" } else { "" }
