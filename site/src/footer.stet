@@ -1,6 +1,7 @@
 // What's along the bottom of the window: the tools, the closing card, or the master's caption.
 import ./advice/choice
 import ./advice/wording
+import ./aim
 import ./play
 import ./saves
 import ./screens
@@ -9,7 +10,7 @@ import ./toolbar { PoleRack, Toolbar }
 pub view Footer() {
   // Choosing this tries moves, so it's done here, and not again as the tower turns.
   live for_game = choice.for_game(play.game)
-  live advice = choice.for_view(@for_game, play.are_targets_hidden)
+  live advice = choice.for_view(@for_game, aim.are_targets_hidden)
 
   <footer>
     if screens.screen == :watching {
@@ -17,7 +18,7 @@ pub view Footer() {
     } else if play.is_celebrating {
       <ClosingCard/>
     } else {
-      <p class="advice" role="status">{wording.line(@advice, play.tool)}</p>
+      <p class="advice" role="status">{wording.line(@advice, aim.tool)}</p>
       <Toolbar/>
     }
   </footer>

@@ -1,5 +1,6 @@
 // The keyboard. One list gives both the shortcuts and the sheet that explains them.
 import widgets/shortcuts { Command }
+import ./aim
 import ./lens
 import ./play
 import ./rules/tools { Tool }
@@ -54,11 +55,11 @@ fn applies(order: Order) -> Bool {
 pub fn press(event: KeyEvent) {
   order = @listener.press(event, @commands.filter(command => applies(command.id))) else return
   match order {
-    :choose(tool) => play.choose(tool)
+    :choose(tool) => aim.choose(tool)
     :whistle => play.whistle()
     :untie_all => play.untie_all()
-    :step(x, y) => play.step(Pixel { x, y })
-    :use_tool => play.use_at_cursor()
+    :step(x, y) => aim.step(Pixel { x, y })
+    :use_tool => aim.use_at_cursor()
     :undo => play.undo()
     :redo => play.redo()
     :turn(quarters) => lens.turn(quarters)

@@ -1,27 +1,20 @@
-// The game in progress, the tool that's in hand, and where it's pointed.
+// The game in progress: its moves, their history, and the builders who act them out.
 import extra/undo { History }
+import ./aim
 import ./lens
-import ./rules/cell { Cell }
 import ./rules/game { Game }
 import ./rules/residents { population }
 import ./rules/sites { Site }
-import ./rules/tools { Tool }
+import ./rules/tools
 import ./rules/tower { Move, Refusal }
 import ./saves
 import ./scene/bustle { Bustle, parasol_drift }
-import ./scene/camera { Pixel }
-import ./scene/picking
 import ./screens
 import ./sound
 
-// A mouse stays over a pixel while the tower changes under it. Keys and fingers choose a cell.
-type Pointing = nowhere | at_pixel(Pixel) | at_cell(Cell)
-
 pub var game = Game(:meadow)
-pub var tool = Tool.lash
 pub var bustle = Bustle()
 pub var now = 0.0
-var pointing = Pointing.nowhere
 var history = History<Game>.new()
 
 pub live is_finished = @game.is_finished()
@@ -32,93 +25,8 @@ pub var is_celebrating = false
 pub live can_undo = @history.can_undo()
 pub live can_redo = @history.can_redo()
 
-pub live targets = tools.targets(@game.tower, @tool)
-pub live markers = picking.visible(lens.camera, @game.tower.layout, @tool, @targets)
-pub live are_targets_hidden = @markers.is_empty() and not @targets.is_empty()
-
-pub live cursor: Cell? = match @pointing {
-  :nowhere => none
-  :at_pixel(pixel) => cell_at(pixel)
-  :at_cell(cell) => cell
-}
-
-pub live refusal: Refusal? = if @cursor is some(cell) {
-  tools.refusal(@game.tower, @tool.move_at(cell))
-} else {
-  none
-}
-
 pub live untie_all_refusal = tools.refusal(@game.tower, :untie_all)
 pub live is_explaining_untie_all = explain_untie_all.running
-
-fn cell_at(pixel: Pixel) -> Cell? {
-  picking.pick(lens.camera, @game.tower.layout, @tool, @targets, pixel)
-}
-
-pub fn choose(chosen: Tool) {
-  @tool = chosen
-  if @pointing is :at_cell(_) { @pointing = :nowhere }
-}
-
-pub fn hover(pixel: Pixel) { @pointing = :at_pixel(pixel) }
-
-pub fn stop_pointing() { @pointing = :nowhere }
-
-pub fn click(pixel: Pixel) {
-  hover(pixel)
-  if @cursor is some(cell) { use_tool(cell) }
-}
-
-// The right button unties, whatever tool is in hand. Only Untie marks the bays, so with another
-// tool it means the nearest. If that's refused, the tool changes, so that the label says why.
-pub fn right_click(pixel: Pixel) {
-  marked = if @tool == :untie { @targets } else { [] }
-  cell = picking.pick(lens.camera, @game.tower.layout, :untie, marked, pixel) else return
-  if not make_move(:untie(cell)) {
-    @tool = :untie
-    @pointing = :at_cell(cell)
-  }
-}
-
-// A finger can't hover, so a tap that's refused leaves the cursor there to say why.
-pub fn tap(pixel: Pixel) {
-  @pointing = :nowhere
-  cell = cell_at(pixel) else return
-  if not use_tool(cell) { @pointing = :at_cell(cell) }
-}
-
-// The first press of an arrow key starts at the highest target.
-pub fn step(arrow: Pixel) {
-  next = if @cursor is some(from) {
-    picking.step(lens.camera, @targets, from, arrow)
-  } else {
-    highest_target()
-  }
-
-  if next is some(cell) { point_at(cell) }
-}
-
-pub fn use_at_cursor() {
-  cell = @cursor else return
-  if use_tool(cell) and @pointing is :at_cell(_) {
-    if highest_target() is some(next) { point_at(next) } else { @pointing = :nowhere }
-  }
-}
-
-fn highest_target() -> Cell? {
-  @targets.max_by(cell => (cell.z, -cell.x.abs() - cell.y.abs()))
-}
-
-fn point_at(cell: Cell) {
-  @pointing = :at_cell(cell)
-  lens.bring_into_view(cell.z)
-}
-
-fn use_tool(cell: Cell) -> ignorable Bool {
-  if not make_move(@tool.move_at(cell)) { return false }
-  if not @is_celebrating { lens.bring_into_view(cell.z) }
-  true
-}
 
 pub fn whistle() { make_move(:whistle) }
 
@@ -130,7 +38,7 @@ pub fn untie_all() {
   if top_bay is some(bay) and not @is_celebrating { lens.bring_into_view(bay.z) }
 
   // An aim that needed the bays would now be refused, and that would look like this move's failure.
-  if @pointing is :at_cell(_) and @refusal is not none { @pointing = :nowhere }
+  aim.drop_if_refused()
 }
 
 // Untie all has no cursor to say why it was refused, so the reason is shown while this runs.
@@ -141,7 +49,7 @@ action explain_untie_all() {
 }
 
 // Returns false if the move was refused.
-fn make_move(move: Move) -> ignorable Bool {
+pub fn make_move(move: Move) -> ignorable Bool {
   before = copy @game
   delay = perform(move) catch _ {
     sound.play_refusal()
@@ -170,7 +78,7 @@ pub fn perform(move: Move) -> ignorable F64 fails Refusal {
 fn celebrate() {
   sound.play_peal()
   @is_celebrating = true
-  @pointing = :nowhere
+  aim.stop_pointing()
   lens.show_whole_tower(@game.top_floor())
 }
 
@@ -186,7 +94,7 @@ pub fn redo() {
 
 pub fn start_over() {
   @history.change(edit @game, it => it = Game(it.site))
-  choose(:lash)
+  aim.choose(:lash)
   lens.start_over()
   jump()
 }
@@ -205,8 +113,8 @@ pub fn put_on_show(site: Site, moves: [Move]) {
   @game = Game(site)
   @history.clear()
   @bustle = Bustle()
-  @tool = :lash
-  @pointing = :nowhere
+  aim.choose(:lash)
+  aim.stop_pointing()
   @is_celebrating = false
   for move in moves {
     @history.change(edit @game, it => it.play(move)) catch _ { break }

@@ -1,6 +1,7 @@
 // The canvas: its frames, its pointer, and the label that follows the cursor.
 import browser
 import extra/gestures
+import ./aim
 import ./double_clicks
 import ./lens
 import ./play
@@ -44,10 +45,10 @@ fn paint(pen: CanvasRenderingContext2D) {
   time = if Window.matches_media("(prefers-reduced-motion: reduce)") { 0.0 } else { play.now }
   brush = Brush { pen, camera: lens.camera, weather: color.weather_at(play.game.site), time }
   aids = Guides {
-    tool: play.tool,
-    markers: play.markers,
-    cursor: play.cursor,
-    refusal: play.refusal,
+    tool: aim.tool,
+    markers: aim.markers,
+    cursor: aim.cursor,
+    refusal: aim.refusal,
   }
 
   picture.draw(
@@ -79,15 +80,15 @@ fn fit(canvas: HTMLCanvasElement, pen: CanvasRenderingContext2D) {
 fn press_pointer(event: PointerEvent) {
   if double_clicks.is_second_half(event) { return }
   if event.button == 0 { @pointers.press(event) }
-  if event.button == 2 and screens.has_tools { play.right_click(Pixel { x: event.x, y: event.y }) }
+  if event.button == 2 and screens.has_tools { aim.right_click(Pixel { x: event.x, y: event.y }) }
 }
 
 fn move_pointer(event: PointerEvent) {
   if @pointers.move(event) is some(motion) {
-    play.stop_pointing()
+    aim.stop_pointing()
     lens.follow(motion, play.game.top_floor())
   } else if screens.has_tools and not event.touch {
-    play.hover(Pixel { x: event.x, y: event.y })
+    aim.hover(Pixel { x: event.x, y: event.y })
   }
 }
 
@@ -95,7 +96,7 @@ fn lift_pointer(event: PointerEvent) {
   pixel = Pixel { x: event.x, y: event.y }
   if not @pointers.lift(event) { return lens.let_go() }
   if not screens.has_tools { return }
-  if event.touch { play.tap(pixel) } else { play.click(pixel) }
+  if event.touch { aim.tap(pixel) } else { aim.click(pixel) }
 }
 
 pub view Stage() {
@@ -114,14 +115,14 @@ pub view Stage() {
       @pointers.cancel(event)
       lens.let_go()
     }
-    on.pointerleave={if not event.touch { play.stop_pointing() }}
+    on.pointerleave={if not event.touch { aim.stop_pointing() }}
     on.wheel={
       event.prevent_default()
       lens.follow(gestures.wheel(event), play.game.top_floor())
     }
   ></canvas>
   <div role="status">
-    if play.cursor is some(cell) { <CursorLabel cell={cell}/> }
+    if aim.cursor is some(cell) { <CursorLabel cell={cell}/> }
   </div>
 }
 
@@ -134,11 +135,11 @@ view CursorLabel(cell: Cell) {
   live reach = lens.camera.scale * 0.95
 
   // This counts the residents, so it isn't worked out again as the camera moves.
-  live text = words.label(play.game.tower, play.tool, cell)
+  live text = words.label(play.game.tower, aim.tool, cell)
 
   <p
     class="cursor-label on-{label_side(@at.x, @reach, lens.camera.width).name}"
-    class.refused={play.refusal is not none}
+    class.refused={aim.refusal is not none}
     style.--x="{@at.x}px"
     style.--y="{@at.y}px"
     style.--reach="{@reach}px"

@@ -1,6 +1,7 @@
 // The tools along the bottom of the window, and the rack that shows where the poles are.
 import browser
 import icons { Icon }
+import ./aim
 import ./play
 import ./rules/tools { Tool }
 import ./scene/samples
@@ -50,10 +51,10 @@ view UntieAllButton() {
 view ToolButton(tool: Tool) {
   <button
     class="tool plain"
-    aria-pressed={play.tool == tool}
+    aria-pressed={aim.tool == tool}
     data-tip={words.tool_hint(tool)}
     data-tip-keys="{Int(tool) + 1}"
-    on.click={play.choose(tool)}
+    on.click={aim.choose(tool)}
   >
     <canvas
       aria-hidden="true"
