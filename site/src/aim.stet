@@ -1,4 +1,5 @@
 // The tool that's in hand, where it's pointed, and using it there by mouse, finger or keys.
+import ./closing
 import ./lens
 import ./play
 import ./rules/cell { Cell }
@@ -100,6 +101,6 @@ fn point_at(cell: Cell) {
 
 fn use_tool(cell: Cell) -> ignorable Bool {
   if not play.make_move(@tool.move_at(cell)) { return false }
-  if not play.is_celebrating { lens.bring_into_view(cell.z) }
+  if not closing.is_up { lens.bring_into_view(cell.z) }
   true
 }

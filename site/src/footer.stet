@@ -2,8 +2,8 @@
 import ./advice/choice
 import ./advice/wording
 import ./aim
+import ./closing { ClosingCard }
 import ./play
-import ./saves
 import ./screens
 import ./toolbar { PoleRack, Toolbar }
 
@@ -15,7 +15,7 @@ pub view Footer() {
   <footer>
     if screens.screen == :watching {
       <Caption/>
-    } else if play.is_celebrating {
+    } else if closing.is_up {
       <ClosingCard/>
     } else {
       <p class="advice" role="status">{wording.line(@advice, aim.tool)}</p>
@@ -38,27 +38,4 @@ view Caption() {
       "Back to my tower"
     </button>
   </div>
-}
-
-view ClosingCard() {
-  live game = play.game
-  live bays = @game.moves.count(move => move is :lash(_))
-
-  <section class="closing panel" role="status">
-    <h2>"A bell rings in the clouds"</h2>
-    <p>
-      "You finished in {@game.move_count} moves, and lashed {@bays} bays from the same {@game.site.poles} poles."
-      if saves.best_at(@game.site) is some(best) and best < @game.move_count {
-        " Your best is {best}."
-      }
-    </p>
-    <div class="row">
-      <button on.click={play.keep_building()}>"Keep building"</button>
-      if @game.site.next() is some(next) {
-        <button class="primary" on.click={screens.start(next)}>"On to {next.title}"</button>
-      } else {
-        <button class="primary" on.click={screens.show_title()}>"Choose a site"</button>
-      }
-    </div>
-  </section>
 }

@@ -6,6 +6,7 @@ import ./play
 import ./rules/tools { Tool }
 import ./scene/camera { Pixel }
 import ./screens
+import ./untie_all
 import ./words
 
 type Order =
@@ -57,7 +58,7 @@ pub fn press(event: KeyEvent) {
   match order {
     :choose(tool) => aim.choose(tool)
     :whistle => play.whistle()
-    :untie_all => play.untie_all()
+    :untie_all => untie_all.ask()
     :step(x, y) => aim.step(Pixel { x, y })
     :use_tool => aim.use_at_cursor()
     :undo => play.undo()

@@ -1,11 +1,11 @@
 // The game in progress: its moves, their history, and the builders who act them out.
 import extra/undo { History }
 import ./aim
+import ./closing
 import ./lens
 import ./rules/game { Game }
 import ./rules/residents { population }
 import ./rules/sites { Site }
-import ./rules/tools
 import ./rules/tower { Move, Refusal }
 import ./saves
 import ./scene/bustle { Bustle, parasol_drift }
@@ -19,34 +19,10 @@ var history = History<Game>.new()
 
 pub live is_finished = @game.is_finished()
 
-// The closing card is up until the player chooses to go on.
-pub var is_celebrating = false
-
 pub live can_undo = @history.can_undo()
 pub live can_redo = @history.can_redo()
 
-pub live untie_all_refusal = tools.refusal(@game.tower, :untie_all)
-pub live is_explaining_untie_all = explain_untie_all.running
-
 pub fn whistle() { make_move(:whistle) }
-
-pub fn untie_all() {
-  top_bay = @game.tower.layout.top_bay()
-  if not make_move(:untie_all) { return explain_untie_all() }
-
-  explain_untie_all.stop()
-  if top_bay is some(bay) and not @is_celebrating { lens.bring_into_view(bay.z) }
-
-  // An aim that needed the bays would now be refused, and that would look like this move's failure.
-  aim.drop_if_refused()
-}
-
-// Untie all has no cursor to say why it was refused, so the reason is shown while this runs.
-action explain_untie_all() {
-  restart if running
-
-  await sleep(5s)
-}
 
 // Returns false if the move was refused.
 pub fn make_move(move: Move) -> ignorable Bool {
@@ -61,7 +37,7 @@ pub fn make_move(move: Move) -> ignorable Bool {
     sound.play_welcome(delay + parasol_drift)
   }
 
-  if @is_finished and not before.is_finished() { celebrate() }
+  if @is_finished and not before.is_finished() { closing.celebrate() }
   @history.record(before)
   saves.save(@game)
   true
@@ -74,15 +50,6 @@ pub fn perform(move: Move) -> ignorable F64 fails Refusal {
   @game.play(move)
   @bustle.note(before, move, @game.tower, @now) - @now
 }
-
-fn celebrate() {
-  sound.play_peal()
-  @is_celebrating = true
-  aim.stop_pointing()
-  lens.show_whole_tower(@game.top_floor())
-}
-
-pub fn keep_building() { @is_celebrating = false }
 
 pub fn undo() {
   if @history.undo(edit @game) { jump() }
@@ -102,7 +69,7 @@ pub fn start_over() {
 // The game has changed without any builder's help, so there's nothing to animate.
 fn jump() {
   @bustle = Bustle()
-  @is_celebrating = false
+  closing.dismiss()
   saves.save(@game)
 }
 
@@ -115,7 +82,7 @@ pub fn put_on_show(site: Site, moves: [Move]) {
   @bustle = Bustle()
   aim.choose(:lash)
   aim.stop_pointing()
-  @is_celebrating = false
+  closing.dismiss()
   for move in moves {
     @history.change(edit @game, it => it.play(move)) catch _ { break }
   }

@@ -1,4 +1,5 @@
 // Which screen is up, and the master builder's performances on two of them.
+import ./closing
 import ./lens
 import ./play
 import ./rules/master
@@ -17,7 +18,7 @@ pub var screen = Screen.title
 var site = title_site
 
 // The tools work only on the player's own tower, and only while they're on the screen.
-pub live has_tools = @screen == :playing and not play.is_celebrating
+pub live has_tools = @screen == :playing and not closing.is_up
 
 pub fn show_title() {
   @screen = :title

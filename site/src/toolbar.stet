@@ -5,15 +5,11 @@ import ./aim
 import ./play
 import ./rules/tools { Tool }
 import ./scene/samples
+import ./untie_all { UntieAllButton, UntieAllRefusal }
 import ./words
 
-live why_not_untie_all =
-  play.untie_all_refusal.map(refusal => words.explain(refusal, play.game.tower))
-
 pub view Toolbar() {
-  <div class="untie-all-refusal" role="status">
-    if play.is_explaining_untie_all and @why_not_untie_all is some(reason) { <p>{reason}</p> }
-  </div>
+  <UntieAllRefusal/>
   <div class="toolbar panel" role="toolbar" aria-label="Tools">
     <PoleRack/>
     for tool in Tool.all { <ToolButton tool={tool}/> }
@@ -29,23 +25,6 @@ pub view Toolbar() {
     </button>
     <UntieAllButton/>
   </div>
-}
-
-// A disabled button hears no click, and a finger can't hover for its tip. So it answers the press.
-view UntieAllButton() {
-  live is_disabled = play.game.tower.layout.bays.is_empty()
-
-  <button
-    class="tool plain untie-all"
-    data-tip={@why_not_untie_all else "Unties every bay, and counts as one move for each"}
-    data-tip-keys="U"
-    disabled={@is_disabled}
-    on.pointerdown={if @is_disabled { play.untie_all() }}
-    on.click={play.untie_all()}
-  >
-    <Icon name={icons.chevrons_down}/>
-    "Untie all"
-  </button>
 }
 
 view ToolButton(tool: Tool) {

@@ -84,17 +84,17 @@ fn ask_to_untie_all(tab: BrowserTab, by: Pointer?) {
   press_at(tab, pointer, toolbar, place_of_untie_all(tab))
 }
 
-fn why_not(tab: BrowserTab) -> Text { text_of(tab, ".untie-all-refusal p") }
+fn reason_shown(tab: BrowserTab) -> Text { text_of(tab, ".untie-all-refusal p") }
 
 test "with no bays up, Untie all says so for a while, however it's tried" {
   tab = open_meadow()
   advice = advice_on(tab)
-  expect why_not(tab) == ""
+  expect reason_shown(tab) == ""
   ask_to_untie_all(tab, each(none, some(:mouse), some(:finger)))
   wait(4s)
-  expect why_not(tab) == "There are no bays to untie." and advice_on(tab) == advice
+  expect reason_shown(tab) == "There are no bays to untie." and advice_on(tab) == advice
   wait(2s)
-  expect why_not(tab) == "" and tab.is_disabled("Undo")
+  expect reason_shown(tab) == "" and tab.is_disabled("Undo")
 }
 
 test "Untie all says who it would strand and changes nothing, until the crew is called down" {
@@ -102,12 +102,12 @@ test "Untie all says who it would strand and changes nothing, until the crew is 
   tab = open_saved(:pass, crew_on_ledge)
   before = saved(tab)
   ask_to_untie_all(tab, pointer)
-  expect why_not(tab) == "That would strand Bo. Call the crew down first."
+  expect reason_shown(tab) == "That would strand Bo. Call the crew down first."
   expect rack(tab) == "8 of 16 poles spare" and saved(tab) == before
   tab.press("c")
-  expect why_not(tab) == ""
+  expect reason_shown(tab) == ""
   ask_to_untie_all(tab, pointer)
-  expect rack(tab) == "16 of 16 poles spare" and why_not(tab) == ""
+  expect rack(tab) == "16 of 16 poles spare" and reason_shown(tab) == ""
 }
 
 test "the tip on Untie all says what it does, or why it can't" {
