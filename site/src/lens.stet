@@ -33,8 +33,8 @@ pub fn advance(seconds: F64) {
   }
 }
 
-// Cuts to the foot of a new tower.
-pub fn start_over() {
+// Goes straight to the view that a bare site opens with, and doesn't ease there.
+pub fn cut_to_ground() {
   @floors_to_fit = none
   @steered = viewpoint.at_ground(@frame)
   @shown = none

@@ -18,13 +18,10 @@ pub var now = 0.0
 var history = History<Game>.new()
 
 pub live is_finished = @game.is_finished()
-
 pub live can_undo = @history.can_undo()
 pub live can_redo = @history.can_redo()
 
-pub fn whistle() { make_move(:whistle) }
-
-// Returns false if the move was refused.
+// Makes one of the player's moves. Returns false if it was refused.
 pub fn make_move(move: Move) -> ignorable Bool {
   before = copy @game
   delay = perform(move) catch _ {
@@ -43,6 +40,8 @@ pub fn make_move(move: Move) -> ignorable Bool {
   true
 }
 
+pub fn whistle() { make_move(:whistle) }
+
 // Makes a move and has the builders act it out, whether it's the player's or the master's. Returns
 // how many seconds they'll take.
 pub fn perform(move: Move) -> ignorable F64 fails Refusal {
@@ -51,42 +50,50 @@ pub fn perform(move: Move) -> ignorable F64 fails Refusal {
   @bustle.note(before, move, @game.tower, @now) - @now
 }
 
+// Undo and Redo leave the tool, its aim and the view alone, so that the player can try again there.
 pub fn undo() {
-  if @history.undo(edit @game) { jump() }
+  if @history.undo(edit @game) { cut_and_save() }
 }
 
 pub fn redo() {
-  if @history.redo(edit @game) { jump() }
+  if @history.redo(edit @game) { cut_and_save() }
 }
 
+// This is a step to undo, as a move is. A bare site needs Lash bay, and a view of the ground.
 pub fn start_over() {
   @history.change(edit @game, it => it = Game(it.site))
   aim.choose(:lash)
-  lens.start_over()
-  jump()
+  lens.cut_to_ground()
+  cut_and_save()
 }
 
-// The game has changed without any builder's help, so there's nothing to animate.
-fn jump() {
-  @bustle = Bustle()
-  closing.dismiss()
-  saves.save(@game)
-}
-
-pub fn load(site: Site) { put_on_show(site, saves.moves_at(site)) }
-
-// Plays these moves from the start, as far as they're allowed, so that they can all be undone.
-pub fn put_on_show(site: Site, moves: [Move]) {
+// Brings up another game, so the last one's history, tool and aim all go. Its moves are played as
+// far as they're allowed, and can all be undone. Nothing is saved, since they're either the save's
+// own or the master's, and the view is left to the caller.
+pub fn replay(site: Site, moves: [Move]) {
   @game = Game(site)
   @history.clear()
-  @bustle = Bustle()
-  aim.choose(:lash)
-  aim.stop_pointing()
-  closing.dismiss()
   for move in moves {
     @history.change(edit @game, it => it.play(move)) catch _ { break }
   }
+
+  aim.choose(:lash)
+  aim.stop_pointing()
+  cut()
 }
+
+// The game has changed without any builder's help, so there's nothing to animate or to celebrate.
+fn cut() {
+  @bustle = Bustle()
+  closing.dismiss()
+}
+
+fn cut_and_save() {
+  cut()
+  saves.save(@game)
+}
+
+pub fn load(site: Site) { replay(site, saves.moves_at(site)) }
 
 pub fn follow_other_tab() {
   if screens.screen == :playing and saves.moves_at(@game.site) != @game.moves { load(@game.site) }

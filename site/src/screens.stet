@@ -30,7 +30,7 @@ pub fn start(chosen: Site) {
   @site = chosen
   play.load(chosen)
   lens.make_room_for_menu(false)
-  lens.start_over()
+  lens.cut_to_ground()
   lens.bring_into_view(play.game.tower.layout.top_bay()?.z else 0)
   if play.is_finished { lens.show_whole_tower(play.game.top_floor()) }
 }
@@ -43,7 +43,7 @@ task perform {
 
   moves = master.moves_for(@site)
   head_start = if @screen == :title { title_head_start } else { 0 }
-  play.put_on_show(@site, moves[..head_start])
+  play.replay(@site, moves[..head_start])
   lens.make_room_for_menu(@screen == :title)
   lens.show_whole_tower(@site.cloud_floor)
   for move in moves[head_start..] {
