@@ -44,12 +44,7 @@ fn paint(pen: CanvasRenderingContext2D) {
   // The scenery holds still for anyone who has asked for less motion.
   time = if Window.matches_media("(prefers-reduced-motion: reduce)") { 0.0 } else { play.now }
   brush = Brush { pen, camera: lens.camera, weather: color.weather_at(play.game.site), time }
-  aids = Guides {
-    tool: aim.tool,
-    markers: aim.markers,
-    cursor: aim.cursor,
-    refusal: aim.refusal,
-  }
+  aids = Guides { tool: aim.tool, markers: aim.markers, cursor: aim.cursor, refusal: aim.refusal }
 
   picture.draw(
     brush,

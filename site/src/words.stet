@@ -51,31 +51,33 @@ fn piece_at(tower: Tower, cell: Cell) -> Text {
 // Says what a move would do, or why it isn't allowed.
 pub fn label(tower: Tower, tool: Tool, cell: Cell) -> Text {
   later = tower.after(tool.move_at(cell)) catch refusal { return explain(refusal, tower) }
-  if tool == :lash and tower.layout.bay_for(cell) is some(bay) {
-    verb = if bay == :hung { "Hang" } else { "Stand" }
-    return "{verb} a bay on floor {cell.floor()}: {bay.poles} poles"
+  job = match tool {
+    :lash => {
+      bay = later.layout.bays[cell]
+      verb = if bay == :hung { "Hang" } else { "Stand" }
+      "{verb} a bay on floor {cell.floor()}: {bay.poles} poles"
+    }
+    :untie => "Untie the bay on floor {cell.floor()}: {tower.layout.bays[cell].poles} poles back"
+    :take_down => "Take down {piece_at(tower, cell)}{worth(tower, later)}"
+    :bedroom | :garden | :bell_loft | :ledge =>
+      "{tool_name(tool)} on floor {cell.floor()}{worth(tower, later)}"
   }
 
-  cuts_off_bay =
-    later.layout.bays.any((bay, _) => tower.can_reach(bay) and not later.can_reach(bay))
-  if tool == :untie and tower.layout.bays.get(cell) is some(bay) {
-    warning = if cuts_off_bay { ", but it cuts off another bay" } else { "" }
-    return "Untie the bay on floor {cell.floor()}: {bay.poles} poles back{warning}"
-  }
-
-  job = if tool == :take_down {
-    "Take down {piece_at(tower, cell)}"
-  } else {
-    "{tool_name(tool)} on floor {cell.floor()}"
-  }
-
-  warning = if cuts_off_bay { ", but it cuts off a bay" } else { "" }
-  job + worth(capacity(later.layout) - capacity(tower.layout)) + warning
+  job + warning(tower, later, tool)
 }
 
-fn worth(residents: Int) -> Text {
-  if residents == 0 { return "" }
-  ": room for {residents.abs()} {if residents > 0 { "more" } else { "fewer" }}"
+// How the count of residents would change, if every bay were down.
+fn worth(tower: Tower, later: Tower) -> Text {
+  change = capacity(later.layout) - capacity(tower.layout)
+  if change == 0 { return "" }
+  ": room for {change.abs()} {if change > 0 { "more" } else { "fewer" }}"
+}
+
+fn warning(tower: Tower, later: Tower, tool: Tool) -> Text {
+  cuts_off_bay =
+    later.layout.bays.any((bay, _) => tower.can_reach(bay) and not later.can_reach(bay))
+  if not cuts_off_bay { return "" }
+  ", but it cuts off {if tool == :untie { "another" } else { "a" }} bay"
 }
 
 pub fn explain(refusal: Refusal, tower: Tower) -> Text {
