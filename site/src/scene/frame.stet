@@ -9,8 +9,9 @@ pub data Frame { width: F64, height: F64, has_menu: Bool = false }
 //
 // The bottom has two figures, for two jobs. `bottom` centers and scales the picture, and is rough:
 // it's about the height of the full-size toolbar, with one line of advice in bars, where that spans
-// the window. The picture may run on under the rest of the advice. `advice_height` reaches to the top
-// of the first advice, and only lowers the opening view, so that no marked spot starts out under it.
+// the window. The picture may run on under the rest of the advice. `advice_height` reaches to the
+// top of the first advice, and only lowers the opening view, so that no marked spot starts out
+// under it.
 table Panels | left: F64 | top: F64 | bottom: F64 | advice_height: F64 {
   floating   | 0.0       | 0.0      | 112.0       | 154.0
   low        | 0.0       | 0.0      | 112.0       | 126.0
@@ -26,7 +27,10 @@ const tallest_with_column = 480.0
 const menu_width = 440.0
 
 fn Frame.panels(self) -> Panels {
-  if @width > widest_phone { return if @height <= tallest_low_window { :low } else { :floating } }
+  if @width > widest_phone {
+    return if @height <= tallest_low_window { :low } else { :floating }
+  }
+
   if @width >= narrowest_with_column and @height <= tallest_with_column { :column } else { :bars }
 }
 
