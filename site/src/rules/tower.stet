@@ -1,5 +1,6 @@
-// A tower under construction, and the six moves that change it. The brief's rules are claims on
-// the type, and only this file can make one, so no handler or saved game can break them.
+// A tower under construction, and the six moves that change it. The brief's rules are the first
+// claims on Tower and on `Tower.after`. Only this file can make a Tower, so no handler or saved
+// game can break them.
 import json { Json }
 import ./cell { Cell, are_side_by_side, is_on_top_of, is_within_reach }
 import ./layout {
@@ -109,45 +110,52 @@ pub fn Tower.can_reach(self, cell: Cell) -> Bool {
 
 // The tower as it would be after a move. It fails with the reason if the move isn't allowed.
 pub fn Tower.after(self, move: Move) -> Tower fails Refusal {
+  // 1. The brief's rules. Tower's own claims add that no bay is unsupported and nobody is stranded.
+
+  // Reach: a new piece is within reach of a bay that builders could already climb to.
+  claim if succeeds {
+    every cell, _ in result.layout.pieces { @layout.pieces.has(cell) or is_served(self, cell) }
+  }
+
+  // Stranding: when a bay or a piece comes down, everyone who wasn't on it has a way home from
+  // where they stood. Nobody is spirited off a bay that's been cut off.
+  claim if succeeds and move is :untie(cell) | :take_down(cell) {
+    every builder in @crew { builder == cell or can_walk(result.layout, @yard, builder) }
+  }
+
+  // Poles: their total never changes.
+  claim if succeeds { result.total_poles == @total_poles and result.yard == @yard }
+
+  // 2. Every move.
+
   // Every fair move is accepted, and no other.
   claim succeeds == is_fair(self, move)
 
   // The reason that's given for a refusal is true.
   claim if fails reason { is_true_reason(self, move, reason) }
 
-  // The total number of poles never changes.
-  claim if succeeds { result.total_poles == @total_poles and result.yard == @yard }
-
   // A move does what was asked in its own cell, and leaves every other cell and the gale alone.
   claim if succeeds { is_outcome(@layout, move, result.layout) }
   claim if succeeds { result.gale_floors == @gale_floors }
 
-  // The whistle brings everyone down.
-  claim if succeeds and move == :whistle {
-    every builder in result.crew { builder == @yard }
-  }
-
-  // Untie all leaves no bay up and every pole in the yard, and changes no room or ledge.
-  claim if succeeds and move == :untie_all {
-    result.layout.bays.is_empty()
-      and result.spare_poles == @total_poles
-      and identical(result.layout.pieces, @layout.pieces)
-  }
-
-  // It sends whoever was on a bay to the yard, and the rest stay put.
-  claim if succeeds and move == :untie_all {
-    every i, builder in @crew {
-      result.crew[i] == if @layout.bays.has(builder) { @yard } else { builder }
+  // Nothing that's been built is ever lost, unless it's the piece that was to be taken down.
+  claim if succeeds {
+    every cell, piece in @layout.pieces {
+      result.layout.pieces.get(cell) == piece or move == :take_down(cell)
     }
   }
 
-  // No poles are ever stuck for good: once the crew is down, Untie all fetches any that are out.
-  claim if move == :untie_all and @spare_poles < @total_poles {
-    succeeds or any builder in @crew { builder != @yard }
+  // Nobody loses their home.
+  claim if succeeds {
+    every cell, _ in @layout.pieces {
+      if is_lived_in(@layout, cell) { result.layout.pieces.get(cell) == :bedroom }
+    }
   }
 
-  // Any other move sends one builder, and the rest stay put unless they're in its cell. So the rule
-  // against stranding can't be met by sending everyone home.
+  // 3. A move in one cell.
+
+  // It sends one builder, and the rest stay put unless they're in its cell. So the rule against
+  // stranding can't be met by sending everyone home.
   claim if succeeds and move is :lash(cell) | :untie(cell) | :install(_, cell) | :take_down(cell) {
     any sent in 0..crew_size {
       every i, builder in @crew { i == sent or builder == cell or result.crew[i] == builder }
@@ -174,31 +182,33 @@ pub fn Tower.after(self, move: Move) -> Tower fails Refusal {
     }
   }
 
-  // Whatever the move, nobody loses their home.
-  claim if succeeds {
-    every cell, _ in @layout.pieces {
-      if is_lived_in(@layout, cell) { result.layout.pieces.get(cell) == :bedroom }
-    }
-  }
-
   // Taking a piece down takes no poles and gives none.
   claim if succeeds and move is :take_down(_) { result.spare_poles == @spare_poles }
 
-  // Whatever the move, a new piece is within reach of a bay that builders could already climb to.
-  claim if succeeds {
-    every cell, _ in result.layout.pieces { @layout.pieces.has(cell) or is_served(self, cell) }
+  // 4. The whistle and Untie all.
+
+  // The whistle brings everyone down.
+  claim if succeeds and move == :whistle {
+    every builder in result.crew { builder == @yard }
   }
 
-  // Nothing that's been built is ever lost, unless it's the piece that was to be taken down.
-  claim if succeeds {
-    every cell, piece in @layout.pieces {
-      result.layout.pieces.get(cell) == piece or move == :take_down(cell)
+  // Untie all leaves no bay up and every pole in the yard, and changes no room or ledge.
+  claim if succeeds and move == :untie_all {
+    result.layout.bays.is_empty()
+      and result.spare_poles == @total_poles
+      and identical(result.layout.pieces, @layout.pieces)
+  }
+
+  // It sends whoever was on a bay to the yard, and the rest stay put.
+  claim if succeeds and move == :untie_all {
+    every i, builder in @crew {
+      result.crew[i] == if @layout.bays.has(builder) { @yard } else { builder }
     }
   }
 
-  // Nobody is spirited off a bay that's been cut off. They have a way down from where they stood.
-  claim if succeeds and move is :untie(cell) | :take_down(cell) {
-    every builder in @crew { builder == cell or can_walk(result.layout, @yard, builder) }
+  // No poles are ever stuck for good: once the crew is down, Untie all fetches any that are out.
+  claim if move == :untie_all and @spare_poles < @total_poles {
+    succeeds or any builder in @crew { builder != @yard }
   }
 
   match move {
@@ -339,6 +349,9 @@ fn Tower.whistle(self) -> Tower fails Refusal {
 fn Tower.untie_all(self) -> Tower fails Refusal {
   claim succeeds == may_untie_all(self)
   claim if fails reason { is_true_reason(self, :untie_all, reason) }
+  claim if fails {
+    @spare_poles == @total_poles or any builder in @crew { builder != @yard }
+  }
 
   if @layout.bays.is_empty() { fail Refusal.bays_are_down }
 
@@ -393,6 +406,11 @@ fn Tower.rebuilt(self, take layout: Layout, spare_poles: Size, cell: Cell, place
         and not can_walk(old layout, @yard, at)
       else => false
     }
+  }
+
+  // Only the builder whose turn it is moves, and anyone who's in the cell.
+  claim if succeeds {
+    every i, builder in @crew { i == @turn or builder == cell or result.crew[i] == builder }
   }
 
   reached = explore(layout, @yard)
