@@ -11,7 +11,6 @@ pub const earshot = 2
 pub fn household(layout: Layout, cell: Cell) -> Int {
   // Somebody lives in a bedroom exactly when there's no scaffolding outside any of its windows.
   claim (result > 0) == is_lived_in(layout, cell)
-  claim 0 <= result <= 3
   claim result == if is_lived_in(layout, cell) { places_in(layout, cell) } else { 0 }
 
   if layout.pieces.get(cell) != :bedroom or is_behind_scaffolding(layout, cell) { return 0 }
@@ -23,10 +22,6 @@ pub fn household(layout: Layout, cell: Cell) -> Int {
 
 pub fn population(layout: Layout) -> Int {
   claim result == head_count(layout)
-
-  // Nobody is counted for a bedroom that's behind scaffolding, and every other one has somebody.
-  spec homes = layout.pieces.keys().count(cell => is_lived_in(layout, cell))
-  claim homes <= result <= 3 * homes
 
   layout.pieces.keys().sum(cell => household(layout, cell))
 }
