@@ -87,7 +87,7 @@ pub fn explain(refusal: Refusal, tower: Tower) -> Text {
     :nothing_to_lash_to => "A bay needs ground, a ledge or a bay under it, or a wall beside it."
     :short_of_poles(needed) =>
       "That takes {needed} poles, and the yard has {tower.spare_poles}. Untie a bay."
-    :no_way_up => "The builders can't get there. They need a bay or a ledge next to it."
+    :no_way_up | :off_grid => "The builders can't get there. They need a bay or a ledge next to it."
     :out_of_reach =>
       "Out of reach. It needs a bay close by on this floor, that builders can climb to."
     :cuts_off_bays => "That would cut off every bay that reaches it. Lash one on the yard's side."

@@ -113,11 +113,12 @@ pub spec fn is_true_reason(tower: Tower, move: Move, reason: Refusal) -> Bool {
   layout = tower.layout
   match move {
     :lash(cell) => match reason {
+      :off_grid => is_off_grid(cell)
       :occupied => is_taken(layout, cell)
       :in_yard => cell == tower.yard
       :nothing_to_lash_to => not is_supported(layout, cell, bay_to_lash(layout, cell))
       :short_of_poles(needed) => tower.spare_poles < needed == poles_in(bay_to_lash(layout, cell))
-      :no_way_up => is_off_grid(cell) or not can_walk_after(tower, move, cell)
+      :no_way_up => not can_walk_after(tower, move, cell)
       else => false
     }
     :untie(cell) => match reason {
@@ -129,6 +130,7 @@ pub spec fn is_true_reason(tower: Tower, move: Move, reason: Refusal) -> Bool {
       else => false
     }
     :install(piece, cell) => match reason {
+      :off_grid => is_off_grid(cell)
       :occupied => is_taken(layout, cell) or layout.pieces.has(cell)
       :in_yard => cell == tower.yard
       :has_footing => piece == :ledge and is_on_rock(layout, cell)
@@ -136,7 +138,6 @@ pub spec fn is_true_reason(tower: Tower, move: Move, reason: Refusal) -> Bool {
       :nothing_to_hold(named) => named == piece and not is_held(layout, cell, piece)
       :out_of_reach => not is_served(tower, cell)
       :cuts_off_bays => is_served(tower, cell) and not stays_served(tower, move, cell)
-      :no_way_up => is_off_grid(cell)
       :strands(builder) =>
         may_install_but_for_crew(tower, piece, cell) and would_strand(tower, move, cell, builder)
       else => false

@@ -28,7 +28,11 @@ pub type Move =
 
 pub Move is Json
 
+// Three of these are about getting to the job. With `no_way_up`, no way joins the yard to the bay
+// that's to be lashed or untied. With `out_of_reach`, no bay that builders can climb to reaches the
+// piece. With `cuts_off_bays`, some do, but the job itself would cut them all off.
 pub type Refusal =
+  | off_grid
   | occupied
   | in_yard
   | nothing_to_lash_to
@@ -261,7 +265,7 @@ fn Tower.lash(self, cell: Cell) -> Tower fails Refusal {
     routes.keeps_way(@layout, layout, @yard, builder)
   }
 
-  @rebuilt(layout, @spare_poles - bay.poles, cell, [cell])
+  @rebuilt(layout, @spare_poles - bay.poles, cell, [cell], :no_way_up)
 }
 
 fn Tower.untie(self, cell: Cell) -> Tower fails Refusal {
@@ -277,7 +281,7 @@ fn Tower.untie(self, cell: Cell) -> Tower fails Refusal {
   var layout = copy @layout
   layout.bays.swap_remove(cell)
   proof shows_ways(self, :untie(cell), layout)
-  @rebuilt(layout, @spare_poles + bay.poles, cell, @places_to_untie_from(cell))
+  @rebuilt(layout, @spare_poles + bay.poles, cell, @places_to_untie_from(cell), :no_way_up)
 }
 
 // A builder takes a bay apart from the floor that it stood on, or else from a step away.
@@ -302,7 +306,7 @@ fn Tower.install(self, piece: Piece, cell: Cell) -> Tower fails Refusal {
     stays_held(@layout, layout, at, built)
   }
 
-  @rebuilt(layout, @spare_poles, cell, bays) catch :no_way_up { fail Refusal.cuts_off_bays }
+  @rebuilt(layout, @spare_poles, cell, bays, :cuts_off_bays)
 }
 
 fn Tower.take_down(self, cell: Cell) -> Tower fails Refusal {
@@ -328,7 +332,7 @@ fn Tower.take_down(self, cell: Cell) -> Tower fails Refusal {
 
   bays = @bays_to_work_from(cell)
   proof shows_ways(self, :take_down(cell), layout)
-  @rebuilt(layout, @spare_poles, cell, bays) catch :no_way_up { fail Refusal.cuts_off_bays }
+  @rebuilt(layout, @spare_poles, cell, bays, :cuts_off_bays)
 }
 
 // The bays that reach this cell, and that builders can climb to now.
@@ -368,15 +372,22 @@ fn Tower.untie_all(self) -> Tower fails Refusal {
 }
 
 fn Tower.check_is_free(self, cell: Cell) fails Refusal {
-  if cell.is_far_away() { fail Refusal.no_way_up }
+  if cell.is_far_away() { fail Refusal.off_grid }
   if not @layout.is_open(cell) or @layout.bays.has(cell) { fail Refusal.occupied }
   if cell == @yard { fail Refusal.in_yard }
 }
 
 // Has the crew do a job at `cell` that leaves this layout. The builders take turns, and anyone
-// who's in that cell lends a hand. They end up at the first of `places` that has a way down.
-fn Tower.rebuilt(self, take layout: Layout, spare_poles: Size, cell: Cell, places: [Cell]) -> Tower
-    fails Refusal {
+// who's in that cell lends a hand. They end up at the first of `places` that has a way down. If
+// none has, the job is refused with `if_cut_off`.
+fn Tower.rebuilt(
+  self,
+  take layout: Layout,
+  spare_poles: Size,
+  cell: Cell,
+  places: [Cell],
+  if_cut_off: Refusal,
+) -> Tower fails Refusal {
   proved require spare_poles + layout.bays.values().sum(poles_in) == @total_poles
   proved require every at, bay in layout.bays {
     is_supported(layout, at, bay) and is_clear(layout, at)
@@ -398,13 +409,13 @@ fn Tower.rebuilt(self, take layout: Layout, spare_poles: Size, cell: Cell, place
     == (has_place
       and every builder in @crew { builder == cell or can_walk(old layout, @yard, builder) })
   claim if fails reason {
-    match reason {
-      :no_way_up => not has_place
-      :strands(builder) => has_place
+    if has_place {
+      reason is :strands(builder)
         and @crew.get(builder) is some(at)
         and at != cell
         and not can_walk(old layout, @yard, at)
-      else => false
+    } else {
+      reason == if_cut_off
     }
   }
 
@@ -414,7 +425,7 @@ fn Tower.rebuilt(self, take layout: Layout, spare_poles: Size, cell: Cell, place
   }
 
   reached = explore(layout, @yard)
-  place = places.first_where(place => reached.has(place)) else fail Refusal.no_way_up
+  place = places.first_where(place => reached.has(place)) else fail if_cut_off
   if @crew.find_where(builder => builder != cell and not reached.has(builder)) is some(stranded) {
     fail Refusal.strands(stranded)
   }

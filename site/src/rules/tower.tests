@@ -110,6 +110,12 @@ test "the gale stops ledges on its own floors, and nothing else" {
   expect tower.after(:install(:ledge, Cell(0, 1, 2))).layout.pieces.size == 4
 }
 
+test "nothing is lashed or built off the grid" {
+  far = Cell(1_000_000, 0, 0)
+  expect scaffolded(1, 8)
+    .after(each(Move.lash(far), Move.install(:bedroom, far))) fails Refusal.off_grid
+}
+
 test "pointless moves are refused" {
   tower = scaffolded(2, 20).after(:install(:ledge, Cell(0, 1, 1)))
   expect tower.after(:lash(Cell(1, 0, 0))) fails Refusal.occupied
