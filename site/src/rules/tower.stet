@@ -215,6 +215,8 @@ pub fn Tower.after(self, move: Move) -> Tower fails Refusal {
     succeeds or any builder in @crew { builder != @yard }
   }
 
+  // The builder who's sent is the one whose turn it is.
+  prove any sent in 0..crew_size { sent == @turn }
   match move {
     :lash(cell) => @lash(cell)
     :untie(cell) => @untie(cell)
